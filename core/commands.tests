@@ -1,0 +1,15 @@
+test "commands come out once and in order, and a destroyed node's handle isn't used again" {
+  var recorder = Recorder<Text, Int>.new()
+  label = recorder.create("label")
+  recorder.set(label, "width", 3)
+  recorder.place(label, root, none)
+  recorder.destroy(take label)
+  expect recorder.flush() == [
+    :create(Handle(1), "label"),
+    :set(Handle(1), "width", 3),
+    :place(Handle(1), root, none),
+    :destroy(Handle(1)),
+  ]
+  expect recorder.flush().is_empty()
+  expect recorder.create("label").handle == Handle(2)
+}
