@@ -1,0 +1,50 @@
+// Chooses which of a parent's children can stay where they are, so that the fewest have to move.
+
+// Some neighboring nodes that stay or move together. `rank` orders the runs as the host has them
+// now, and is none for a run that isn't there yet.
+pub data Run { rank: Size?, nodes: Size }
+
+// Some runs whose ranks rise: the index of the last, and how many nodes they have in all.
+data Chain { last: Size? = none, nodes: Size = 0 }
+
+// Takes the runs in their new order, and says which stay: those of the chain with the most nodes.
+pub fn choose_staying(runs: [Run], rank_count: Size) -> List<Bool> {
+  require runs.all(run => if run.rank is some(rank) { rank < rank_count } else { true })
+
+  var chains = List.filled(rank_count, Chain {})
+  var previous = List<Size?>.filled(runs.size, none)
+  for index, run in runs {
+    rank = run.rank else continue
+    chain = best_below(chains, rank)
+    previous[index] = chain.last
+    record(edit chains, rank, Chain { last: index, nodes: chain.nodes + run.nodes })
+  }
+
+  var stays = List.filled(runs.size, false), next = best_below(chains, rank_count).last
+  while next is some(index) {
+    stays[index] = true
+    next = previous[index]
+  }
+
+  stays
+}
+
+// `chains` is a Fenwick tree, in which cell i has the best chain that ends at a rank from
+// i & (i + 1) to i. So this and `record` take logarithmic time.
+fn best_below(chains: [Chain], rank: Size) -> Chain {
+  var best = Chain {}, end = rank
+  while end > 0 {
+    if chains[end - 1].nodes > best.nodes { best = chains[end - 1] }
+    end &= end - 1
+  }
+
+  best
+}
+
+fn record(edit chains: [Chain], rank: Size, chain: Chain) {
+  var cell: Int = rank
+  while cell < chains.size {
+    if chain.nodes > chains[cell].nodes { chains[cell] = chain }
+    cell |= cell + 1
+  }
+}
