@@ -26,6 +26,15 @@ pub fn node<Kind: Owned, Value: Owned>(
   views.describe(Identity { kind, key }, props, children)
 }
 
+// Describes a group that has no node of its own: its children go straight into the nearest node
+// above it. A key identifies the group, and with it those children that have no keys.
+pub fn fragment<Kind: Owned, Value: Owned>(
+  take children: List<View<Kind, Value>>,
+  take key: Text? = none,
+) -> View<Kind, Value> {
+  views.describe(Identity { kind: none, key }, [], children)
+}
+
 // Remembers what one host is showing. It's unique because a copy would command the same nodes.
 pub unique type Reconciler<Kind: Owned + Copy + Key, Value: Owned + Copy + Equal> {
   recorder: Recorder<Kind, Value>,

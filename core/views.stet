@@ -1,7 +1,7 @@
 // A description of what the host should show.
 
-// What tells a view from its siblings.
-pub data Identity<Kind: Owned> { kind: Kind, key: Text? }
+// What tells a view from its siblings. A fragment has no kind.
+pub data Identity<Kind: Owned> { kind: Kind?, key: Text? }
 
 // Copies of a view share its children, so it's cheap to keep one and hand it over again.
 pub type View<Kind: Owned, Value: Owned> {

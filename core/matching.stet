@@ -1,0 +1,128 @@
+// Decides which of a host parent's old children each new view continues.
+//
+// Views are first matched within their own fragments, so two lists can use the same keys. The nodes
+// that are left over are spares, which views in other fragments may then adopt.
+part of tree
+
+type Matcher<Kind: Owned + Copy + Key, Value: Owned + Copy + Equal> {
+  spares: Map<SpareLabel<Kind>, Deque<Mounted<Kind, Value>>> = Map(),
+  rank_count: Size = 0,
+}
+
+// What a spare and the view that adopts it have in common.
+data SpareLabel<Kind: Owned> { identity: Identity<Kind>, scope: List<Text> }
+
+// A scope is the keys of the fragments around a node, up to its host parent. A node with no key of
+// its own stays in its scope, or a new row would inherit what was typed into a deleted one.
+fn Mounted.spare_label(self, scope: [Text]) -> SpareLabel<Kind> {
+  SpareLabel { identity: @identity, scope: if @identity.key is none { scope } else { [] } }
+}
+
+fn Mounted.inner_scope(self, scope: [Text]) -> List<Text> {
+  if @identity.key is some(key) { scope + [key] } else { scope }
+}
+
+// Whether each view, down through fragments, already faces a child with its identity.
+fn lines_up<Kind: Owned + Copy + Key, Value: Owned + Copy + Equal>(
+  children: [Mounted<Kind, Value>],
+  views: [View<Kind, Value>],
+) -> Bool {
+  if children.size != views.size { return false }
+  for index, view in views {
+    child = children[index]
+    if child.identity != view.identity { return false }
+    if child.is_fragment() and not lines_up(child.children, view.children) { return false }
+  }
+
+  true
+}
+
+// Rearranges `children` to line up with `views`, with a blank for each view that has no match.
+fn Matcher.line_up(
+  edit self,
+  edit children: List<Mounted<Kind, Value>>,
+  views: [View<Kind, Value>],
+  scope: [Text],
+) {
+  before = replace(edit children, views.map(view => Mounted { identity: view.identity }))
+  targets = pairing.pair(before.map(child => child.identity), views.map(view => view.identity))
+  var is_matched = List.filled(views.size, false)
+  for index, child in take before {
+    if targets[index] is some(target) {
+      is_matched[target] = true
+      children[target] = child
+      @keep(edit children[target], views[target], scope)
+    } else {
+      @add_spares(child, scope)
+    }
+  }
+
+  for index, view in views {
+    if not is_matched[index] { children[index].fill_with_blanks(view) }
+  }
+}
+
+// This is called in the children's old order, so that their ranks follow the host's.
+fn Matcher.keep(
+  edit self,
+  edit child: Mounted<Kind, Value>,
+  view: View<Kind, Value>,
+  scope: [Text],
+) {
+  if child.is_fragment() {
+    inner_scope = child.inner_scope(scope)
+    @line_up(edit child.children, view.children, inner_scope)
+  } else {
+    child.rank = @next_rank()
+  }
+}
+
+fn Mounted.fill_with_blanks(edit self, view: View<Kind, Value>) {
+  if not @is_fragment() { return }
+  for inner in view.children {
+    var blank = Mounted<Kind, Value> { identity: inner.identity }
+    blank.fill_with_blanks(inner)
+    @children.push(blank)
+  }
+}
+
+fn Matcher.add_spares(edit self, take child: Mounted<Kind, Value>, scope: [Text]) {
+  if child.is_fragment() {
+    inner_scope = child.inner_scope(scope)
+    for inner in take child.children { @add_spares(inner, inner_scope) }
+  } else {
+    child.rank = @next_rank()
+    label = child.spare_label(scope)
+    @spares.get_or_insert(label, Deque()).push_back(child)
+  }
+}
+
+// Replaces each blank node with a spare, if one fits.
+fn Matcher.adopt_spares(edit self, edit children: [Mounted<Kind, Value>], scope: [Text]) {
+  if @spares.is_empty() { return }
+  for edit child in children {
+    if child.rank is not none { continue }
+    if child.is_fragment() {
+      inner_scope = child.inner_scope(scope)
+      @adopt_spares(edit child.children, inner_scope)
+    } else if @take_spare(child.spare_label(scope)) is some(spare) {
+      child = spare
+    }
+  }
+}
+
+fn Matcher.take_spare(edit self, label: SpareLabel<Kind>) -> Mounted<Kind, Value>? {
+  edit queue = try @spares.get(label)
+  queue.pop_front()
+}
+
+fn Matcher.destroy_spares(take self, edit recorder: Recorder<Kind, Value>) {
+  for _, edit queue in @spares {
+    while queue.pop_front() is some(spare) { spare.destroy(edit recorder) }
+  }
+}
+
+fn Matcher.next_rank(edit self) -> Size {
+  @rank_count += 1
+  @rank_count - 1
+}

@@ -1,0 +1,40 @@
+// Puts a host parent's children in their new order.
+part of tree
+
+// Places the new nodes, and as few of the others as it can. Each goes before the next node that
+// stays, so a fresh build only appends.
+fn place_children<Kind: Owned + Copy + Key, Value: Owned + Copy + Equal>(
+  children: [Mounted<Kind, Value>],
+  rank_count: Size,
+  parent: Handle,
+  edit recorder: Recorder<Kind, Value>,
+) {
+  pieces = pieces_of(children)
+  stays =
+    ordering.choose_staying(pieces.map(piece => Run { rank: piece.rank, nodes: 1 }), rank_count)
+  var unplaced = 0
+  for index, piece in pieces {
+    if not stays[index] { continue }
+    anchor = piece.node?.handle
+    for moving in pieces[unplaced..index] { moving.place(parent, anchor, edit recorder) }
+    unplaced = index + 1
+  }
+
+  for moving in pieces[unplaced..] { moving.place(parent, none, edit recorder) }
+}
+
+// Opens up fragments, to leave the things that stay or move as a whole.
+fn pieces_of<Kind: Owned + Copy + Key, Value: Owned + Copy + Equal>(
+  children: [Mounted<Kind, Value>],
+) -> List<read Mounted<Kind, Value>> {
+  var pieces = List<read Mounted<Kind, Value>>()
+  for child in children {
+    if child.is_fragment() { pieces.append(pieces_of(child.children)) } else { pieces.push(child) }
+  }
+
+  pieces
+}
+
+fn Mounted.place(self, parent: Handle, before: Handle?, edit recorder: Recorder<Kind, Value>) {
+  if @node is some(node) { recorder.place(node, parent, before) }
+}

@@ -1,0 +1,45 @@
+import reconciler { fragment }
+import ./host { Screen, box, text }
+
+test "fragments create no nodes, even at the top" {
+  var screen = Screen.new()
+  expect screen.show(fragment([fragment([])])).is_empty()
+  screen.show(fragment([text(), fragment([box([fragment([text()])]), fragment([])]), text()]))
+  expect screen.host.outline() == "text1 box2(text3) text4"
+}
+
+test "wrapping nodes in a fragment, or unwrapping them, needs no commands" {
+  var screen = Screen.new()
+  screen.show(box([text("a"), text()]))
+  expect screen.show(box([fragment([text("a"), fragment([text()])])])).is_empty()
+  expect screen.show(box([text("a"), text()])).is_empty()
+}
+
+test "a keyed node keeps its handle from one fragment to another" {
+  var screen = Screen.new()
+  screen.show(box([fragment([text("a"), text("b")], "open"), fragment([text("c")], "done")]))
+  after = box([fragment([text("b")], "open"), fragment([text("c"), text("a")], "done")])
+  expect screen.show(after).size == 1
+  expect screen.host.outline() == "box1(text3 text4 text2)"
+}
+
+test "keyed fragments take their nodes along, though both use the same keys" {
+  var screen = Screen.new()
+  screen.show(box([fragment([text("1"), text()], "a"), fragment([text("1"), text()], "b")]))
+  screen.show(box([fragment([text("1"), text()], "b"), fragment([text("1"), text()], "a")]))
+  expect screen.host.outline() == "box1(text4 text5 text2 text3)"
+}
+
+test "a new row doesn't inherit a deleted row's unkeyed nodes" {
+  var screen = Screen.new()
+  screen.show(box([fragment([text(), fragment([text()], "body")], "ann")]))
+  screen.show(box([fragment([text(), fragment([text()], "body")], "bo")]))
+  expect screen.host.outline() == "box1(text4 text5)"
+}
+
+test "an empty fragment holds a place, so that what fills it doesn't take a neighbor's node" {
+  var screen = Screen.new()
+  screen.show(box([fragment([]), text()]))
+  screen.show(box([fragment([text()]), text()]))
+  expect screen.host.outline() == "box1(text3 text2)"
+}
