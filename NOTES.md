@@ -10,5 +10,5 @@
 2. A node keeps its handle as long as its parent, kind and key stay the same, and a handle never comes to mean another node.
 3. No node is destroyed twice, or used after it's destroyed, and none is left behind.
 4. Children are destroyed before their parents.
-5. A subtree whose version hasn't changed isn't looked into.
+5. A subtree whose version hasn't changed isn't looked into, as long as it stays in its fragment.
 6. Only what differs is touched: no property is set to the value that it has, and no more nodes move than have to.

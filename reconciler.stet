@@ -17,22 +17,29 @@ pub type View<Kind, Value> = views.View<Kind, Value>
 pub const root: Handle = commands.root
 
 // Describes a host node. If `props` repeats a name, the last value counts.
+//
+// A version is a promise: if the view that this one is matched with had the same version, nothing
+// in it has changed, and it's skipped. Give versioned siblings keys, so that each is matched with
+// its own earlier self.
 pub fn node<Kind: Owned, Value: Owned>(
   take kind: Kind,
   take props: List<(Text, Value)> = [],
   take children: List<View<Kind, Value>> = [],
   take key: Text? = none,
+  version: Int? = none,
 ) -> View<Kind, Value> {
-  views.describe(Identity { kind, key }, props, children)
+  views.describe(Identity { kind, key }, version, props, children)
 }
 
 // Describes a group that has no node of its own: its children go straight into the nearest node
-// above it. A key identifies the group, and with it those children that have no keys.
+// above it. A key identifies the group, and with it those children that have no keys. A version
+// works as a node's does.
 pub fn fragment<Kind: Owned, Value: Owned>(
   take children: List<View<Kind, Value>>,
   take key: Text? = none,
+  version: Int? = none,
 ) -> View<Kind, Value> {
-  views.describe(Identity { kind: none, key }, [], children)
+  views.describe(Identity { kind: none, key }, version, [], children)
 }
 
 // Remembers what one host is showing. It's unique because a copy would command the same nodes.

@@ -22,6 +22,11 @@ fn Mounted.inner_scope(self, scope: [Text]) -> List<Text> {
   if @identity.key is some(key) { scope + [key] } else { scope }
 }
 
+// An unchanged fragment is matched and placed as one piece, however many nodes it has.
+fn Mounted.needs_opening(self, view: View<Kind, Value>) -> Bool {
+  @is_fragment() and not @is_unchanged(view)
+}
+
 // Whether each view, down through fragments, already faces a child with its identity.
 fn lines_up<Kind: Owned + Copy + Key, Value: Owned + Copy + Equal>(
   children: [Mounted<Kind, Value>],
@@ -31,7 +36,7 @@ fn lines_up<Kind: Owned + Copy + Key, Value: Owned + Copy + Equal>(
   for index, view in views {
     child = children[index]
     if child.identity != view.identity { return false }
-    if child.is_fragment() and not lines_up(child.children, view.children) { return false }
+    if child.needs_opening(view) and not lines_up(child.children, view.children) { return false }
   }
 
   true
@@ -69,7 +74,8 @@ fn Matcher.keep(
   view: View<Kind, Value>,
   scope: [Text],
 ) {
-  if child.is_fragment() {
+  if child.needs_opening(view) {
+    child.rank = none
     inner_scope = child.inner_scope(scope)
     @line_up(edit child.children, view.children, inner_scope)
   } else {
@@ -107,8 +113,16 @@ fn Matcher.adopt_spares(edit self, edit children: [Mounted<Kind, Value>], scope:
       @adopt_spares(edit child.children, inner_scope)
     } else if @take_spare(child.spare_label(scope)) is some(spare) {
       child = spare
+      child.forget_versions()
     }
   }
+}
+
+// Two lists may number their keys and versions alike, so a version from another fragment says
+// nothing about this one's view.
+fn Mounted.forget_versions(edit self) {
+  @version = none
+  for edit child in @children { child.forget_versions() }
 }
 
 fn Matcher.take_spare(edit self, label: SpareLabel<Kind>) -> Mounted<Kind, Value>? {

@@ -10,12 +10,14 @@ fn place_children<Kind: Owned + Copy + Key, Value: Owned + Copy + Equal>(
   edit recorder: Recorder<Kind, Value>,
 ) {
   pieces = pieces_of(children)
-  stays =
-    ordering.choose_staying(pieces.map(piece => Run { rank: piece.rank, nodes: 1 }), rank_count)
+  stays = ordering.choose_staying(
+    pieces.map(piece => Run { rank: piece.rank, nodes: piece.width }),
+    rank_count,
+  )
   var unplaced = 0
   for index, piece in pieces {
     if not stays[index] { continue }
-    anchor = piece.node?.handle
+    anchor = piece.first_handle()
     for moving in pieces[unplaced..index] { moving.place(parent, anchor, edit recorder) }
     unplaced = index + 1
   }
@@ -23,18 +25,29 @@ fn place_children<Kind: Owned + Copy + Key, Value: Owned + Copy + Equal>(
   for moving in pieces[unplaced..] { moving.place(parent, none, edit recorder) }
 }
 
-// Opens up fragments, to leave the things that stay or move as a whole.
+// Lists the things that stay or move as a whole: nodes, and skipped fragments that aren't empty.
 fn pieces_of<Kind: Owned + Copy + Key, Value: Owned + Copy + Equal>(
   children: [Mounted<Kind, Value>],
 ) -> List<read Mounted<Kind, Value>> {
   var pieces = List<read Mounted<Kind, Value>>()
   for child in children {
-    if child.is_fragment() { pieces.append(pieces_of(child.children)) } else { pieces.push(child) }
+    if child.is_fragment() and child.rank is none {
+      pieces.append(pieces_of(child.children))
+    } else if child.width > 0 {
+      pieces.push(child)
+    }
   }
 
   pieces
 }
 
 fn Mounted.place(self, parent: Handle, before: Handle?, edit recorder: Recorder<Kind, Value>) {
-  if @node is some(node) { recorder.place(node, parent, before) }
+  if @node is some(node) { return recorder.place(node, parent, before) }
+  for child in @children { child.place(parent, before, edit recorder) }
+}
+
+fn Mounted.first_handle(self) -> Handle {
+  if @node is some(node) { return node.handle }
+  first = @children.first_where(child => child.width > 0) else panic("a piece has a node")
+  first.first_handle()
 }

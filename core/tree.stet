@@ -10,12 +10,15 @@ import ./views { Identity, View }
 // A node or a fragment, as the host has it.
 pub type Mounted<Kind: Owned + Copy + Key, Value: Owned + Copy + Equal> {
   identity: Identity<Kind>,
+  version: Int? = none,
   // This is none for a fragment, and for a node that's still to be created.
   node: LiveNode? = none,
   props: Map<Text, Value> = Map(),
   children: List<Mounted<Kind, Value>> = [],
+  // How many nodes it puts in its host parent.
+  width: Size = 0,
   // Where it came among its host parent's children. Matching sets this for placing to read. It's
-  // none for a new node, and for a fragment, whose children have ranks of their own.
+  // none for a new node, and for a fragment that isn't skipped, whose children get the ranks.
   rank: Size? = none,
 }
 
@@ -48,14 +51,19 @@ fn update_each<Kind: Owned + Copy + Key, Value: Owned + Copy + Equal>(
 }
 
 fn Mounted.update(edit self, view: View<Kind, Value>, edit recorder: Recorder<Kind, Value>) {
+  if @is_unchanged(view) { return }
+
+  @version = view.version
   if @identity.kind is some(kind) and @node is none { @node = recorder.create(kind) }
   if @node is some(node) {
     changes = props.diff(@props, view.props)
     if not changes.is_empty() { @props = view.props }
     for change in take changes { recorder.set(node, change.name, change.value) }
     update_children(edit @children, view.children, node.handle, edit recorder)
+    @width = 1
   } else {
     update_each(edit @children, view.children, edit recorder)
+    @width = @children.sum(child => child.width)
   }
 }
 
@@ -65,3 +73,7 @@ fn Mounted.destroy(take self, edit recorder: Recorder<Kind, Value>) {
 }
 
 fn Mounted.is_fragment(self) -> Bool { @identity.kind is none }
+
+fn Mounted.is_unchanged(self, view: View<Kind, Value>) -> Bool {
+  view.version is not none and view.version == @version
+}

@@ -1,0 +1,65 @@
+// Several of these change a view and not its version, since only that shows what's skipped.
+import reconciler { Handle, View, fragment, node }
+import ./host { Kind, Screen, box, text }
+
+fn card(size: Int, version: Int?, key: Text? = none) -> View<Kind, Int> {
+  node(:box, [("size", size)], List.filled(size, text()), key, version)
+}
+
+test "a subtree is skipped until its version changes, up or down" {
+  var screen = Screen.new()
+  screen.show(card(1, 7))
+  expect screen.show(card(2, 7)).is_empty()
+  screen.show(card(2, 6))
+  expect screen.host.outline() == "box1(text2 text3)"
+}
+
+test "a version is forgotten when a view comes without one" {
+  var screen = Screen.new()
+  screen.show(card(1, 7))
+  screen.show(card(2, none))
+  expect screen.host.outline() == "box1(text2 text3)"
+  screen.show(card(1, 7))
+  expect screen.host.outline() == "box1(text2)"
+}
+
+test "a version doesn't hide a change of key or kind" {
+  var screen = Screen.new()
+  screen.show(card(0, 7, "a"))
+  screen.show(card(1, 7, "b"))
+  expect screen.host.outline() == "box2(text3)"
+  screen.show(node(:text, key: "b", version: 7))
+  expect screen.host.outline() == "text4"
+}
+
+test "a skipped subtree can be moved, and later destroyed" {
+  var screen = Screen.new()
+  screen.show(box([card(1, 7, "a"), text("b"), text("c")]))
+  moved = screen.show(box([text("b"), text("c"), card(5, 7, "a")]))
+  expect moved == [:place(Handle(2), Handle(1), none)]
+  expect screen.show(box([text("b"), text("c")])) == [:destroy(Handle(3)), :destroy(Handle(2))]
+}
+
+test "a skipped fragment stays or moves as a whole, whichever moves fewer nodes" {
+  var screen = Screen.new()
+  skipped: View<Kind, Int> = fragment([], "pair", 7)
+  screen.show(box([fragment([fragment([]), fragment([text()]), text()], "pair", 7), text("a")]))
+  expect screen.show(box([text("a"), skipped])) == [:place(Handle(4), Handle(1), Handle(2))]
+  screen.show(box([text("a"), text("b"), text("c"), skipped]))
+  expect screen.show(box([skipped, text("a"), text("b"), text("c")])).size == 2
+  expect screen.host.outline() == "box1(text2 text3 text4 text5 text6)"
+}
+
+test "nodes are placed past a skipped fragment that's empty" {
+  var screen = Screen.new()
+  screen.show(box([fragment([], version: 7), text("b")]))
+  screen.show(box([text("a"), fragment([], version: 7), text("b")]))
+  expect screen.host.outline() == "box1(text3 text2)"
+}
+
+test "a list that replaces another is shown, though their keys and versions are alike" {
+  var screen = Screen.new()
+  screen.show(fragment([node(:box, [], [card(1, 0)], "1", 0)], "users"))
+  screen.show(fragment([node(:box, [], [card(2, 0)], "1", 0)], "groups"))
+  expect screen.host.outline() == "box1(box2(text3 text4))"
+}
