@@ -1,0 +1,110 @@
+// Checks the rules in NOTES.md on random histories, by looking only at the host.
+import random
+import reconciler { Handle, root }
+import ./host { Commands, Host, Kind, Screen }
+import ./sketch { Sketch }
+
+// A node is known by its kind and key. If it has no key, those of its fragments stand in.
+data Name { kind: Kind, key: Text?, fragment_keys: List<Text> }
+data Expected { name: Name, sketch: Sketch }
+
+fn flatten(sketches: [Sketch], fragment_keys: List<Text> = []) -> List<Expected> {
+  var nodes = List<Expected>()
+  for sketch in sketches {
+    if sketch.kind is some(kind) {
+      inherited: List<Text> = if sketch.key is none { fragment_keys } else { [] }
+      nodes.push(Expected {
+        name: Name { kind, key: sketch.key, fragment_keys: inherited },
+        sketch,
+      })
+    } else if sketch.key is some(key) {
+      nodes.append(flatten(sketch.children, fragment_keys + [key]))
+    } else {
+      nodes.append(flatten(sketch.children, fragment_keys))
+    }
+  }
+
+  nodes
+}
+
+// Expects the host to have exactly what's described, and notes which name each handle has.
+fn expect_shown(host: Host, parent: Handle, sketches: [Sketch], edit names: Map<Handle, Name>) {
+  nodes = flatten(sketches)
+  expect host.nodes[parent].children.size == nodes.size
+  for index, handle in host.nodes[parent].children {
+    wanted = nodes[index]
+    expect host.nodes[handle].kind == wanted.name.kind
+    expect host.nodes[handle].props == wanted.sketch.props
+    names[handle] = wanted.name
+    expect_shown(host, handle, wanted.sketch.children, edit names)
+  }
+}
+
+data Frame { host: Host, names: Map<Handle, Name> = Map() }
+
+// No handle changes its name, and no node is replaced by one with the same parent and name.
+fn expect_handles_kept(before: Frame, after: Frame) {
+  var lost = Set<(Handle?, Name)>()
+  for handle, name in before.names {
+    if after.names.has(handle) {
+      expect after.names[handle] == name
+    } else {
+      lost.add((before.host.nodes[handle].parent, name))
+    }
+  }
+
+  for handle, name in after.names {
+    expect before.names.has(handle) or not lost.has((after.host.nodes[handle].parent, name))
+  }
+}
+
+// Every child has to be placed, apart from the most that were in the same order before.
+fn expect_fewest_placed(before: Host, after: Host, commands: Commands) {
+  var needed = 0
+  for handle, node in after.nodes {
+    needed += node.children.size
+    if before.nodes.get(handle) is some(earlier) {
+      needed -= longest_common(earlier.children, node.children)
+    }
+  }
+
+  expect commands.count(command => command is :place(_, _, _)) == needed
+}
+
+fn longest_common(a: [Handle], b: [Handle]) -> Int {
+  var best = List.filled(a.size + 1, List.filled(b.size + 1, 0))
+  for i in 0..a.size {
+    for j in 0..b.size {
+      best[i + 1][j + 1] = if a[i] == b[j] {
+        best[i][j] + 1
+      } else {
+        max(best[i][j + 1], best[i + 1][j])
+      }
+    }
+  }
+
+  best[a.size][b.size]
+}
+
+test "the rules hold through a random history" (seed: u64) {
+  var rng = random.new(seed), clipboard = List<Sketch>(), versions = Map<Text, Int>()
+  var sketch = Sketch.draw(edit rng, 3)
+  var screen = Screen.new(), unskipped = Screen.new(), before = Frame { host: Host.new() }
+  for _ in 0..12 {
+    commands = screen.show(sketch.view(edit versions))
+    var after = Frame { host: screen.host }
+    expect_shown(screen.host, root, [sketch], edit after.names)
+    expect_handles_kept(before, after)
+    expect_fewest_placed(before.host, after.host, commands)
+
+    // Skipping only saves time.
+    unskipped.show(sketch.unversioned_view())
+    expect screen.host == unskipped.host
+
+    before = after
+    for _ in 0..rng.below(6) { sketch.change(edit rng, edit clipboard) }
+  }
+
+  screen.clear()
+  expect screen.host.nodes.keys() == [root]
+}

@@ -1,0 +1,72 @@
+// Random trees that change a little at a time, as screens do.
+import random { Rng }
+import reconciler { View, fragment, node }
+import ./host { Kind }
+
+// A description that tests can read and edit. A fragment has no kind.
+pub data Sketch {
+  kind: Kind?,
+  key: Text?,
+  is_versioned: Bool,
+  props: Map<Text, Int>,
+  children: List<Sketch>,
+}
+
+pub fn Sketch.draw(edit rng: Rng, depth: Int) -> Sketch {
+  count = if depth == 0 { 0 } else { rng.below(6) }
+  Sketch {
+    kind: Kind.all.get(rng.below(4)),
+    key: draw_key(edit rng),
+    is_versioned: rng.chance(0.4),
+    props: draw_props(edit rng),
+    children: List.filled_by(count, _ => Sketch.draw(edit rng, depth - 1)),
+  }
+}
+
+// There are few keys, so that they often repeat.
+fn draw_key(edit rng: Rng) -> Text? {
+  if rng.chance(0.6) { "{rng.below(5)}" } else { none }
+}
+
+fn draw_props(edit rng: Rng) -> Map<Text, Int> {
+  var props = Map<Text, Int>()
+  for _ in 0..rng.below(4) { props["p{rng.below(3)}"] = rng.below(2) }
+  props
+}
+
+// Makes one change somewhere in the tree. What's cut goes to the clipboard, to turn up elsewhere.
+pub fn Sketch.change(edit self, edit rng: Rng, edit clipboard: List<Sketch>) {
+  size = @children.size
+  if size > 0 and rng.chance(0.6) {
+    return @children[rng.below(size)].change(edit rng, edit clipboard)
+  }
+
+  match rng.below(10) {
+    0 => @kind = Kind.all.get(rng.below(4))
+    1 => @key = draw_key(edit rng)
+    2 => @is_versioned = not @is_versioned
+    3 => @props = draw_props(edit rng)
+    4 => rng.shuffle(edit @children)
+    5 => @children = [Sketch { ..Sketch.draw(edit rng, 0), kind: none, children: @children }]
+    6 | 7 if size > 0 => clipboard.push(@children.remove(rng.below(size)))
+    else => {
+      added = clipboard.pop() else Sketch.draw(edit rng, 1)
+      @children.insert(rng.below(size + 1), added)
+    }
+  }
+}
+
+// Each different content gets its own number from `versions`, so every version is honest.
+pub fn Sketch.view(self, edit versions: Map<Text, Int>) -> View<Kind, Int> {
+  version: Int? = if @is_versioned { versions.get_or_insert("{self}", versions.size) } else { none }
+  @view_with(@children.map(child => child.view(edit versions)), version)
+}
+
+pub fn Sketch.unversioned_view(self) -> View<Kind, Int> {
+  @view_with(@children.map(child => child.unversioned_view()), none)
+}
+
+fn Sketch.view_with(self, take children: List<View<Kind, Int>>, version: Int?) -> View<Kind, Int> {
+  kind = @kind else return fragment(children, @key, version)
+  node(kind, @props.into_list(), children, @key, version)
+}
