@@ -6,20 +6,27 @@ part of tree
 
 type Matcher<Kind: Owned + Copy + Key, Value: Owned + Copy + Equal> {
   spares: Map<SpareLabel<Kind>, Deque<Mounted<Kind, Value>>> = Map(),
+  scopes: Map<(Scope, Text), Scope> = Map(),
   rank_count: Size = 0,
 }
 
-// What a spare and the view that adopts it have in common.
-data SpareLabel<Kind: Owned> { identity: Identity<Kind>, scope: List<Text> }
+// Stands for the keys of the fragments around a node, up to its host parent.
+type Scope = distinct Int
 
-// A scope is the keys of the fragments around a node, up to its host parent. A node with no key of
-// its own stays in its scope, or a new row would inherit what was typed into a deleted one.
-fn Mounted.spare_label(self, scope: [Text]) -> SpareLabel<Kind> {
-  SpareLabel { identity: @identity, scope: if @identity.key is none { scope } else { [] } }
+const outermost = Scope(0)
+
+// What a spare and the view that adopts it have in common.
+data SpareLabel<Kind: Owned> { identity: Identity<Kind>, scope: Scope }
+
+// A node with no key of its own stays in its scope, or a new row would inherit what was typed into
+// a deleted one.
+fn Mounted.spare_label(self, scope: Scope) -> SpareLabel<Kind> {
+  SpareLabel { identity: @identity, scope: if @identity.key is none { scope } else { outermost } }
 }
 
-fn Mounted.inner_scope(self, scope: [Text]) -> List<Text> {
-  if @identity.key is some(key) { scope + [key] } else { scope }
+fn Matcher.inner_scope(edit self, outer: Scope, fragment: Identity<Kind>) -> Scope {
+  key = fragment.key else return outer
+  @scopes.get_or_insert((outer, key), Scope(@scopes.size + 1))
 }
 
 // An unchanged fragment is matched and placed as one piece, however many nodes it has.
@@ -47,7 +54,7 @@ fn Matcher.line_up(
   edit self,
   edit children: List<Mounted<Kind, Value>>,
   views: [View<Kind, Value>],
-  scope: [Text],
+  scope: Scope,
 ) {
   before = replace(edit children, views.map(view => Mounted { identity: view.identity }))
   targets = pairing.pair(before.map(child => child.identity), views.map(view => view.identity))
@@ -72,11 +79,11 @@ fn Matcher.keep(
   edit self,
   edit child: Mounted<Kind, Value>,
   view: View<Kind, Value>,
-  scope: [Text],
+  scope: Scope,
 ) {
   if child.needs_opening(view) {
     child.rank = none
-    inner_scope = child.inner_scope(scope)
+    inner_scope = @inner_scope(scope, child.identity)
     @line_up(edit child.children, view.children, inner_scope)
   } else {
     child.rank = @next_rank()
@@ -92,9 +99,9 @@ fn Mounted.fill_with_blanks(edit self, view: View<Kind, Value>) {
   }
 }
 
-fn Matcher.add_spares(edit self, take child: Mounted<Kind, Value>, scope: [Text]) {
+fn Matcher.add_spares(edit self, take child: Mounted<Kind, Value>, scope: Scope) {
   if child.is_fragment() {
-    inner_scope = child.inner_scope(scope)
+    inner_scope = @inner_scope(scope, child.identity)
     for inner in take child.children { @add_spares(inner, inner_scope) }
   } else {
     child.rank = @next_rank()
@@ -104,12 +111,12 @@ fn Matcher.add_spares(edit self, take child: Mounted<Kind, Value>, scope: [Text]
 }
 
 // Replaces each blank node with a spare, if one fits.
-fn Matcher.adopt_spares(edit self, edit children: [Mounted<Kind, Value>], scope: [Text]) {
+fn Matcher.adopt_spares(edit self, edit children: [Mounted<Kind, Value>], scope: Scope) {
   if @spares.is_empty() { return }
   for edit child in children {
     if child.rank is not none { continue }
     if child.is_fragment() {
-      inner_scope = child.inner_scope(scope)
+      inner_scope = @inner_scope(scope, child.identity)
       @adopt_spares(edit child.children, inner_scope)
     } else if @take_spare(child.spare_label(scope)) is some(spare) {
       child = spare

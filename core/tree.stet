@@ -32,8 +32,8 @@ pub fn update_children<Kind: Owned + Copy + Key, Value: Owned + Copy + Equal>(
   if lines_up(children, views) { return update_each(edit children, views, edit recorder) }
 
   var matcher = Matcher<Kind, Value> {}
-  matcher.line_up(edit children, views, [])
-  matcher.adopt_spares(edit children, [])
+  matcher.line_up(edit children, views, outermost)
+  matcher.adopt_spares(edit children, outermost)
   rank_count = matcher.rank_count
   matcher.destroy_spares(edit recorder)
   update_each(edit children, views, edit recorder)
