@@ -1,0 +1,48 @@
+// Times updates of large trees, and panics if one takes the wrong number of commands.
+import reconciler { Reconciler, View, fragment, node }
+
+type Kind = list | row
+type Screen = Reconciler<Kind, Int>
+
+fn row(id: Int) -> View<Kind, Int> { node(:row, [("id", id)], key: "{id}") }
+
+fn measure(edit screen: Screen, name: Str, view: View<Kind, Int>, expected: Int) {
+  start = Clock.monotonic()
+  count = screen.update(view).size
+  Console.print("{name.pad_end(24)} {count} commands in {Clock.monotonic() - start}")
+  if count != expected { panic("an update took the wrong number of commands") }
+}
+
+fn measure_wide(size: Size) {
+  var screen = Screen.new(), rows = List.filled_by(size, row)
+  measure(edit screen, "build", fragment(rows), 3 * size)
+  measure(edit screen, "change nothing", fragment(rows), 0)
+  rows.swap(1, size - 2)
+  measure(edit screen, "swap two", fragment(rows), 2)
+  rows.reverse()
+  measure(edit screen, "reverse", fragment(rows), size - 1)
+  kept = fragment(rows, key: "rows", version: 1)
+  measure(edit screen, "change fragment", fragment([kept]), 0)
+  measure(edit screen, "insert before skipped", fragment([row(-1), kept]), 3)
+  measure(edit screen, "remove all", fragment([]), size + 1)
+}
+
+fn measure_deep(depth: Size) {
+  var screen = Screen.new(), nodes = row(0), fragments = row(0)
+  for level in 1..=depth {
+    nodes = node(:list, children: [nodes])
+    fragments = fragment([row(level), fragments], key: "rest")
+  }
+
+  measure(edit screen, "build deep nodes", nodes, 2 * depth + 3)
+  measure(edit screen, "change nothing", nodes, 0)
+  measure(edit screen, "remove all", fragment([]), depth + 1)
+  measure(edit screen, "build deep fragments", fragments, 3 * depth + 3)
+  measure(edit screen, "push all a level down", fragment([row(-1), fragments], key: "rest"), 3)
+  measure(edit screen, "remove all", fragment([]), depth + 2)
+}
+
+fn main() {
+  measure_wide(100_000)
+  measure_deep(10_000)
+}
