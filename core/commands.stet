@@ -24,10 +24,15 @@ pub type Recorder<Kind: Owned, Value: Owned> {
   pub readonly commands: List<Command<Kind, Value>>,
   pub readonly created: Size,
 }
+  claim every pub method { @created >= old @created }
 
 pub fn Recorder.new() -> Recorder<Kind, Value> { Recorder { commands: [], created: 0 } }
 
 pub fn Recorder.create(edit self, take kind: Kind) -> LiveNode {
+  // The handle is above the root's and every earlier one, since `created` never falls.
+  claim old @created < Int(result.handle) <= @created
+  claim @commands.last() is some(:create(node, _)) and node == result.handle
+
   @created += 1
   handle = Handle(@created)
   @commands.push(:create(handle, kind))

@@ -100,8 +100,12 @@ fn Mounted.fill_with_blanks(edit self, view: View<Kind, Value>) {
 }
 
 fn Matcher.add_spares(edit self, take child: Mounted<Kind, Value>, scope: Scope) {
+  claim terminates
+
   if child.is_fragment() {
     inner_scope = @inner_scope(scope, child.identity)
+
+    // allow(deep-input): This goes only as deep as the views that the caller built.
     for inner in take child.children { @add_spares(inner, inner_scope) }
   } else {
     child.rank = @next_rank()
@@ -112,11 +116,15 @@ fn Matcher.add_spares(edit self, take child: Mounted<Kind, Value>, scope: Scope)
 
 // Replaces each blank node with a spare, if one fits.
 fn Matcher.adopt_spares(edit self, edit children: [Mounted<Kind, Value>], scope: Scope) {
+  claim terminates
+
   if @spares.is_empty() { return }
   for edit child in children {
     if child.rank is not none { continue }
     if child.is_fragment() {
       inner_scope = @inner_scope(scope, child.identity)
+
+      // allow(deep-input): This goes only as deep as the views that the caller built.
       @adopt_spares(edit child.children, inner_scope)
     } else if @take_spare(child.spare_label(scope)) is some(spare) {
       child = spare
@@ -128,7 +136,11 @@ fn Matcher.adopt_spares(edit self, edit children: [Mounted<Kind, Value>], scope:
 // Two lists may number their keys and versions alike, so a version from another fragment says
 // nothing about this one's view.
 fn Mounted.forget_versions(edit self) {
+  claim terminates
+
   @version = none
+
+  // allow(deep-input): This goes only as deep as the views that the caller built.
   for edit child in @children { child.forget_versions() }
 }
 

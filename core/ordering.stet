@@ -11,9 +11,30 @@ data Chain { last: Size? = none, nodes: Size = 0 }
 pub fn choose_staying(runs: [Run], rank_count: Size) -> List<Bool> {
   require runs.all(run => if run.rank is some(rank) { rank < rank_count } else { true })
 
+  // Runs that stay are already on the host, in the right order.
+  claim result.size == runs.size
+  claim every j in 0..runs.size {
+    if result[j] { runs[j].rank is not none }
+  }
+
+  claim every j in 0..runs.size {
+    every i in 0..j {
+      if result[i] and result[j] { rank_at(runs, i) < rank_at(runs, j) }
+    }
+  }
+
   var chains = List.filled(rank_count, Chain {})
   var previous = List<Size?>.filled(runs.size, none)
   for index, run in runs {
+    invariant chains.size == rank_count and previous.size == runs.size
+    invariant every cell, kept in chains {
+      if kept.last is some(i) { i < index and 0 <= rank_at(runs, i) <= cell }
+    }
+
+    invariant every j, link in previous {
+      if link is some(i) { i < j and 0 <= rank_at(runs, i) < rank_at(runs, j) }
+    }
+
     rank = run.rank else continue
     chain = best_below(chains, rank)
     previous[index] = chain.last
@@ -22,6 +43,23 @@ pub fn choose_staying(runs: [Run], rank_count: Size) -> List<Bool> {
 
   var stays = List.filled(runs.size, false), next = best_below(chains, rank_count).last
   while next is some(index) {
+    decreases if next is some(i) { i + 1 } else { 0 }
+    invariant stays.size == runs.size
+    invariant if next is some(i) { rank_at(runs, i) >= 0 }
+    invariant every j in 0..runs.size {
+      if stays[j] { rank_at(runs, j) >= 0 }
+    }
+
+    invariant every j in 0..runs.size {
+      if stays[j] and next is some(i) { i < j and rank_at(runs, i) < rank_at(runs, j) }
+    }
+
+    invariant every j in 0..runs.size {
+      every i in 0..j {
+        if stays[i] and stays[j] { rank_at(runs, i) < rank_at(runs, j) }
+      }
+    }
+
     stays[index] = true
     next = previous[index]
   }
@@ -32,8 +70,13 @@ pub fn choose_staying(runs: [Run], rank_count: Size) -> List<Bool> {
 // `chains` is a Fenwick tree, in which cell i has the best chain that ends at a rank from
 // i & (i + 1) to i. So this and `record` take logarithmic time.
 fn best_below(chains: [Chain], rank: Size) -> Chain {
+  claim result.last is none or any cell in 0..rank { chains.get(cell) == result }
+
   var best = Chain {}, end = rank
   while end > 0 {
+    invariant end <= rank
+    invariant best.last is none or any cell in 0..rank { chains.get(cell) == best }
+
     if chains[end - 1].nodes > best.nodes { best = chains[end - 1] }
     end &= end - 1
   }
@@ -42,9 +85,19 @@ fn best_below(chains: [Chain], rank: Size) -> Chain {
 }
 
 fn record(edit chains: [Chain], rank: Size, chain: Chain) {
+  claim every i, kept in chains { kept == (old chains)[i] or (i >= rank and kept == chain) }
+
   var cell: Int = rank
   while cell < chains.size {
+    invariant cell >= rank
+    invariant every i, kept in chains { kept == (old chains)[i] or (i >= rank and kept == chain) }
+
     if chain.nodes > chains[cell].nodes { chains[cell] = chain }
     cell |= cell + 1
   }
+}
+
+// This is -1 if there's no such run, or it has no rank.
+spec fn rank_at(runs: [Run], index: Int) -> Int {
+  if runs.get(index)?.rank is some(rank) { rank } else { -1 }
 }

@@ -9,14 +9,34 @@ pub fn diff<Value: Owned + Copy + Equal>(
   current: Map<Text, Value>,
   wanted: Map<Text, Value>,
 ) -> List<Change<Value>> {
+  // A property is changed exactly if it differs, and then to what's wanted.
+  claim every change in result { change.value == wanted.get(change.name) }
+  claim every change in result { change.value != current.get(change.name) }
+  claim every name: Text {
+    current.get(name) == wanted.get(name) or mentions(result, name)
+  }
+
   var changes = List<Change<Value>>()
   for name, _ in current {
+    invariant every other, _ in current {
+      _rest.has(other) or wanted.has(other) or mentions(changes, other)
+    }
+
     if not wanted.has(name) { changes.push(Change { name, value: none }) }
   }
 
   for name, value in wanted {
+    invariant every other, _ in current { wanted.has(other) or mentions(changes, other) }
+    invariant every other, _ in wanted {
+      _rest.has(other) or current.get(other) == wanted.get(other) or mentions(changes, other)
+    }
+
     if current.get(name) != value { changes.push(Change { name, value }) }
   }
 
   changes
+}
+
+spec fn mentions<Value: Owned>(changes: [Change<Value>], name: Text) -> Bool {
+  any change in changes { change.name == name }
 }

@@ -1,7 +1,7 @@
 // Keeps the tree that the host is showing, and brings it up to date one host parent at a time.
 part matching, placing
 
-import ./commands { Handle, LiveNode, Recorder }
+import ./commands { Command, Handle, LiveNode, Recorder }
 import ./ordering { Run }
 import ./pairing
 import ./props
@@ -51,6 +51,10 @@ fn update_each<Kind: Owned + Copy + Key, Value: Owned + Copy + Equal>(
 }
 
 fn Mounted.update(edit self, view: View<Kind, Value>, edit recorder: Recorder<Kind, Value>) {
+  claim if view.version is not none and view.version == old @version {
+    identical(self, old self) and identical(recorder, old recorder)
+  }
+
   if @is_unchanged(view) { return }
 
   @version = view.version
@@ -68,8 +72,26 @@ fn Mounted.update(edit self, view: View<Kind, Value>, edit recorder: Recorder<Ki
 }
 
 fn Mounted.destroy(take self, edit recorder: Recorder<Kind, Value>) {
-  for child in take @children { child.destroy(edit recorder) }
+  claim terminates
+  claim identical(recorder.commands[..], old recorder.commands + (old self).teardown())
+
+  for index, child in take @children {
+    invariant identical(
+      recorder.commands[..],
+      old recorder.commands + (old @children)[..index].flat_map(done => done.teardown()),
+    )
+
+    // allow(deep-input): This goes only as deep as the views that the caller built.
+    child.destroy(edit recorder)
+  }
+
   if take @node is some(node) { recorder.destroy(take node) }
+}
+
+// One `destroy` for each node of the subtree, with a node's coming after all of those below it.
+spec fn Mounted.teardown(self) -> [Command<Kind, Value>] {
+  below = @children.flat_map(child => child.teardown())
+  if @node is some(node) { below + [Command<Kind, Value>.destroy(node.handle)] } else { below }
 }
 
 fn Mounted.is_fragment(self) -> Bool { @identity.kind is none }
