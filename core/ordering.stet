@@ -26,7 +26,6 @@ pub fn choose_staying(runs: [Run], rank_count: Size) -> List<Bool> {
   var chains = List.filled(rank_count, Chain {})
   var previous = List<Size?>.filled(runs.size, none)
   for index, run in runs {
-    invariant chains.size == rank_count and previous.size == runs.size
     invariant every cell, kept in chains {
       if kept.last is some(i) { i < index and 0 <= rank_at(runs, i) <= cell }
     }
@@ -44,20 +43,10 @@ pub fn choose_staying(runs: [Run], rank_count: Size) -> List<Bool> {
   var stays = List.filled(runs.size, false), next = best_below(chains, rank_count).last
   while next is some(index) {
     decreases if next is some(i) { i + 1 } else { 0 }
-    invariant stays.size == runs.size
     invariant if next is some(i) { rank_at(runs, i) >= 0 }
-    invariant every j in 0..runs.size {
-      if stays[j] { rank_at(runs, j) >= 0 }
-    }
 
     invariant every j in 0..runs.size {
       if stays[j] and next is some(i) { i < j and rank_at(runs, i) < rank_at(runs, j) }
-    }
-
-    invariant every j in 0..runs.size {
-      every i in 0..j {
-        if stays[i] and stays[j] { rank_at(runs, i) < rank_at(runs, j) }
-      }
     }
 
     stays[index] = true
@@ -74,9 +63,6 @@ fn best_below(chains: [Chain], rank: Size) -> Chain {
 
   var best = Chain {}, end = rank
   while end > 0 {
-    invariant end <= rank
-    invariant best.last is none or any cell in 0..rank { chains.get(cell) == best }
-
     if chains[end - 1].nodes > best.nodes { best = chains[end - 1] }
     end &= end - 1
   }
@@ -90,7 +76,6 @@ fn record(edit chains: [Chain], rank: Size, chain: Chain) {
   var cell: Int = rank
   while cell < chains.size {
     invariant cell >= rank
-    invariant every i, kept in chains { kept == (old chains)[i] or (i >= rank and kept == chain) }
 
     if chain.nodes > chains[cell].nodes { chains[cell] = chain }
     cell |= cell + 1

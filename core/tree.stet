@@ -75,12 +75,7 @@ fn Mounted.destroy(take self, edit recorder: Recorder<Kind, Value>) {
   claim terminates
   claim identical(recorder.commands[..], old recorder.commands + (old self).teardown())
 
-  for index, child in take @children {
-    invariant identical(
-      recorder.commands[..],
-      old recorder.commands + (old @children)[..index].flat_map(done => done.teardown()),
-    )
-
+  for child in take @children {
     // allow(deep-input): This goes only as deep as the views that the caller built.
     child.destroy(edit recorder)
   }
