@@ -16,6 +16,19 @@ pub type Command<Kind: Owned, Value: Owned> =
   // Take the node out of its parent, and free it. It has no children by now.
   | destroy(node: Handle)
 
+Command<Kind: Owned + Shown, Value: Owned + Shown> is Shown {
+  fn text(self) -> Text {
+    match self {
+      :create(node, kind) => "create {node} as {kind}"
+      :set(node, name, some(value)) => "set {name} of {node} to {value}"
+      :set(node, name, none) => "remove {name} of {node}"
+      :place(node, parent, some(before)) => "place {node} in {parent} before {before}"
+      :place(node, parent, none) => "place {node} last in {parent}"
+      :destroy(node) => "destroy {node}"
+    }
+  }
+}
+
 // The right to command a host node. It can't be copied, only `create` makes one and `destroy` uses
 // it up, so code that could destroy a node twice, or set or move a destroyed one, doesn't compile.
 pub unique type LiveNode { pub readonly handle: Handle }
