@@ -12,3 +12,12 @@
 4. Children are destroyed before their parents.
 5. A subtree whose version hasn't changed isn't looked into, as long as it stays in its fragment.
 6. Only what differs is touched: no property is set to the value that it has, and no more nodes move than have to.
+
+## Other rules
+- A new node gets its properties and children before it's placed.
+- Among one parent's children, those that are gone are destroyed before any is created.
+- A node's removed properties come before its other changes. A new order of properties isn't a change.
+- If a view names a property twice, the last value counts.
+- Values are compared with `==`, so a NaN is set again each time, and a change from 0.0 to -0.0 isn't sent.
+- A view with no version is always compared, and its earlier version is forgotten.
+- Each reconciler numbers its handles from 1, so a host with several needs a table for each.
