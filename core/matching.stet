@@ -138,7 +138,11 @@ fn Matcher.adopt_spares(edit self, edit children: [Mounted<Kind, Value>], scope:
 fn Mounted.forget_versions(edit self) {
   claim terminates
 
+  // A node may be adopted at every level, and each would walk all that's below it again.
+  if @is_forgotten { return }
+
   @version = none
+  @is_forgotten = true
 
   // allow(deep-input): This goes only as deep as the views that the caller built.
   for edit child in @children { child.forget_versions() }

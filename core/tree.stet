@@ -11,6 +11,8 @@ import ./views { Identity, View }
 pub type Mounted<Kind: Owned + Copy + Key, Value: Owned + Copy + Equal> {
   identity: Identity<Kind>,
   version: Int? = none,
+  // Whether every version in it has been forgotten since it was last updated.
+  is_forgotten: Bool = false,
   // This is none for a fragment, and for a node that's still to be created.
   node: LiveNode? = none,
   props: Map<Text, Value> = Map(),
@@ -58,6 +60,7 @@ fn Mounted.update(edit self, view: View<Kind, Value>, edit recorder: Recorder<Ki
   if @is_unchanged(view) { return }
 
   @version = view.version
+  @is_forgotten = false
   if @identity.kind is some(kind) and @node is none { @node = recorder.create(kind) }
   if @node is some(node) {
     changes = props.diff(@props, view.props)

@@ -1,4 +1,4 @@
-// Times updates of large trees, and panics if one takes the wrong number of commands.
+// Times updates of large trees, and panics if one takes the wrong number of commands, or too long.
 import reconciler { Reconciler, View, fragment, node }
 
 type Kind = list | row
@@ -6,11 +6,17 @@ type Screen = Reconciler<Kind, Int>
 
 fn row(id: Int) -> View<Kind, Int> { node(:row, [("id", id)], key: "{id}") }
 
+// No update here needs a tenth of a second. One whose work grew with the square of the tree's size
+// would need several seconds.
+const time_limit = 2s
+
 fn measure(edit screen: Screen, name: Str, view: View<Kind, Int>, expected: Int) {
   start = Clock.monotonic()
   count = screen.update(view).size
-  Console.print("{name.pad_end(24)} {count} commands in {Clock.monotonic() - start}")
+  elapsed = Clock.monotonic() - start
+  Console.print("{name.pad_end(24)} {count} commands in {elapsed}")
   if count != expected { panic("an update took the wrong number of commands") }
+  if elapsed > time_limit { panic("an update took too long") }
 }
 
 fn measure_wide(size: Size) {
@@ -42,7 +48,27 @@ fn measure_deep(depth: Size) {
   measure(edit screen, "remove all", fragment([]), depth + 2)
 }
 
+// Keyed fragments and keyed nodes, one inside the other. Every view has a version.
+fn alternating(depth: Size, fragment_key: Text) -> View<Kind, Int> {
+  var view = row(0)
+  for _ in 0..depth {
+    inner = node(:list, children: [view], key: "list", version: 1)
+    view = fragment([inner], key: fragment_key, version: 1)
+  }
+
+  view
+}
+
+// When the fragments' keys change, the node at each level moves to another fragment.
+fn measure_alternating(depth: Size) {
+  var screen = Screen.new()
+  measure(edit screen, "build alternating", alternating(depth, "a"), 2 * depth + 3)
+  measure(edit screen, "change every fragment", alternating(depth, "b"), 0)
+  measure(edit screen, "change them back", alternating(depth, "a"), 0)
+}
+
 fn main() {
   measure_wide(100_000)
   measure_deep(10_000)
+  measure_alternating(20_000)
 }

@@ -57,6 +57,14 @@ test "nodes are placed past a skipped fragment that's empty" {
   expect screen.host.outline() == "box1(text3 text2)"
 }
 
+test "versions are forgotten again each time that a node moves to another fragment" {
+  var screen = Screen.new()
+  for size, list in ["users", "groups", "roles"] {
+    screen.show(fragment([node(:box, [], [card(size, 0)], "1", 0)], list))
+    expect screen.host.nodes[Handle(2)].props["size"] == size
+  }
+}
+
 test "a list that replaces another is shown, though their keys and versions are alike" {
   var screen = Screen.new()
   screen.show(fragment([node(:box, [], [card(1, 0)], "1", 0)], "users"))
