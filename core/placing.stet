@@ -9,7 +9,8 @@ fn place_children<Kind: Owned + Copy + Key, Value: Owned + Copy + Equal>(
   parent: Handle,
   edit recorder: Recorder<Kind, Value>,
 ) {
-  pieces = pieces_of(children)
+  var pieces = List<read Mounted<Kind, Value>>()
+  add_pieces(children, edit pieces)
   stays = ordering.choose_staying(
     pieces.map(piece => Run { rank: piece.rank, nodes: piece.width }),
     rank_count,
@@ -26,19 +27,19 @@ fn place_children<Kind: Owned + Copy + Key, Value: Owned + Copy + Equal>(
 }
 
 // Lists the things that stay or move as a whole: nodes, and skipped fragments that aren't empty.
-fn pieces_of<Kind: Owned + Copy + Key, Value: Owned + Copy + Equal>(
+fn add_pieces<Kind: Owned + Copy + Key, Value: Owned + Copy + Equal>(
   children: [Mounted<Kind, Value>],
-) -> List<read Mounted<Kind, Value>> {
-  var pieces = List<read Mounted<Kind, Value>>()
+  edit pieces: List<read Mounted<Kind, Value>>,
+) {
+  from children
+
   for child in children {
     if child.is_fragment() and child.rank is none {
-      pieces.append(pieces_of(child.children))
+      add_pieces(child.children, edit pieces)
     } else if child.width > 0 {
       pieces.push(child)
     }
   }
-
-  pieces
 }
 
 fn Mounted.place(self, parent: Handle, before: Handle?, edit recorder: Recorder<Kind, Value>) {

@@ -67,8 +67,33 @@ fn measure_alternating(depth: Size) {
   measure(edit screen, "change them back", alternating(depth, "a"), 0)
 }
 
+fn measure_wide_in_deep(size: Size, depth: Size) {
+  var screen = Screen.new(), view = fragment(List.filled_by(size, row))
+  for _ in 0..depth { view = fragment([view]) }
+  measure(edit screen, "build wide in deep", view, 3 * size)
+}
+
+// If matching or placing looked inside what's skipped, these would take as long as many builds.
+fn measure_skipping(size: Size) {
+  rows = List.filled_by(size, row)
+  skipped = fragment([fragment(rows, version: 1), node(:list, children: rows, version: 1)])
+  var screen = Screen.new()
+  measure(edit screen, "build what's skipped", fragment([skipped]), 6 * size + 2)
+  start = Clock.monotonic()
+  for id in 1..=5_000 {
+    view = fragment([row(-id), copy skipped])
+    _ = screen.update(view)
+    if not screen.update(view).is_empty() { panic("an update took the wrong number of commands") }
+    if Clock.monotonic() - start > time_limit { panic("skipping took too long") }
+  }
+
+  Console.print("10,000 updates that skip in {Clock.monotonic() - start}")
+}
+
 fn main() {
   measure_wide(100_000)
   measure_deep(10_000)
   measure_alternating(20_000)
+  measure_wide_in_deep(200_000, 30_000)
+  measure_skipping(100_000)
 }
