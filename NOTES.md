@@ -1,19 +1,18 @@
 # Notes
 
 ## Open questions
-- **Is a fragment a parent?** Taken as no, since it creates no node. So a keyed node keeps its handle when it moves between fragments under one host node. The cost: if one keyed fragment replaces another, and both hold a node of the same kind and key, the new fragment inherits that node.
-- **Is a repeated key a mistake?** Taken as no. Repeats are matched in order, so bad data can't stop a screen from updating.
-- **What does a version vouch for?** Taken as the view in its place. A view that moves to another fragment is compared in full, since two lists may number their keys and versions alike.
+None.
 
 ## Rules that must always hold
 1. After I run the commands, my host looks exactly as if I had built the tree afresh.
-2. A node keeps its handle as long as its parent, kind and key stay the same, and a handle never comes to mean another node.
+2. A node keeps its handle as long as its parent node, kind and key stay the same, and a handle never comes to mean another node. If it has no key, the keys of the fragments around it, up to that parent, have to stay the same too. If several nodes are alike in all that, they may trade handles, but none is destroyed while another is created.
 3. No node is destroyed twice, or used after it's destroyed, and none is left behind.
 4. Children are destroyed before their parents.
 5. A subtree whose version hasn't changed isn't looked into, as long as it stays in its fragment.
 6. Only what differs is touched: no property is set to the value that it has, and no more nodes move than have to.
 
 ## Other rules
+- If one keyed fragment replaces another, and both hold a node of the same kind and key, the new fragment inherits that node.
 - A new node gets its properties and children before it's placed.
 - Among one parent's children, those that are gone are destroyed before any is created.
 - A node's removed properties come before its other changes. A new order of properties isn't a change.

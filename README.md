@@ -47,7 +47,7 @@ The host has to run every command, in order.
 - **A keyed node** keeps its handle as long as its parent node, kind and key stay the same, even if it moves to another fragment.
 - **Unkeyed siblings** of one kind are matched in order, as are those with the same kind and key, and unkeyed fragments. Put one that comes and goes in a fragment that's always there, and it won't take a neighbor's node.
 - **A fragment's children** are matched within it first, so two lists under one parent can use the same keys.
-- **A keyed fragment** takes its unkeyed nodes along when it moves. If its key changes, they're made anew.
+- **An unkeyed node** can only be kept while the keys of the fragments around it, up to its parent node, stay the same. So a keyed fragment takes its unkeyed nodes along when it moves among its siblings, or through unkeyed fragments. They're made anew if its key changes, or if it moves into or out of another keyed fragment, as from "open" to "done". That keeps one row's editor from passing to another row. To keep a node through such a move, give it a key.
 
 ## Versions
 If a view has the same version as the one that it's matched with, it's skipped, with all that's in it. It can still be moved. So change the version whenever anything inside changes, or the host will be stale.

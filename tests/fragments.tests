@@ -37,6 +37,23 @@ test "a new row doesn't inherit a deleted row's unkeyed nodes" {
   expect screen.host.outline() == "box1(text4 text5)"
 }
 
+test "a keyed fragment takes its unkeyed nodes through fragments that have no keys" {
+  var screen = Screen.new()
+  row = fragment([text()], "row1")
+  screen.show(box([fragment([fragment([row]), fragment([])], "open")]))
+  expect screen.show(box([fragment([fragment([]), fragment([row])], "open")])).is_empty()
+  expect screen.show(box([fragment([row], "open")])).is_empty()
+}
+
+test "a fragment that moves to another keyed fragment only keeps its keyed nodes" {
+  var screen = Screen.new()
+  row = fragment([text(), text("title")], "row1")
+  screen.show(box([fragment([row], "open"), fragment([], "done")]))
+  expect screen.host.outline() == "box1(text2 text3)"
+  screen.show(box([fragment([], "open"), fragment([row], "done")]))
+  expect screen.host.outline() == "box1(text4 text3)"
+}
+
 test "an empty fragment holds a place, so that what fills it doesn't take a neighbor's node" {
   var screen = Screen.new()
   screen.show(box([fragment([]), text()]))
