@@ -4,11 +4,11 @@
 None.
 
 ## Rules that must always hold
-1. After I run the commands, my host looks exactly as if I had built the tree afresh.
+1. After I run the commands, my host looks exactly as if I had built the tree afresh, as long as I've kept README.md's rule on versions.
 2. A node keeps its handle as long as its parent node, kind and key stay the same, and a handle never comes to mean another node. If it has no key, the keys of the fragments around it, up to that parent, have to stay the same too. If several nodes are alike in all that, they may trade handles, but none is destroyed while another is created.
 3. No node is destroyed twice, or used after it's destroyed, and none is left behind.
 4. Children are destroyed before their parents.
-5. A subtree whose version hasn't changed isn't looked into, as long as it stays in its fragment.
+5. A subtree whose version hasn't changed isn't looked into, as long as it stays in its fragment. If it, or a node above it, moves to another, it's compared in full.
 6. Only what differs is touched: no property is set to the value that it has, and no more nodes move than have to.
 
 ## Other rules

@@ -46,13 +46,21 @@ The host has to run every command, in order.
 ## Which nodes are kept
 - **A keyed node** keeps its handle as long as its parent node, kind and key stay the same, even if it moves to another fragment.
 - **Unkeyed siblings** of one kind are matched in order, as are those with the same kind and key, and unkeyed fragments. Put one that comes and goes in a fragment that's always there, and it won't take a neighbor's node.
-- **A fragment's children** are matched within it first, so two lists under one parent can use the same keys.
+- **A fragment's children** are matched within it first, so two lists under one parent can use the same keys. If their items have versions, see below.
 - **An unkeyed node** can only be kept while the keys of the fragments around it, up to its parent node, stay the same. So a keyed fragment takes its unkeyed nodes along when it moves among its siblings, or through unkeyed fragments. They're made anew if its key changes, or if it moves into or out of another keyed fragment, as from "open" to "done". That keeps one row's editor from passing to another row. To keep a node through such a move, give it a key.
 
 ## Versions
-If a view has the same version as the one that it's matched with, it's skipped, with all that's in it. It can still be moved. So change the version whenever anything inside changes, or the host will be stale.
+If a view has the same version as the one that it's matched with, it's skipped, with all that's in it. It can still be moved.
 
-If each item counts its own versions, give the items distinct keys, as the demo does. Otherwise one could be matched with a neighbor that has reached the same number.
+A view's *path* is its kind and key, and those of every node and fragment above it. Positions aren't part of it, so two unkeyed fragments side by side have the same path. Versions are safe if you keep this rule, and otherwise the host may be stale:
+
+> If a view has the same path and version as any view in the previous update, it has the same content: its properties, and all the views inside it, with their keys and versions.
+
+There are two easy ways to keep it.
+- **Take versions from one counter** for the whole screen, and take a new one whenever anything inside changes. Keys then don't matter.
+- **Let each item count its own versions,** as the demo does, and see that its path means that item alone. So give it a key that no sibling has. Do the same for each node and fragment above it that could have a sibling of its kind. If another item takes over a key, don't let it start at the version that the last one ended on.
+
+For example, a list of users and a list of groups may both have an item with key "1" and version 0, but then the lists need keys too. Without them, when the users go, the groups take their place and the first group is skipped, still showing a user.
 
 Always hand over a view's real content, since it's needed if the view is new, or has moved to another parent or fragment. To save building it, keep the View and pass it again: copies share their children.
 

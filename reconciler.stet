@@ -18,9 +18,10 @@ pub const root: Handle = commands.root
 
 // Describes a host node. If `props` repeats a name, the last value counts.
 //
-// A version is a promise: if the view that this one is matched with had the same version, nothing
-// in it has changed, and it's skipped. Give versioned siblings keys, so that each is matched with
-// its own earlier self.
+// A version is a promise that lets the view be skipped: if any view in the previous update had the
+// same path and version, it had the same content. A path is the view's kind and key, and those of
+// every node and fragment above it. So if items count their own versions, give keys to them, and
+// to the lists that they're in.
 pub fn node<Kind: Owned, Value: Owned>(
   take kind: Kind,
   take props: List<(Text, Value)> = [],

@@ -1,6 +1,6 @@
 // Checks the rules in NOTES.md on random histories, by looking only at the host.
 import random
-import reconciler { Handle, root }
+import reconciler { Handle, View, root }
 import ./host { Commands, Host, Kind, Screen }
 import ./sketch { Sketch }
 
@@ -86,25 +86,52 @@ fn longest_common(a: [Handle], b: [Handle]) -> Int {
   best[a.size][b.size]
 }
 
+// A screen whose every update is checked, and another that's shown the same with no versions.
+type Watched { screen: Screen, unskipped: Screen, last: Frame }
+
+fn Watched.new() -> Watched {
+  Watched { screen: Screen.new(), unskipped: Screen.new(), last: Frame { host: Host.new() } }
+}
+
+fn Watched.show(edit self, sketch: Sketch, view: View<Kind, Int>) {
+  commands = @screen.show(view)
+  var frame = Frame { host: @screen.host }
+  expect_shown(frame.host, root, [sketch], edit frame.names)
+  expect_handles_kept(@last, frame)
+  expect_fewest_placed(@last.host, frame.host, commands)
+
+  // Skipping only saves time.
+  @unskipped.show(sketch.unversioned_view())
+  expect frame.host == @unskipped.host
+
+  @last = frame
+}
+
+fn Watched.clear(edit self) {
+  @screen.clear()
+  expect @screen.host.nodes.keys() == [root]
+}
+
 test "the rules hold through a random history" (seed: u64) {
   var rng = random.new(seed), clipboard = List<Sketch>(), versions = Map<Text, Int>()
-  var sketch = Sketch.draw(edit rng, 3)
-  var screen = Screen.new(), unskipped = Screen.new(), before = Frame { host: Host.new() }
+  var sketch = Sketch.draw(edit rng, 3), watched = Watched.new()
   for _ in 0..12 {
-    commands = screen.show(sketch.view(edit versions))
-    var after = Frame { host: screen.host }
-    expect_shown(screen.host, root, [sketch], edit after.names)
-    expect_handles_kept(before, after)
-    expect_fewest_placed(before.host, after.host, commands)
-
-    // Skipping only saves time.
-    unskipped.show(sketch.unversioned_view())
-    expect screen.host == unskipped.host
-
-    before = after
+    watched.show(sketch, sketch.view(edit versions))
     for _ in 0..rng.below(6) { sketch.change(edit rng, edit clipboard) }
   }
 
-  screen.clear()
-  expect screen.host.nodes.keys() == [root]
+  watched.clear()
+}
+
+test "the rules hold if each item counts its own versions" (seed: u64) {
+  var rng = random.new(seed), clipboard = List<Sketch>(), earlier = List<Sketch>()
+  var sketch = Sketch.draw(edit rng, 3), watched = Watched.new()
+  for _ in 0..12 {
+    sketch.count_revisions(earlier)
+    watched.show(sketch, sketch.counted_view())
+    earlier = [sketch]
+    for _ in 0..rng.below(6) { sketch.change(edit rng, edit clipboard) }
+  }
+
+  watched.clear()
 }

@@ -8,6 +8,8 @@ pub data Sketch {
   kind: Kind?,
   key: Text?,
   is_versioned: Bool,
+  // The item's own count of its changes. It's none until `count_revisions` starts it.
+  revision: Int? = none,
   props: Map<Text, Int>,
   children: List<Sketch>,
 }
@@ -36,6 +38,7 @@ fn draw_props(edit rng: Rng) -> Map<Text, Int> {
 
 // Makes one change somewhere in the tree. What's cut goes to the clipboard, to turn up elsewhere.
 pub fn Sketch.change(edit self, edit rng: Rng, edit clipboard: List<Sketch>) {
+  if edit @revision is some(count) { count += 1 }
   size = @children.size
   if size > 0 and rng.chance(0.6) {
     return @children[rng.below(size)].change(edit rng, edit clipboard)
@@ -60,6 +63,26 @@ pub fn Sketch.change(edit self, edit rng: Rng, edit clipboard: List<Sketch>) {
 pub fn Sketch.view(self, edit versions: Map<Text, Int>) -> View<Kind, Int> {
   version: Int? = if @is_versioned { versions.get_or_insert("{self}", versions.size) } else { none }
   @view_with(@children.map(child => child.view(edit versions)), version)
+}
+
+// Starts each new item's count at 0, so that many share a number. It then does the least that
+// README.md asks, and only raises a count if an earlier item with the same path had that version
+// and other content. `earlier` has this item's siblings in the last update, and their cousins
+// whose parents had the same path.
+pub fn Sketch.count_revisions(edit self, earlier: [Sketch]) {
+  rivals = earlier.filter(other => other.kind == @kind and other.key == @key)
+  inside = rivals.flat_map(rival => rival.children)
+  for edit child in @children { child.count_revisions(inside) }
+
+  @revision = @revision else 0
+  while rivals.any(rival => rival.is_versioned and rival.revision == @revision and rival != self) {
+    @revision = @revision.map(count => count + 1)
+  }
+}
+
+pub fn Sketch.counted_view(self) -> View<Kind, Int> {
+  version: Int? = if @is_versioned { @revision } else { none }
+  @view_with(@children.map(child => child.counted_view()), version)
 }
 
 pub fn Sketch.unversioned_view(self) -> View<Kind, Int> {

@@ -71,3 +71,35 @@ test "a list that replaces another is shown, though their keys and versions are 
   screen.show(fragment([node(:box, [], [card(2, 0)], "1", 0)], "groups"))
   expect screen.host.outline() == "box1(box2(text3 text4))"
 }
+
+// A list of one label, which has key "1" and version 0 whatever its size is.
+fn list_of_one(size: Int, key: Text?, kind: Kind? = none) -> View<Kind, Int> {
+  label: View<Kind, Int> = node(:text, [("size", size)], key: "1", version: 0)
+  if kind is some(given) {
+    node(given, children: [label], key: key)
+  } else {
+    fragment([label], key)
+  }
+}
+
+fn label_sizes(screen: Screen) -> List<Int> {
+  screen.host.nodes.filter_map((_, shown) => shown.props.get("size"))
+}
+
+test "lists whose items count alike are told apart by their own keys" {
+  kind: Kind? = each(none, :box)
+  var screen = Screen.new()
+  screen.show(box([list_of_one(1, "users", kind), list_of_one(2, "groups", kind)]))
+  screen.show(box([list_of_one(2, "groups", kind)]))
+  expect label_sizes(screen) == [2]
+}
+
+// README.md warns of this. The two labels have the same path and version, so the caller has
+// promised that they're the same.
+test "without those keys, one list's item is taken for the other's" {
+  kind: Kind? = each(none, :box)
+  var screen = Screen.new()
+  screen.show(box([list_of_one(1, none, kind), list_of_one(2, none, kind)]))
+  screen.show(box([list_of_one(2, none, kind)]))
+  expect label_sizes(screen) == [1]
+}
