@@ -48,6 +48,7 @@ pub unique type Reconciler<Kind: Owned + Copy + Key, Value: Owned + Copy + Equal
   recorder: Recorder<Kind, Value>,
   top: List<Mounted<Kind, Value>>,
 }
+  claim tree.are_built(@top)
 
 // Starts with nothing under `root`.
 pub fn Reconciler.new() -> Reconciler<Kind, Value> {

@@ -9,6 +9,9 @@ type Matcher<Kind: Owned + Copy + Key, Value: Owned + Copy + Equal> {
   scopes: Map<(Scope, Text), Scope> = Map(),
   rank_count: Size = 0,
 }
+  claim every label, queue in @spares {
+    every spare in queue.items() { spare.is_spare() and spare.identity == label.identity }
+  }
 
 // Stands for the keys of the fragments around a node, up to its host parent.
 type Scope = distinct Int
@@ -39,8 +42,13 @@ fn lines_up<Kind: Owned + Copy + Key, Value: Owned + Copy + Equal>(
   children: [Mounted<Kind, Value>],
   views: [View<Kind, Value>],
 ) -> Bool {
+  proved require are_built(children)
+  claim if result { are_ready(children, views) }
+
   if children.size != views.size { return false }
   for index, view in views {
+    invariant every i in 0..index { children[i].is_ready_for(views[i]) }
+
     child = children[index]
     if child.identity != view.identity { return false }
     if child.needs_opening(view) and not lines_up(child.children, view.children) { return false }
@@ -56,10 +64,22 @@ fn Matcher.line_up(
   views: [View<Kind, Value>],
   scope: Scope,
 ) {
+  proved require are_built(children)
+  claim are_matched(children, views)
+
   before = replace(edit children, views.map(view => Mounted { identity: view.identity }))
   targets = pairing.pair(before.map(child => child.identity), views.map(view => view.identity))
   var is_matched = List.filled(views.size, false)
   for index, child in take before {
+    invariant children.size == views.size and is_matched.size == views.size
+    invariant every j in 0..views.size {
+      if is_matched[j] {
+        children[j].is_matched_with(views[j])
+      } else {
+        children[j].is_empty_for(views[j])
+      }
+    }
+
     if targets[index] is some(target) {
       is_matched[target] = true
       children[target] = child
@@ -70,6 +90,15 @@ fn Matcher.line_up(
   }
 
   for index, view in views {
+    invariant children.size == views.size
+    invariant every j in 0..views.size {
+      if is_matched[j] or j < index {
+        children[j].is_matched_with(views[j])
+      } else {
+        children[j].is_empty_for(views[j])
+      }
+    }
+
     if not is_matched[index] { children[index].fill_with_blanks(view) }
   }
 }
@@ -81,6 +110,9 @@ fn Matcher.keep(
   view: View<Kind, Value>,
   scope: Scope,
 ) {
+  proved require child.is_built() and child.identity == view.identity
+  claim child.is_matched_with(view)
+
   if child.needs_opening(view) {
     child.rank = none
     inner_scope = @inner_scope(scope, child.identity)
@@ -91,8 +123,13 @@ fn Matcher.keep(
 }
 
 fn Mounted.fill_with_blanks(edit self, view: View<Kind, Value>) {
+  proved require @is_empty_for(view)
+  claim @is_matched_with(view)
+
   if not @is_fragment() { return }
-  for inner in view.children {
+  for index, inner in view.children {
+    invariant are_matched(@children, view.children[..index])
+
     var blank = Mounted<Kind, Value> { identity: inner.identity }
     blank.fill_with_blanks(inner)
     @children.push(blank)
@@ -100,6 +137,7 @@ fn Mounted.fill_with_blanks(edit self, view: View<Kind, Value>) {
 }
 
 fn Matcher.add_spares(edit self, take child: Mounted<Kind, Value>, scope: Scope) {
+  proved require child.is_built()
   claim terminates
 
   if child.is_fragment() {
@@ -115,17 +153,26 @@ fn Matcher.add_spares(edit self, take child: Mounted<Kind, Value>, scope: Scope)
 }
 
 // Replaces each blank node with a spare, if one fits.
-fn Matcher.adopt_spares(edit self, edit children: [Mounted<Kind, Value>], scope: Scope) {
+fn Matcher.adopt_spares(
+  edit self,
+  edit children: [Mounted<Kind, Value>],
+  views: ProofOnly<List<View<Kind, Value>>>,
+  scope: Scope,
+) {
+  proved require are_matched(children, views)
   claim terminates
+  claim are_matched(children, views)
 
   if @spares.is_empty() { return }
-  for edit child in children {
+  for index, edit child in children {
+    invariant are_matched(children, views)
+
     if child.rank is not none { continue }
     if child.is_fragment() {
       inner_scope = @inner_scope(scope, child.identity)
 
       // allow(deep-input): This goes only as deep as the views that the caller built.
-      @adopt_spares(edit child.children, inner_scope)
+      @adopt_spares(edit child.children, proof_only(views[index].children), inner_scope)
     } else if @take_spare(child.spare_label(scope)) is some(spare) {
       child = spare
       child.forget_versions()
@@ -136,7 +183,10 @@ fn Matcher.adopt_spares(edit self, edit children: [Mounted<Kind, Value>], scope:
 // Two lists may number their keys and versions alike, so a version from another fragment says
 // nothing about this one's view.
 fn Mounted.forget_versions(edit self) {
+  proved require @is_built()
   claim terminates
+  claim @is_built() and @is_forgotten
+  claim @identity == old @identity and @rank == old @rank and @handles() == (old self).handles()
 
   // A node may be adopted at every level, and each would walk all that's below it again.
   if @is_forgotten { return }

@@ -1,5 +1,5 @@
 // Keeps the tree that the host is showing, and brings it up to date one host parent at a time.
-part matching, placing
+part matching, placing, proofs/shape
 
 import ./commands { Command, Handle, LiveNode, Recorder }
 import ./ordering { Run }
@@ -31,11 +31,14 @@ pub fn update_children<Kind: Owned + Copy + Key, Value: Owned + Copy + Equal>(
   parent: Handle,
   edit recorder: Recorder<Kind, Value>,
 ) {
+  proved require are_built(children)
+  claim are_built(children)
+
   if lines_up(children, views) { return update_each(edit children, views, edit recorder) }
 
   var matcher = Matcher<Kind, Value> {}
   matcher.line_up(edit children, views, outermost)
-  matcher.adopt_spares(edit children, outermost)
+  matcher.adopt_spares(edit children, proof_only(views), outermost)
   rank_count = matcher.rank_count
   matcher.destroy_spares(edit recorder)
   update_each(edit children, views, edit recorder)
@@ -48,11 +51,20 @@ fn update_each<Kind: Owned + Copy + Key, Value: Owned + Copy + Equal>(
   edit recorder: Recorder<Kind, Value>,
 ) {
   require children.size == views.size
+  proved require are_ready(children, views)
+  claim are_built(children)
 
-  for index, view in views { children[index].update(view, edit recorder) }
+  for index, view in views {
+    invariant every i in 0..index { children[i].is_built() }
+    invariant every i in index..views.size { identical(children[i], (old children)[i]) }
+
+    children[index].update(view, edit recorder)
+  }
 }
 
 fn Mounted.update(edit self, view: View<Kind, Value>, edit recorder: Recorder<Kind, Value>) {
+  proved require @is_ready_for(view)
+  claim @is_built()
   claim if view.version is not none and view.version == old @version {
     identical(self, old self) and identical(recorder, old recorder)
   }
@@ -70,6 +82,7 @@ fn Mounted.update(edit self, view: View<Kind, Value>, edit recorder: Recorder<Ki
     @width = 1
   } else {
     update_each(edit @children, view.children, edit recorder)
+    proof widths_add_up(@children)
     @width = @children.sum(child => child.width)
   }
 }
