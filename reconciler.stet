@@ -5,8 +5,8 @@
 
 pub module
 
-import ./core/commands { Recorder }
-import ./core/tree { Mounted }
+import ./core/commands
+import ./core/tree { Tree }
 import ./core/views { Identity }
 
 pub type Handle = commands.Handle
@@ -45,26 +45,17 @@ pub fn fragment<Kind: Owned, Value: Owned>(
 
 // Remembers what one host is showing. It's unique because a copy would command the same nodes.
 pub unique type Reconciler<Kind: Owned + Copy + Key, Value: Owned + Copy + Equal> {
-  recorder: Recorder<Kind, Value>,
-  top: List<Mounted<Kind, Value>>,
+  tree: Tree<Kind, Value>,
 }
-  claim tree.are_built(@top)
 
 // Starts with nothing under `root`.
-pub fn Reconciler.new() -> Reconciler<Kind, Value> {
-  Reconciler { recorder: Recorder.new(), top: [] }
-}
+pub fn Reconciler.new() -> Reconciler<Kind, Value> { Reconciler { tree: Tree.new() } }
 
 // Returns the commands that make the host show `view` under `root`. The host has to run them all,
 // in order, before those of the next call.
 pub fn Reconciler.update(edit self, view: View<Kind, Value>) -> List<Command<Kind, Value>> {
-  @show([view])
+  @tree.show([view])
 }
 
 // Returns the commands that destroy every node. The reconciler can then be used again.
-pub fn Reconciler.clear(edit self) -> List<Command<Kind, Value>> { @show([]) }
-
-fn Reconciler.show(edit self, top: [View<Kind, Value>]) -> List<Command<Kind, Value>> {
-  tree.update_children(edit @top, top, root, edit @recorder)
-  @recorder.flush()
-}
+pub fn Reconciler.clear(edit self) -> List<Command<Kind, Value>> { @tree.show([]) }

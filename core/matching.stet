@@ -44,10 +44,14 @@ fn lines_up<Kind: Owned + Copy + Key, Value: Owned + Copy + Equal>(
 ) -> Bool {
   proved require are_built(children)
   claim if result { are_ready(children, views) }
+  claim if result and can_trust(children, views) { are_safe(children, views) }
 
   if children.size != views.size { return false }
   for index, view in views {
     invariant every i in 0..index { children[i].is_ready_for(views[i]) }
+    invariant if can_trust(children, views) {
+      every i in 0..index { children[i].is_safe_for(views[i]) }
+    }
 
     child = children[index]
     if child.identity != view.identity { return false }
@@ -66,6 +70,7 @@ fn Matcher.line_up(
 ) {
   proved require are_built(children)
   claim are_matched(children, views)
+  claim if can_trust(old children, views) { are_safe(children, views) }
 
   before = replace(edit children, views.map(view => Mounted { identity: view.identity }))
   targets = pairing.pair(before.map(child => child.identity), views.map(view => view.identity))
@@ -77,6 +82,12 @@ fn Matcher.line_up(
         children[j].is_matched_with(views[j])
       } else {
         children[j].is_empty_for(views[j])
+      }
+    }
+
+    invariant if can_trust(old children, views) {
+      every j in 0..views.size {
+        if is_matched[j] { children[j].is_safe_for(views[j]) }
       }
     }
 
@@ -99,6 +110,12 @@ fn Matcher.line_up(
       }
     }
 
+    invariant if can_trust(old children, views) {
+      every j in 0..views.size {
+        if is_matched[j] or j < index { children[j].is_safe_for(views[j]) }
+      }
+    }
+
     if not is_matched[index] { children[index].fill_with_blanks(view) }
   }
 }
@@ -112,6 +129,7 @@ fn Matcher.keep(
 ) {
   proved require child.is_built() and child.identity == view.identity
   claim child.is_matched_with(view)
+  claim if (old child).can_trust(view) { child.is_safe_for(view) }
 
   if child.needs_opening(view) {
     child.rank = none
@@ -124,11 +142,12 @@ fn Matcher.keep(
 
 fn Mounted.fill_with_blanks(edit self, view: View<Kind, Value>) {
   proved require @is_empty_for(view)
-  claim @is_matched_with(view)
+  claim @is_matched_with(view) and @is_safe_for(view)
 
   if not @is_fragment() { return }
   for index, inner in view.children {
     invariant are_matched(@children, view.children[..index])
+    invariant are_safe(@children, view.children[..index])
 
     var blank = Mounted<Kind, Value> { identity: inner.identity }
     blank.fill_with_blanks(inner)
@@ -162,10 +181,12 @@ fn Matcher.adopt_spares(
   proved require are_matched(children, views)
   claim terminates
   claim are_matched(children, views)
+  claim if are_safe(old children, views) { are_safe(children, views) }
 
   if @spares.is_empty() { return }
   for index, edit child in children {
     invariant are_matched(children, views)
+    invariant if are_safe(old children, views) { are_safe(children, views) }
 
     if child.rank is not none { continue }
     if child.is_fragment() {
@@ -176,6 +197,7 @@ fn Matcher.adopt_spares(
     } else if @take_spare(child.spare_label(scope)) is some(spare) {
       child = spare
       child.forget_versions()
+      proof forgotten_can_trust(child, views[index])
     }
   }
 }

@@ -1,14 +1,14 @@
 // Keeps the tree that the host is showing, and brings it up to date one host parent at a time.
-part matching, placing, proofs/shape
+part matching, placing, proofs/content, proofs/shape
 
-import ./commands { Command, Handle, LiveNode, Recorder }
+import ./commands { Command, Handle, LiveNode, Recorder, root }
 import ./ordering { Run }
 import ./pairing
 import ./props
-import ./views { Identity, View }
+import ./views { Identity, View, keeps_promises }
 
 // A node or a fragment, as the host has it.
-pub type Mounted<Kind: Owned + Copy + Key, Value: Owned + Copy + Equal> {
+type Mounted<Kind: Owned + Copy + Key, Value: Owned + Copy + Equal> {
   identity: Identity<Kind>,
   version: Int? = none,
   // Whether every version in it has been forgotten since it was last updated.
@@ -24,8 +24,36 @@ pub type Mounted<Kind: Owned + Copy + Key, Value: Owned + Copy + Equal> {
   rank: Size? = none,
 }
 
+// What's under `root`, and the commands that put it there.
+pub type Tree<Kind: Owned + Copy + Key, Value: Owned + Copy + Equal> {
+  recorder: Recorder<Kind, Value>,
+  top: List<Mounted<Kind, Value>>,
+}
+  claim are_built(@top)
+
+pub fn Tree.new() -> Tree<Kind, Value> { Tree { recorder: Recorder.new(), top: [] } }
+
+// Returns the commands that make the host show `views` under `root`.
+pub fn Tree.show(edit self, views: [View<Kind, Value>]) -> List<Command<Kind, Value>> {
+  claim every earlier: List<View<Kind, Value>> {
+    if (old self).remembers(earlier) and keeps_promises(earlier, views) { @remembers(views) }
+  }
+
+  prove every earlier: List<View<Kind, Value>> {
+    if @remembers(earlier) and keeps_promises(earlier, views) { can_trust(@top, views) }
+  } by {
+    promises_give_trust(@top, earlier, views)
+  }
+
+  update_children(edit @top, views, root, edit @recorder)
+  @recorder.flush()
+}
+
+// Whether this is the tree that `views` describe.
+pub spec fn Tree.remembers(self, views: [View<Kind, Value>]) -> Bool { all_mirror(@top, views) }
+
 // Makes the children of the host node `parent` match `views`.
-pub fn update_children<Kind: Owned + Copy + Key, Value: Owned + Copy + Equal>(
+fn update_children<Kind: Owned + Copy + Key, Value: Owned + Copy + Equal>(
   edit children: List<Mounted<Kind, Value>>,
   views: [View<Kind, Value>],
   parent: Handle,
@@ -33,6 +61,7 @@ pub fn update_children<Kind: Owned + Copy + Key, Value: Owned + Copy + Equal>(
 ) {
   proved require are_built(children)
   claim are_built(children)
+  claim if can_trust(old children, views) { all_mirror(children, views) }
 
   if lines_up(children, views) { return update_each(edit children, views, edit recorder) }
 
@@ -53,9 +82,14 @@ fn update_each<Kind: Owned + Copy + Key, Value: Owned + Copy + Equal>(
   require children.size == views.size
   proved require are_ready(children, views)
   claim are_built(children)
+  claim if are_safe(old children, views) { all_mirror(children, views) }
 
   for index, view in views {
     invariant every i in 0..index { children[i].is_built() }
+    invariant if are_safe(old children, views) {
+      every i in 0..index { children[i].mirrors(views[i]) }
+    }
+
     invariant every i in index..views.size { identical(children[i], (old children)[i]) }
 
     children[index].update(view, edit recorder)
@@ -65,6 +99,7 @@ fn update_each<Kind: Owned + Copy + Key, Value: Owned + Copy + Equal>(
 fn Mounted.update(edit self, view: View<Kind, Value>, edit recorder: Recorder<Kind, Value>) {
   proved require @is_ready_for(view)
   claim @is_built()
+  claim if (old self).is_safe_for(view) { @mirrors(view) }
   claim if view.version is not none and view.version == old @version {
     identical(self, old self) and identical(recorder, old recorder)
   }

@@ -19,3 +19,41 @@ pub fn describe<Kind: Owned, Value: Owned>(
 ) -> View<Kind, Value> {
   View { identity, version, props: Map.of_pairs(props), children: Frozen.of(children) }
 }
+
+// The caller's rule: a view with the same path and version as one in `earlier` is the same as it.
+pub spec fn keeps_promises<Kind: Owned + Equal, Value: Owned + Equal>(
+  earlier: [View<Kind, Value>],
+  views: [View<Kind, Value>],
+) -> Bool {
+  every before in earlier {
+    every view in views {
+      before.identity != view.identity or view.keeps_promise(before)
+    }
+  }
+}
+
+pub spec fn View.keeps_promise<Kind: Owned + Equal, Value: Owned + Equal>(
+  self,
+  before: View<Kind, Value>,
+) -> Bool {
+  if @version is some(version) and before.version == version {
+    @is_same_as(before)
+  } else {
+    every earlier in before.children {
+      every inner in @children {
+        earlier.identity != inner.identity or inner.keeps_promise(earlier)
+      }
+    }
+  }
+}
+
+pub spec fn View.is_same_as<Kind: Owned + Equal, Value: Owned + Equal>(
+  self,
+  other: View<Kind, Value>,
+) -> Bool {
+  @identity == other.identity
+    and @version == other.version
+    and @props == other.props
+    and @children.size == other.children.size
+    and every i, child in @children { child.is_same_as(other.children[i]) }
+}

@@ -64,7 +64,7 @@ spec fn Mounted.is_matched_with(self, view: View<Kind, Value>) -> Bool {
     }
 }
 
-pub spec fn are_built<Kind: Owned + Copy + Key, Value: Owned + Copy + Equal>(
+spec fn are_built<Kind: Owned + Copy + Key, Value: Owned + Copy + Equal>(
   children: [Mounted<Kind, Value>],
 ) -> Bool {
   every child in children { child.is_built() }
@@ -96,7 +96,7 @@ spec fn Mounted.is_empty_for(self, view: View<Kind, Value>) -> Bool {
     and @children.is_empty()
 }
 
-pub spec fn handles_of<Kind: Owned + Copy + Key, Value: Owned + Copy + Equal>(
+spec fn handles_of<Kind: Owned + Copy + Key, Value: Owned + Copy + Equal>(
   children: [Mounted<Kind, Value>],
 ) -> [Handle] {
   children.flat_map(child => child.handles())
