@@ -1,4 +1,5 @@
 // The commands that a host runs, and the only code that writes them.
+import ./model { Host }
 
 // Names a host node. Handles count up from 1, and are never used again.
 pub type Handle = distinct Int
@@ -32,35 +33,54 @@ Command<Kind: Owned + Shown, Value: Owned + Shown> is Shown {
 // The right to command a host node. It can't be copied, only `create` makes one and `destroy` uses
 // it up, so code that could destroy a node twice, or set or move a destroyed one, doesn't compile.
 pub unique type LiveNode { pub readonly handle: Handle }
+  claim @handle != root
 
-pub type Recorder<Kind: Owned, Value: Owned> {
+pub type Recorder<Kind: Owned + Equal, Value: Owned + Equal> {
   pub readonly commands: List<Command<Kind, Value>>,
   pub readonly created: Size,
+  // The host once it has run the commands that were handed over, and once it has run these too.
+  pub readonly flushed: ProofOnly<Host<Kind, Value>>,
+  pub readonly host: ProofOnly<Host<Kind, Value>>,
 }
+  claim identical(@host, @flushed.run_all(@commands))
+  claim @host.nodes.size == @created + 1
   claim every pub method { @created >= old @created }
 
-pub fn Recorder.new() -> Recorder<Kind, Value> { Recorder { commands: [], created: 0 } }
+pub fn Recorder.new() -> Recorder<Kind, Value> {
+  spec empty = Host<Kind, Value>.empty()
+  Recorder { commands: [], created: 0, flushed: proof_only(empty), host: proof_only(empty) }
+}
 
 pub fn Recorder.create(edit self, take kind: Kind) -> LiveNode {
   // The handle is above the root's and every earlier one, since `created` never falls.
   claim old @created < Int(result.handle) <= @created
   claim @commands.last() is some(:create(node, _)) and node == result.handle
 
-  @created += 1
-  handle = Handle(@created)
-  @commands.push(:create(handle, kind))
+  handle = Handle(@created + 1)
+  @record(:create(handle, kind))
   LiveNode { handle }
 }
 
 pub fn Recorder.set(edit self, node: LiveNode, take name: Text, take value: Value?) {
-  @commands.push(:set(node.handle, name, value))
+  @record(:set(node.handle, name, value))
 }
 
 pub fn Recorder.place(edit self, node: LiveNode, parent: Handle, before: Handle?) {
-  @commands.push(:place(node.handle, parent, before))
+  @record(:place(node.handle, parent, before))
 }
 
-pub fn Recorder.destroy(edit self, take node: LiveNode) { @commands.push(:destroy(node.handle)) }
+pub fn Recorder.destroy(edit self, take node: LiveNode) { @record(:destroy(node.handle)) }
+
+inline fn Recorder.record(edit self, take command: Command<Kind, Value>) {
+  proved require if command is :create(node, _) { Int(node) == @created + 1 } else { true }
+
+  if command is :create(_, _) { @created += 1 }
+  @host = proof_only(@host.run(command))
+  @commands.push(command)
+}
 
 // Hands over the commands that were recorded since the last call.
-pub fn Recorder.flush(edit self) -> List<Command<Kind, Value>> { replace(edit @commands, []) }
+pub fn Recorder.flush(edit self) -> List<Command<Kind, Value>> {
+  @flushed = proof_only(@host)
+  replace(edit @commands, [])
+}
