@@ -44,3 +44,89 @@ pub proof fn inserting(nodes: [Handle], node: Handle, before: Handle?) {
     inserted(nodes, node, before).has(other) == (nodes.has(other) or other == node)
   }
 }
+
+// Every node of `part` is in `whole`, and in the same order.
+pub spec fn is_subsequence(part: [Handle], whole: [Handle]) -> Bool {
+  every j in 0..part.size {
+    whole.has(part[j]) and every i in 0..j { position(whole, part[i]) < position(whole, part[j]) }
+  }
+}
+
+pub spec fn all_precede(first: [Handle], second: [Handle], whole: [Handle]) -> Bool {
+  every a in first {
+    every b in second { position(whole, a) < position(whole, b) }
+  }
+}
+
+pub proof fn joining(first: [Handle], second: [Handle], whole: [Handle]) {
+  require is_subsequence(first, whole) and is_subsequence(second, whole)
+  require all_precede(first, second, whole)
+  claim is_subsequence(first + second, whole)
+}
+
+pub proof fn removing_keeps_order(nodes: [Handle], node: Handle, part: [Handle]) {
+  require is_distinct(nodes) and is_subsequence(part, nodes) and not part.has(node)
+  claim is_subsequence(part, removed(nodes, node))
+
+  at = position(nodes, node)
+  removing(nodes, node)
+  prove every other in part {
+    was = position(nodes, other)
+    position(removed(nodes, node), other) == if 0 <= at < was { was - 1 } else { was }
+  } by {
+    before = position(nodes, other)
+    prove removed(nodes, node)[if 0 <= at < before { before - 1 } else { before }] == other
+  }
+}
+
+// A node that goes just before the first of `rest` comes after all of `done`.
+pub proof fn inserting_keeps_order(nodes: [Handle], done: [Handle], node: Handle, rest: [Handle]) {
+  require is_distinct(nodes) and not nodes.has(node) and is_subsequence(done + rest, nodes)
+  claim is_subsequence(done + [node] + rest, inserted(nodes, node, rest.first()))
+
+  after = inserted(nodes, node, rest.first())
+  at = if rest.first() is some(next) { position(nodes, next) } else { nodes.size }
+  inserting(nodes, node, rest.first())
+  prove rest.is_empty() or (done + rest)[done.size] == rest[0]
+  prove after == nodes[..at] + [node] + nodes[at..]
+  prove after[at] == node
+  prove position(after, node) == at
+  prove every i, other in done { (done + rest)[i] == other and position(nodes, other) < at }
+  prove every i, other in rest {
+    (done + rest)[done.size + i] == other and position(nodes, other) >= at
+  }
+
+  prove every other in done { position(after, other) == position(nodes, other) } by {
+    prove after[position(nodes, other)] == other
+  }
+
+  prove every other in rest { position(after, other) == position(nodes, other) + 1 } by {
+    prove after[position(nodes, other) + 1] == other
+  }
+}
+
+pub proof fn same_nodes_in_order(part: [Handle], whole: [Handle]) {
+  require is_distinct(whole) and is_subsequence(part, whole)
+  require every node in whole { part.has(node) }
+  claim part == whole
+
+  prove every i in 0..part.size { position(whole, part[i]) >= i }
+  prove every i in 0..whole.size { i < part.size and part[i] == whole[i] } by {
+    j = position(part, whole[i])
+    prove position(whole, part[j]) == i
+    prove j <= i
+  }
+
+  prove part.is_empty() or position(whole, part[part.size - 1]) >= part.size - 1
+}
+
+pub proof fn parts_are_apart(first: [Handle], middle: [Handle], last: [Handle]) {
+  require is_distinct(first + middle + last)
+  claim is_distinct(middle)
+  claim every node in middle { not first.has(node) and not last.has(node) }
+
+  all = first + middle + last
+  prove every i, node in first { all[i] == node }
+  prove every i, node in middle { all[first.size + i] == node }
+  prove every i, node in last { all[first.size + middle.size + i] == node }
+}

@@ -1,7 +1,7 @@
 // A host, for claims to speak of. It's the table of commands in README.md, and is as strict as a
 // host can be: it breaks at any command that a real one couldn't run, and at a needless `set`.
 import ./commands { Command, Handle, root }
-import ./lists { inserted, is_distinct, removed }
+import ./lists { inserted, is_distinct, is_subsequence, removed }
 
 pub spec data HostNode<Kind: Owned + Equal, Value: Owned + Equal> {
   is_live: Bool = false,
@@ -126,4 +126,164 @@ pub proof fn stays_sound<Kind: Owned + Equal, Value: Owned + Equal>(
   if command is :destroy(node) {
     lists.removing(host.node(host.node(node).parent else root).children, node)
   }
+}
+
+pub spec fn Host.place_all(
+  self,
+  nodes: [Handle],
+  parent: Handle,
+  before: Handle?,
+) -> Host<Kind, Value> {
+  last = nodes.last() else return self
+  @place_all(nodes[..nodes.size - 1], parent, before).run(:place(last, parent, before))
+}
+
+pub proof fn placing_in_turn<Kind: Owned + Equal, Value: Owned + Equal>(
+  host: Host<Kind, Value>,
+  first: [Handle],
+  second: [Handle],
+  parent: Handle,
+  before: Handle?,
+) {
+  claim identical(
+    host.place_all(first + second, parent, before),
+    host.place_all(first, parent, before).place_all(second, parent, before),
+  )
+
+  if not second.is_empty() {
+    placing_in_turn(host, first, second[..second.size - 1], parent, before)
+    prove (first + second)[..first.size + second.size - 1] == first + second[..second.size - 1]
+  }
+}
+
+// `nodes` has all of the parent's children, and its other nodes have no parent yet.
+pub spec fn Host.can_arrange(self, parent: Handle, nodes: [Handle]) -> Bool {
+  @is_sound()
+    and @node(parent).is_live
+    and is_distinct(nodes)
+    and (every child in @node(parent).children { nodes.has(child) })
+    and every node in nodes {
+      @can_command(node)
+        and node != parent
+        and (@node(node).parent is none or @node(parent).children.has(node))
+    }
+}
+
+// It's like `start`, except that some of `nodes` have been placed in the parent.
+pub spec fn Host.rearranges(
+  self,
+  start: Host<Kind, Value>,
+  parent: Handle,
+  nodes: [Handle],
+) -> Bool {
+  @is_sound() and @nodes.size == start.nodes.size and every handle: Handle {
+    now = @node(handle)
+    was = start.node(handle)
+    now.is_live == was.is_live
+      and now.kind == was.kind
+      and identical(now.props, was.props)
+      and (handle == parent or now.children == was.children)
+      and (now.parent == was.parent
+        or (was.parent is none and now.parent == parent and nodes.has(handle)))
+  }
+}
+
+// Placing some nodes before the first of `rest` puts them between `done` and `rest`.
+pub proof fn placing<Kind: Owned + Equal, Value: Owned + Equal>(
+  start: Host<Kind, Value>,
+  host: Host<Kind, Value>,
+  parent: Handle,
+  nodes: [Handle],
+  done: [Handle],
+  moving: [Handle],
+  rest: [Handle],
+) {
+  require start.can_arrange(parent, nodes) and host.rearranges(start, parent, nodes)
+  require is_distinct(moving)
+    and every node in moving { nodes.has(node) and not (done + rest).has(node) }
+  require is_subsequence(done + rest, host.node(parent).children)
+  decreases moving.size
+  claim host.place_all(moving, parent, rest.first()).rearranges(start, parent, nodes)
+  claim is_subsequence(
+    done + moving + rest,
+    host.place_all(moving, parent, rest.first()).node(parent).children,
+  )
+
+  if moving.last() is some(node) {
+    earlier = moving[..moving.size - 1]
+    placing(start, host, parent, nodes, done, earlier, rest)
+    prove done + moving + rest == done + earlier + [node] + rest
+    prove not earlier.has(node)
+    placing_one(
+      start,
+      host.place_all(earlier, parent, rest.first()),
+      parent,
+      nodes,
+      done + earlier,
+      node,
+      rest,
+    )
+  }
+}
+
+proof fn placing_one<Kind: Owned + Equal, Value: Owned + Equal>(
+  start: Host<Kind, Value>,
+  host: Host<Kind, Value>,
+  parent: Handle,
+  nodes: [Handle],
+  done: [Handle],
+  node: Handle,
+  rest: [Handle],
+) {
+  require start.can_arrange(parent, nodes) and host.rearranges(start, parent, nodes)
+  require nodes.has(node) and not (done + rest).has(node)
+  require is_subsequence(done + rest, host.node(parent).children)
+  claim host.run(:place(node, parent, rest.first())).rearranges(start, parent, nodes)
+  claim is_subsequence(
+    done + [node] + rest,
+    host.run(:place(node, parent, rest.first())).node(parent).children,
+  )
+
+  command = Command<Kind, Value>.place(node, parent, rest.first())
+  siblings = host.node(parent).children
+  knows_its_children(start, parent)
+  knows_its_children(host, parent)
+  prove rest.is_empty() or (done + rest)[done.size] == rest[0]
+  prove host.can_run(command)
+  stays_sound(host, command)
+  unfold host.run(command)
+  prove host.run(command).node(parent).children
+    == inserted(removed(siblings, node), node, rest.first())
+  lists.removing(siblings, node)
+  lists.removing_keeps_order(siblings, node, done + rest)
+  lists.inserting_keeps_order(removed(siblings, node), done, node, rest)
+}
+
+pub proof fn all_placed<Kind: Owned + Equal, Value: Owned + Equal>(
+  start: Host<Kind, Value>,
+  host: Host<Kind, Value>,
+  parent: Handle,
+  nodes: [Handle],
+) {
+  require start.can_arrange(parent, nodes) and host.rearranges(start, parent, nodes)
+  require is_subsequence(nodes, host.node(parent).children)
+  claim host.node(parent).children == nodes
+
+  knows_its_children(start, parent)
+  knows_its_children(host, parent)
+  lists.same_nodes_in_order(nodes, host.node(parent).children)
+}
+
+pub proof fn knows_its_children<Kind: Owned + Equal, Value: Owned + Equal>(
+  host: Host<Kind, Value>,
+  parent: Handle,
+) {
+  require host.is_sound()
+  claim not host.is_broken and is_distinct(host.node(parent).children)
+  claim every child: Handle {
+    host.node(parent).children.has(child)
+      == (host.node(child).is_live and host.node(child).parent == parent)
+  }
+
+  unfold host.is_sound()
 }
