@@ -71,12 +71,19 @@ fn Matcher.line_up(
   proved require are_built(children)
   claim are_matched(children, views)
   claim if can_trust(old children, views) { are_safe(children, views) }
+  claim every item: Item<Kind, Value> {
+    tally(children, item) + @tally(item) == tally(old children, item) + (old self).tally(item)
+  }
 
   before = replace(edit children, views.map(view => Mounted { identity: view.identity }))
   targets = pairing.pair(before.map(child => child.identity), views.map(view => view.identity))
   var is_matched = List.filled(views.size, false)
   for index, child in take before {
     invariant children.size == views.size and is_matched.size == views.size
+    invariant every j in 0..views.size {
+      is_matched[j] == any i in 0..index { targets[i] == j }
+    }
+
     invariant every j in 0..views.size {
       if is_matched[j] {
         children[j].is_matched_with(views[j])
@@ -91,10 +98,20 @@ fn Matcher.line_up(
       }
     }
 
+    invariant every item: Item<Kind, Value> {
+      tally(children, item) + @tally(item)
+        == tally((old children)[..index], item) + (old self).tally(item)
+    }
+
+    spec earlier = children
+    proof tally_of_prefix(old children, index)
     if targets[index] is some(target) {
+      prove not is_matched[target] and children[target].is_empty_for(views[target])
+      prove every item: Item<Kind, Value> { children[target].tally(item) == 0 }
       is_matched[target] = true
       children[target] = child
       @keep(edit children[target], views[target], scope)
+      proof tally_after_replacing(earlier, children, target)
     } else {
       @add_spares(child, scope)
     }
@@ -116,6 +133,10 @@ fn Matcher.line_up(
       }
     }
 
+    invariant every item: Item<Kind, Value> {
+      tally(children, item) + @tally(item) == tally(old children, item) + (old self).tally(item)
+    }
+
     if not is_matched[index] { children[index].fill_with_blanks(view) }
   }
 }
@@ -130,6 +151,9 @@ fn Matcher.keep(
   proved require child.is_built() and child.identity == view.identity
   claim child.is_matched_with(view)
   claim if (old child).can_trust(view) { child.is_safe_for(view) }
+  claim every item: Item<Kind, Value> {
+    child.tally(item) + @tally(item) == (old child).tally(item) + (old self).tally(item)
+  }
 
   if child.needs_opening(view) {
     child.rank = none
@@ -143,11 +167,13 @@ fn Matcher.keep(
 fn Mounted.fill_with_blanks(edit self, view: View<Kind, Value>) {
   proved require @is_empty_for(view)
   claim @is_matched_with(view) and @is_safe_for(view)
+  claim every item: Item<Kind, Value> { @tally(item) == 0 }
 
   if not @is_fragment() { return }
   for index, inner in view.children {
     invariant are_matched(@children, view.children[..index])
     invariant are_safe(@children, view.children[..index])
+    invariant every item: Item<Kind, Value> { tally(@children, item) == 0 }
 
     var blank = Mounted<Kind, Value> { identity: inner.identity }
     blank.fill_with_blanks(inner)
@@ -158,6 +184,7 @@ fn Mounted.fill_with_blanks(edit self, view: View<Kind, Value>) {
 fn Matcher.add_spares(edit self, take child: Mounted<Kind, Value>, scope: Scope) {
   proved require child.is_built()
   claim terminates
+  claim every item: Item<Kind, Value> { @tally(item) == (old self).tally(item) + child.tally(item) }
 
   if child.is_fragment() {
     inner_scope = @inner_scope(scope, child.identity)
@@ -182,11 +209,17 @@ fn Matcher.adopt_spares(
   claim terminates
   claim are_matched(children, views)
   claim if are_safe(old children, views) { are_safe(children, views) }
+  claim every item: Item<Kind, Value> {
+    tally(children, item) + @tally(item) == tally(old children, item) + (old self).tally(item)
+  }
 
   if @spares.is_empty() { return }
   for index, edit child in children {
     invariant are_matched(children, views)
     invariant if are_safe(old children, views) { are_safe(children, views) }
+    invariant every item: Item<Kind, Value> {
+      tally(children, item) + @tally(item) == tally(old children, item) + (old self).tally(item)
+    }
 
     if child.rank is not none { continue }
     if child.is_fragment() {
@@ -209,6 +242,7 @@ fn Mounted.forget_versions(edit self) {
   claim terminates
   claim @is_built() and @is_forgotten
   claim @identity == old @identity and @rank == old @rank and @handles() == (old self).handles()
+  claim every item: Item<Kind, Value> { @tally(item) == (old self).tally(item) }
 
   // A node may be adopted at every level, and each would walk all that's below it again.
   if @is_forgotten { return }
@@ -221,6 +255,11 @@ fn Mounted.forget_versions(edit self) {
 }
 
 fn Matcher.take_spare(edit self, label: SpareLabel<Kind>) -> Mounted<Kind, Value>? {
+  claim every item: Item<Kind, Value> {
+    (old self).tally(item)
+      == @tally(item) + if result is some(spare) { spare.tally(item) } else { 0 }
+  }
+
   edit queue = try @spares.get(label)
   queue.pop_front()
 }

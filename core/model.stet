@@ -287,3 +287,61 @@ pub proof fn knows_its_children<Kind: Owned + Equal, Value: Owned + Equal>(
 
   unfold host.is_sound()
 }
+
+// One thing that may be true of a live node.
+pub spec data Fact<Kind: Owned + Equal, Value: Owned + Equal> {
+  node: Handle,
+  detail: Detail<Kind, Value>,
+}
+
+pub spec type Detail<Kind: Owned + Equal, Value: Owned + Equal> =
+  | is_live
+  | has_kind(Kind?)
+  | has_prop(Text, Value?)
+  | has_children(List<Handle>)
+
+pub spec fn HostNode.has(self, detail: Detail<Kind, Value>) -> Bool {
+  @is_live and match detail {
+    :is_live => true
+    :has_kind(kind) => @kind == kind
+    :has_prop(name, value) => @props.get(name) == value
+    :has_children(children) => @children == children
+  }
+}
+
+// This is 1 if the fact is true, and otherwise 0.
+pub spec fn Host.count(self, fact: Fact<Kind, Value>) -> Int {
+  if @node(fact.node).has(fact.detail) { 1 } else { 0 }
+}
+
+// The same, but it leaves out the parent whose children are being updated.
+pub spec fn Host.count_apart(self, parent: Handle, fact: Fact<Kind, Value>) -> Int {
+  if fact.node == parent { 0 } else { @count(fact) }
+}
+
+// They're alike, apart from their parents and children.
+pub spec fn HostNode.is_like(self, other: HostNode<Kind, Value>) -> Bool {
+  @is_live == other.is_live
+    and @kind == other.kind
+    and every name: Text { @props.get(name) == other.props.get(name) }
+}
+
+// If all that's true of `known` is true of the host's node, they're alike.
+pub proof fn facts_decide<Kind: Owned + Equal, Value: Owned + Equal>(
+  host: Host<Kind, Value>,
+  handle: Handle,
+  known: HostNode<Kind, Value>,
+) {
+  require known.is_live
+  require every fact: Fact<Kind, Value> {
+    if fact.node == handle and known.has(fact.detail) { host.count(fact) == 1 }
+  }
+
+  claim host.node(handle).is_like(known) and host.node(handle).children == known.children
+
+  prove host.count(Fact { node: handle, detail: :has_kind(known.kind) }) == 1
+  prove host.count(Fact { node: handle, detail: :has_children(known.children) }) == 1
+  prove every name: Text { host.node(handle).props.get(name) == known.props.get(name) } by {
+    prove host.count(Fact { node: handle, detail: :has_prop(name, known.props.get(name)) }) == 1
+  }
+}

@@ -1,9 +1,9 @@
 // Keeps the tree that the host is showing, and brings it up to date one host parent at a time.
-part matching, placing, proofs/content, proofs/order, proofs/shape
+part matching, placing, proofs/content, proofs/ledger, proofs/order, proofs/shape
 
 import ./commands { Command, Handle, LiveNode, Recorder, root }
 import ./lists { all_precede, is_subsequence }
-import ./model { Host }
+import ./model { Detail, Fact, Host, HostNode }
 import ./ordering { Run }
 import ./pairing
 import ./props
