@@ -130,3 +130,29 @@ pub proof fn parts_are_apart(first: [Handle], middle: [Handle], last: [Handle]) 
   prove every i, node in middle { all[first.size + i] == node }
   prove every i, node in last { all[first.size + middle.size + i] == node }
 }
+
+pub proof fn parts_are_in_order(first: [Handle], middle: [Handle], last: [Handle]) {
+  spec all = first + middle + last
+
+  require is_distinct(all)
+
+  claim is_subsequence(middle, all) and all_precede(middle, last, all)
+
+  prove every i, node in middle {
+    all[first.size + i] == node and position(all, node) == first.size + i
+  }
+
+  prove every i, node in last {
+    all[first.size + middle.size + i] == node
+      and position(all, node) == first.size + middle.size + i
+  }
+}
+
+pub proof fn subsequence_has_the_same_order(part: [Handle], whole: [Handle]) {
+  require is_subsequence(part, whole)
+  claim every a in part {
+    every b in part {
+      (position(part, a) < position(part, b)) == (position(whole, a) < position(whole, b))
+    }
+  }
+}

@@ -8,7 +8,13 @@ type Matcher<Kind: Owned + Copy + Key, Value: Owned + Copy + Equal> {
   spares: Map<SpareLabel<Kind>, Deque<Mounted<Kind, Value>>> = Map(),
   scopes: Map<(Scope, Text), Scope> = Map(),
   rank_count: Size = 0,
+  // The nodes of the piece that has each rank.
+  runs: ProofOnly<List<List<Handle>>> = proof_only([]),
 }
+  claim @runs.size == @rank_count
+  claim every _, queue in @spares {
+    every spare in queue.items() { are_recorded(spare.ranked(), @runs) }
+  }
   claim every label, queue in @spares {
     every spare in queue.items() { spare.is_spare() and spare.identity == label.identity }
   }
@@ -71,6 +77,7 @@ fn Matcher.line_up(
   proved require are_built(children)
   claim are_matched(children, views)
   claim if can_trust(old children, views) { are_safe(children, views) }
+  claim @has_ranked(old self, handles_of(old children)) and are_recorded(ranked_of(children), @runs)
   claim every item: Item<Kind, Value> {
     tally(children, item) + @tally(item) == tally(old children, item) + (old self).tally(item)
   }
@@ -102,6 +109,9 @@ fn Matcher.line_up(
       tally(children, item) + @tally(item)
         == tally((old children)[..index], item) + (old self).tally(item)
     }
+
+    invariant @has_ranked(old self, handles_of((old children)[..index]))
+    invariant every j in 0..views.size { are_recorded(children[j].ranked(), @runs) }
 
     spec earlier = children
     proof tally_of_prefix(old children, index)
@@ -137,6 +147,8 @@ fn Matcher.line_up(
       tally(children, item) + @tally(item) == tally(old children, item) + (old self).tally(item)
     }
 
+    invariant every j in 0..views.size { are_recorded(children[j].ranked(), @runs) }
+
     if not is_matched[index] { children[index].fill_with_blanks(view) }
   }
 }
@@ -151,6 +163,7 @@ fn Matcher.keep(
   proved require child.is_built() and child.identity == view.identity
   claim child.is_matched_with(view)
   claim if (old child).can_trust(view) { child.is_safe_for(view) }
+  claim @has_ranked(old self, (old child).handles()) and are_recorded(child.ranked(), @runs)
   claim every item: Item<Kind, Value> {
     child.tally(item) + @tally(item) == (old child).tally(item) + (old self).tally(item)
   }
@@ -160,19 +173,20 @@ fn Matcher.keep(
     inner_scope = @inner_scope(scope, child.identity)
     @line_up(edit child.children, view.children, inner_scope)
   } else {
-    child.rank = @next_rank()
+    child.rank = @next_rank(proof_only(child.handles()))
   }
 }
 
 fn Mounted.fill_with_blanks(edit self, view: View<Kind, Value>) {
   proved require @is_empty_for(view)
-  claim @is_matched_with(view) and @is_safe_for(view)
+  claim @is_matched_with(view) and @is_safe_for(view) and @ranked().is_empty()
   claim every item: Item<Kind, Value> { @tally(item) == 0 }
 
   if not @is_fragment() { return }
   for index, inner in view.children {
     invariant are_matched(@children, view.children[..index])
     invariant are_safe(@children, view.children[..index])
+    invariant ranked_of(@children).is_empty()
     invariant every item: Item<Kind, Value> { tally(@children, item) == 0 }
 
     var blank = Mounted<Kind, Value> { identity: inner.identity }
@@ -184,6 +198,7 @@ fn Mounted.fill_with_blanks(edit self, view: View<Kind, Value>) {
 fn Matcher.add_spares(edit self, take child: Mounted<Kind, Value>, scope: Scope) {
   proved require child.is_built()
   claim terminates
+  claim @has_ranked(old self, child.handles())
   claim every item: Item<Kind, Value> { @tally(item) == (old self).tally(item) + child.tally(item) }
 
   if child.is_fragment() {
@@ -192,7 +207,7 @@ fn Matcher.add_spares(edit self, take child: Mounted<Kind, Value>, scope: Scope)
     // allow(deep-input): This goes only as deep as the views that the caller built.
     for inner in take child.children { @add_spares(inner, inner_scope) }
   } else {
-    child.rank = @next_rank()
+    child.rank = @next_rank(proof_only(child.handles()))
     label = child.spare_label(scope)
     @spares.get_or_insert(label, Deque()).push_back(child)
   }
@@ -209,6 +224,8 @@ fn Matcher.adopt_spares(
   claim terminates
   claim are_matched(children, views)
   claim if are_safe(old children, views) { are_safe(children, views) }
+  claim @runs == old @runs
+  claim if are_recorded(ranked_of(old children), @runs) { are_recorded(ranked_of(children), @runs) }
   claim every item: Item<Kind, Value> {
     tally(children, item) + @tally(item) == tally(old children, item) + (old self).tally(item)
   }
@@ -217,6 +234,11 @@ fn Matcher.adopt_spares(
   for index, edit child in children {
     invariant are_matched(children, views)
     invariant if are_safe(old children, views) { are_safe(children, views) }
+    invariant @runs == old @runs
+    invariant if are_recorded(ranked_of(old children), @runs) {
+      every j in 0..children.size { are_recorded(children[j].ranked(), @runs) }
+    }
+
     invariant every item: Item<Kind, Value> {
       tally(children, item) + @tally(item) == tally(old children, item) + (old self).tally(item)
     }
@@ -270,7 +292,8 @@ fn Matcher.destroy_spares(take self, edit recorder: Recorder<Kind, Value>) {
   }
 }
 
-fn Matcher.next_rank(edit self) -> Size {
+fn Matcher.next_rank(edit self, nodes: ProofOnly<List<Handle>>) -> Size {
+  @runs = proof_only(@runs + [nodes])
   @rank_count += 1
   @rank_count - 1
 }

@@ -1,8 +1,8 @@
 // Keeps the tree that the host is showing, and brings it up to date one host parent at a time.
-part matching, placing, proofs/content, proofs/ledger, proofs/order, proofs/shape
+part matching, placing, proofs/content, proofs/ledger, proofs/order, proofs/ranks, proofs/shape
 
 import ./commands { Command, Handle, LiveNode, Recorder, root }
-import ./lists { all_precede, is_subsequence }
+import ./lists { all_precede, is_distinct, is_subsequence }
 import ./model { Detail, Fact, Host, HostNode }
 import ./ordering { Run }
 import ./pairing
@@ -84,12 +84,17 @@ fn update_each<Kind: Owned + Copy + Key, Value: Owned + Copy + Equal>(
   require children.size == views.size
   proved require are_ready(children, views)
   claim are_built(children)
+  claim if are_matched(old children, views) { ranked_of(children) == ranked_of(old children) }
   claim if are_safe(old children, views) { all_mirror(children, views) }
 
   for index, view in views {
     invariant every i in 0..index { children[i].is_built() }
     invariant if are_safe(old children, views) {
       every i in 0..index { children[i].mirrors(views[i]) }
+    }
+
+    invariant if are_matched(old children, views) {
+      ranked_of(children[..index]) == ranked_of((old children)[..index])
     }
 
     invariant every i in index..views.size { identical(children[i], (old children)[i]) }
@@ -101,6 +106,7 @@ fn update_each<Kind: Owned + Copy + Key, Value: Owned + Copy + Equal>(
 fn Mounted.update(edit self, view: View<Kind, Value>, edit recorder: Recorder<Kind, Value>) {
   proved require @is_ready_for(view)
   claim @is_built()
+  claim if (old self).is_matched_with(view) { @ranked() == (old self).ranked() }
   claim if (old self).is_safe_for(view) { @mirrors(view) }
   claim if view.version is not none and view.version == old @version {
     identical(self, old self) and identical(recorder, old recorder)
