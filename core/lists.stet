@@ -156,3 +156,45 @@ pub proof fn subsequence_has_the_same_order(part: [Handle], whole: [Handle]) {
     }
   }
 }
+
+pub proof fn the_rest_are_in_order(nodes: [Handle], node: Handle) {
+  require is_distinct(nodes)
+  claim is_subsequence(removed(nodes, node), nodes)
+
+  at = position(nodes, node)
+  prove every i, other in removed(nodes, node) {
+    position(nodes, other) == if 0 <= at <= i { i + 1 } else { i }
+  } by {
+    prove other == nodes[if 0 <= at <= i { i + 1 } else { i }]
+  }
+}
+
+pub proof fn subsequences_chain(part: [Handle], middle: [Handle], whole: [Handle]) {
+  require is_subsequence(part, middle) and is_subsequence(middle, whole)
+  claim is_subsequence(part, whole)
+
+  subsequence_has_the_same_order(middle, whole)
+}
+
+pub proof fn single_nodes_are_distinct(nodes: [Handle]) {
+  claim is_distinct(nodes) == every node: Handle { nodes.count_of(node) <= 1 }
+
+  if is_distinct(nodes) {
+    prove every node: Handle { nodes.count_of(node) <= 1 } by {
+      at = position(nodes, node)
+      if at >= 0 {
+        prove nodes == nodes[..at] + [node] + nodes[at + 1..]
+        parts_are_apart(nodes[..at], [node], nodes[at + 1..])
+        prove nodes[..at].count_of(node) == 0 and nodes[at + 1..].count_of(node) == 0
+      }
+    }
+  } else if every node: Handle { nodes.count_of(node) <= 1 } {
+    prove every j in 0..nodes.size {
+      every i in 0..j { nodes[i] != nodes[j] }
+    } by {
+      prove nodes[..j].count_of(nodes[i]) >= 1 and nodes[j..].count_of(nodes[j]) >= 1
+      prove nodes.count_of(nodes[j])
+        == nodes[..j].count_of(nodes[j]) + nodes[j..].count_of(nodes[j])
+    }
+  }
+}

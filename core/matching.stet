@@ -287,8 +287,28 @@ fn Matcher.take_spare(edit self, label: SpareLabel<Kind>) -> Mounted<Kind, Value
 }
 
 fn Matcher.destroy_spares(take self, edit recorder: Recorder<Kind, Value>) {
+  claim identical(recorder.commands[..], old recorder.commands + teardown_of(@spare_list()))
+
+  proof spares_add_up(self)
+  spec entries = @spares.entry_list()
+  spec var done = 0
   for _, edit queue in @spares {
-    while queue.pop_front() is some(spare) { spare.destroy(edit recorder) }
+    invariant 0 <= done <= entries.size and _rest.entry_list().size == entries.size - done
+    invariant every i in done..entries.size { identical(@spares.entry_list()[i], entries[i]) }
+    invariant identical(
+      recorder.commands[..],
+      old recorder.commands + entries[..done].flat_map(entry => teardown_of(entry.value.items())),
+    )
+
+    prove identical(queue, entries[done].value)
+    spec wanted = recorder.commands + teardown_of(queue.items())
+    while queue.pop_front() is some(spare) {
+      invariant identical(wanted, recorder.commands + teardown_of(queue.items()))
+
+      spare.destroy(edit recorder)
+    }
+
+    spec done += 1
   }
 }
 

@@ -345,3 +345,58 @@ pub proof fn facts_decide<Kind: Owned + Equal, Value: Owned + Equal>(
     prove host.count(Fact { node: handle, detail: :has_prop(name, known.props.get(name)) }) == 1
   }
 }
+
+pub proof fn running_in_turn<Kind: Owned + Equal, Value: Owned + Equal>(
+  host: Host<Kind, Value>,
+  first: [Command<Kind, Value>],
+  second: [Command<Kind, Value>],
+) {
+  claim identical(host.run_all(first + second), host.run_all(first).run_all(second))
+
+  if not second.is_empty() {
+    running_in_turn(host, first, second[..second.size - 1])
+    prove identical(
+      (first + second)[..first.size + second.size - 1],
+      first + second[..second.size - 1],
+    )
+  }
+}
+
+// It's still sound, and none of the nodes that `earlier` had has another parent.
+pub spec fn Host.follows(self, earlier: Host<Kind, Value>) -> Bool {
+  @is_sound() and @nodes.size >= earlier.nodes.size and every handle: Handle {
+    not earlier.knows(handle) or @node(handle).parent == earlier.node(handle).parent
+  }
+}
+
+// Only the node and its parent's list of children change.
+pub proof fn destroying<Kind: Owned + Equal, Value: Owned + Equal>(
+  host: Host<Kind, Value>,
+  parent: Handle,
+  node: Handle,
+) {
+  spec after = host.run(:destroy(node))
+  spec siblings = host.node(parent).children
+
+  require host.is_sound() and host.node(parent).is_live and siblings.has(node)
+  require node != root and node != parent and host.node(node).children.is_empty()
+
+  claim after.follows(host)
+    and after.node(parent).is_like(host.node(parent))
+    and not after.node(node).is_live
+  claim every other: Handle {
+    other == node or other == parent or identical(after.node(other), host.node(other))
+  }
+
+  claim is_subsequence(after.node(parent).children, siblings)
+  claim every other: Handle {
+    after.node(parent).children.has(other) == (siblings.has(other) and other != node)
+  }
+
+  knows_its_children(host, parent)
+  stays_sound(host, :destroy(node))
+  unfold host.run(:destroy(node))
+  prove after.node(parent).children == removed(siblings, node)
+  lists.removing(siblings, node)
+  lists.the_rest_are_in_order(siblings, node)
+}

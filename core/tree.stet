@@ -1,5 +1,12 @@
 // Keeps the tree that the host is showing, and brings it up to date one host parent at a time.
-part matching, placing, proofs/content, proofs/ledger, proofs/order, proofs/ranks, proofs/shape
+part matching
+part placing
+part proofs/content
+part proofs/ledger
+part proofs/order
+part proofs/ranks
+part proofs/shape
+part proofs/teardown
 
 import ./commands { Command, Handle, LiveNode, Recorder, root }
 import ./lists { all_precede, is_distinct, is_subsequence }
