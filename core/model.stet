@@ -400,3 +400,51 @@ pub proof fn destroying<Kind: Owned + Equal, Value: Owned + Equal>(
   lists.removing(siblings, node)
   lists.the_rest_are_in_order(siblings, node)
 }
+
+// It's like `earlier`, except that the node may have been created, or had properties set.
+pub spec fn Host.only_prepares(self, earlier: Host<Kind, Value>, node: Handle) -> Bool {
+  @follows(earlier)
+    and @node(node).is_live
+    and @node(node).parent == earlier.node(node).parent
+    and @node(node).children == earlier.node(node).children
+    and every other: Handle {
+      other == node or identical(@node(other), earlier.node(other))
+    }
+}
+
+pub proof fn creating<Kind: Owned + Equal, Value: Owned + Equal>(
+  host: Host<Kind, Value>,
+  node: Handle,
+  kind: Kind,
+) {
+  spec after = host.run(:create(node, kind))
+
+  require host.is_sound() and Int(node) == host.nodes.size
+
+  claim after.only_prepares(host, node)
+    and after.node(node).kind == kind
+    and after.node(node).props.is_empty()
+
+  stays_sound(host, :create(node, kind))
+  unfold host.run(:create(node, kind))
+}
+
+pub proof fn setting<Kind: Owned + Equal, Value: Owned + Equal>(
+  host: Host<Kind, Value>,
+  node: Handle,
+  name: Text,
+  value: Value?,
+) {
+  spec after = host.run(:set(node, name, value))
+
+  require host.is_sound() and host.can_command(node) and host.node(node).props.get(name) != value
+
+  claim after.only_prepares(host, node) and after.node(node).kind == host.node(node).kind
+  claim every other: Text {
+    after.node(node).props.get(other)
+      == if other == name { value } else { host.node(node).props.get(other) }
+  }
+
+  stays_sound(host, :set(node, name, value))
+  unfold host.run(:set(node, name, value))
+}

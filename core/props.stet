@@ -16,11 +16,18 @@ pub fn diff<Value: Owned + Copy + Equal>(
     current.get(name) == wanted.get(name) or mentions(result, name)
   }
 
+  // No property is changed twice.
+  claim every j in 0..result.size {
+    every i in 0..j { result[i].name != result[j].name }
+  }
+
   var changes = List<Change<Value>>()
   for name, _ in current {
     invariant every other, _ in current {
       _rest.has(other) or wanted.has(other) or mentions(changes, other)
     }
+
+    invariant every change in changes { not _rest.has(change.name) }
 
     if not wanted.has(name) { changes.push(Change { name, value: none }) }
   }
@@ -30,6 +37,8 @@ pub fn diff<Value: Owned + Copy + Equal>(
     invariant every other, _ in wanted {
       _rest.has(other) or current.get(other) == wanted.get(other) or mentions(changes, other)
     }
+
+    invariant every change in changes { not _rest.has(change.name) }
 
     if current.get(name) != value { changes.push(Change { name, value }) }
   }

@@ -6,7 +6,7 @@ part proofs/ledger
 part proofs/order
 part proofs/ranks
 part proofs/shape
-part proofs/teardown
+part proofs/teardown, proofs/updating
 
 import ./commands { Command, Handle, LiveNode, Recorder, root }
 import ./lists { all_precede, is_distinct, is_subsequence }
@@ -38,7 +38,7 @@ pub type Tree<Kind: Owned + Copy + Key, Value: Owned + Copy + Equal> {
   recorder: Recorder<Kind, Value>,
   top: List<Mounted<Kind, Value>>,
 }
-  claim are_built(@top)
+  claim are_built(@top) and are_shown(@top, @recorder.host, root)
 
 pub fn Tree.new() -> Tree<Kind, Value> { Tree { recorder: Recorder.new(), top: [] } }
 
@@ -68,19 +68,47 @@ fn update_children<Kind: Owned + Copy + Key, Value: Owned + Copy + Equal>(
   parent: Handle,
   edit recorder: Recorder<Kind, Value>,
 ) {
-  proved require are_built(children)
-  claim are_built(children)
+  spec start = old recorder.host
+
+  proved require are_built(children) and are_shown(children, recorder.host, parent)
+  claim are_built(children) and are_replaced(old children, children, start, recorder.host, parent)
   claim if can_trust(old children, views) { all_mirror(children, views) }
 
-  if lines_up(children, views) { return update_each(edit children, views, edit recorder) }
+  if lines_up(children, views) {
+    update_each(edit children, views, edit recorder)
+    proof parent_is_untouched(old children, children, start, recorder.host, parent)
+    return
+  }
 
   var matcher = Matcher<Kind, Value> {}
   matcher.line_up(edit children, views, outermost)
   matcher.adopt_spares(edit children, proof_only(views), outermost)
   rank_count = matcher.rank_count
+  spec kept = children
+  spec spares = matcher.spare_list()
+  spec runs = matcher.runs
+  proof spares_add_up(matcher)
+  proof destroying_the_spares(old children, kept, spares, start, parent)
+  proof model.running_in_turn(recorder.flushed, recorder.commands, teardown_of(spares))
+
   matcher.destroy_spares(edit recorder)
+  spec cleared = recorder.host
   update_each(edit children, views, edit recorder)
+  spec updated = recorder.host
+  proof ready_to_place(kept, children, runs, start, cleared, updated, parent)
+
   place_children(children, rank_count, parent, edit recorder)
+  proof after_placing(
+    old children,
+    kept,
+    spares,
+    children,
+    start,
+    cleared,
+    updated,
+    recorder.host,
+    parent,
+  )
 }
 
 fn update_each<Kind: Owned + Copy + Key, Value: Owned + Copy + Equal>(
@@ -88,31 +116,50 @@ fn update_each<Kind: Owned + Copy + Key, Value: Owned + Copy + Equal>(
   views: [View<Kind, Value>],
   edit recorder: Recorder<Kind, Value>,
 ) {
+  spec was = old children
+  spec start = old recorder.host
+
   require children.size == views.size
-  proved require are_ready(children, views)
-  claim are_built(children)
-  claim if are_matched(old children, views) { ranked_of(children) == ranked_of(old children) }
-  claim if are_safe(old children, views) { all_mirror(children, views) }
+  proved require are_ready(children, views) and can_update(children, recorder.host)
+  claim are_built(children) and are_updated(was, children, start, recorder.host)
+  claim if are_built(was) { handles_of(children) == handles_of(was) }
+  claim if are_matched(was, views) { ranked_of(children) == ranked_of(was) }
+  claim if are_safe(was, views) { all_mirror(children, views) }
 
   for index, view in views {
+    invariant every i in index..views.size { identical(children[i], was[i]) }
     invariant every i in 0..index { children[i].is_built() }
-    invariant if are_safe(old children, views) {
+    invariant are_updated(was[..index], children[..index], start, recorder.host)
+    invariant if are_built(was) { handles_of(children[..index]) == handles_of(was[..index]) }
+    invariant if are_matched(was, views) { ranked_of(children[..index]) == ranked_of(was[..index]) }
+    invariant if are_safe(was, views) {
       every i in 0..index { children[i].mirrors(views[i]) }
     }
 
-    invariant if are_matched(old children, views) {
-      ranked_of(children[..index]) == ranked_of((old children)[..index])
-    }
-
-    invariant every i in index..views.size { identical(children[i], (old children)[i]) }
-
+    spec done = children[..index]
+    spec middle = recorder.host
+    proof next_can_be_updated(was, index, done, start, middle)
     children[index].update(view, edit recorder)
+    proof updating_in_turn(
+      was[..index],
+      done,
+      was[index],
+      children[index],
+      start,
+      middle,
+      recorder.host,
+    )
+    prove identical(children[..index + 1], done + [children[index]])
+    prove identical(was[..index + 1], was[..index] + [was[index]])
   }
 }
 
 fn Mounted.update(edit self, view: View<Kind, Value>, edit recorder: Recorder<Kind, Value>) {
-  proved require @is_ready_for(view)
-  claim @is_built()
+  spec start = old recorder.host
+
+  proved require @is_ready_for(view) and can_update([self], recorder.host)
+  claim @is_built() and are_updated([old self], [self], start, recorder.host)
+  claim if (old self).is_built() { @handles() == (old self).handles() }
   claim if (old self).is_matched_with(view) { @ranked() == (old self).ranked() }
   claim if (old self).is_safe_for(view) { @mirrors(view) }
   claim if view.version is not none and view.version == old @version {
@@ -121,19 +168,63 @@ fn Mounted.update(edit self, view: View<Kind, Value>, edit recorder: Recorder<Ki
 
   if @is_unchanged(view) { return }
 
+  proof one_child(self)
+  proof if @node is some(node) { node_is_backed(self, start, node.handle) }
   @version = view.version
   @is_forgotten = false
-  if @identity.kind is some(kind) and @node is none { @node = recorder.create(kind) }
+  if @identity.kind is some(kind) and @node is none {
+    proof model.creating(start, Handle(recorder.created + 1), kind)
+    @node = recorder.create(kind)
+  }
+
   if @node is some(node) {
-    changes = props.diff(@props, view.props)
-    if not changes.is_empty() { @props = view.props }
-    for change in take changes { recorder.set(node, change.name, change.value) }
+    update_props(edit @props, view.props, node, edit recorder)
+    spec prepared = recorder.host
+    proof entering_a_node(old self, node.handle, start, prepared)
     update_children(edit @children, view.children, node.handle, edit recorder)
     @width = 1
+    proof leaving_a_node(old self, self, node.handle, start, prepared, recorder.host)
   } else {
     update_each(edit @children, view.children, edit recorder)
     proof widths_add_up(@children)
     @width = @children.sum(child => child.width)
+    proof one_child(self)
+  }
+}
+
+fn update_props<Kind: Owned + Copy + Key, Value: Owned + Copy + Equal>(
+  edit current: Map<Text, Value>,
+  wanted: Map<Text, Value>,
+  node: LiveNode,
+  edit recorder: Recorder<Kind, Value>,
+) {
+  spec start = old recorder.host
+
+  proved require recorder.host.is_sound() and recorder.host.node(node.handle).is_live
+  proved require every name: Text {
+    recorder.host.node(node.handle).props.get(name) == current.get(name)
+  }
+
+  claim current == wanted and recorder.host.only_prepares(start, node.handle)
+  claim recorder.host.node(node.handle).kind == start.node(node.handle).kind
+  claim every name: Text {
+    recorder.host.node(node.handle).props.get(name) == current.get(name)
+  }
+
+  changes = props.diff(current, wanted)
+  if not changes.is_empty() { current = wanted }
+  spec all = changes
+  for index, change in take changes {
+    invariant recorder.host.only_prepares(start, node.handle)
+    invariant recorder.host.node(node.handle).kind == start.node(node.handle).kind
+    invariant every name: Text {
+      is_set = any i in 0..index { all[i].name == name }
+      recorder.host.node(node.handle).props.get(name)
+        == if is_set { wanted.get(name) } else { (old current).get(name) }
+    }
+
+    proof model.setting(recorder.host, node.handle, change.name, change.value)
+    recorder.set(node, change.name, change.value)
   }
 }
 
