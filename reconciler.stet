@@ -6,8 +6,9 @@
 pub module
 
 import ./core/commands
+import ./core/model { Host }
 import ./core/tree { Tree }
-import ./core/views { Identity }
+import ./core/views { Identity, keeps_promises, pictures_of }
 
 pub type Handle = commands.Handle
 pub type Command<Kind, Value> = commands.Command<Kind, Value>
@@ -49,13 +50,39 @@ pub unique type Reconciler<Kind: Owned + Copy + Key, Value: Owned + Copy + Equal
 }
 
 // Starts with nothing under `root`.
-pub fn Reconciler.new() -> Reconciler<Kind, Value> { Reconciler { tree: Tree.new() } }
+pub fn Reconciler.new() -> Reconciler<Kind, Value> {
+  claim identical(result.host(), Host<Kind, Value>.empty()) and result.is_showing([])
+
+  Reconciler { tree: Tree.new() }
+}
 
 // Returns the commands that make the host show `view` under `root`. The host has to run them all,
 // in order, before those of the next call.
 pub fn Reconciler.update(edit self, view: View<Kind, Value>) -> List<Command<Kind, Value>> {
+  // The host can run every command, and no node is left behind.
+  claim identical(@host(), (old self).host().run_all(result))
+  claim not @host().is_broken and @host().has_no_strays()
+
+  // It then shows the view, if the rule on versions was kept.
+  claim every earlier: List<View<Kind, Value>> {
+    if (old self).is_showing(earlier) and keeps_promises(earlier, [view]) { @is_showing([view]) }
+  }
+
   @tree.show([view])
 }
 
 // Returns the commands that destroy every node. The reconciler can then be used again.
-pub fn Reconciler.clear(edit self) -> List<Command<Kind, Value>> { @tree.show([]) }
+pub fn Reconciler.clear(edit self) -> List<Command<Kind, Value>> {
+  claim identical(@host(), (old self).host().run_all(result))
+  claim not @host().is_broken and @host().has_no_strays() and @is_showing([])
+
+  @tree.show([])
+}
+
+// A strict host that has run all the commands so far.
+internal spec fn Reconciler.host(self) -> Host<Kind, Value> { @tree.host() }
+
+// Whether `top` is what it remembers, and what the host has under `root`.
+internal spec fn Reconciler.is_showing(self, top: [View<Kind, Value>]) -> Bool {
+  @tree.remembers(top) and @host().shows(@host().node(root).children, pictures_of(top))
+}

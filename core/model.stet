@@ -2,6 +2,7 @@
 // host can be: it breaks at any command that a real one couldn't run, and at a needless `set`.
 import ./commands { Command, Handle, root }
 import ./lists { inserted, is_distinct, is_subsequence, removed }
+import ./views { Picture }
 
 pub spec data HostNode<Kind: Owned + Equal, Value: Owned + Equal> {
   is_live: Bool = false,
@@ -447,4 +448,44 @@ pub proof fn setting<Kind: Owned + Equal, Value: Owned + Equal>(
 
   stays_sound(host, :set(node, name, value))
   unfold host.run(:set(node, name, value))
+}
+
+// These nodes are the ones in the pictures, in order, with just those properties and children.
+pub spec fn Host.shows(self, nodes: [Handle], pictures: [Picture<Kind, Value>]) -> Bool {
+  nodes.size == pictures.size and every i, picture in pictures {
+    node = @node(nodes[i])
+    node.is_live
+      and node.kind == picture.kind
+      and (every name: Text { node.props.get(name) == picture.props.get(name) })
+      and @shows(node.children, picture.children)
+  }
+}
+
+pub spec data Depth { levels: Int }
+
+// Every live node is somewhere under the root.
+pub spec fn Host.has_no_strays(self) -> Bool {
+  any depth: Depth {
+    every node: Handle {
+      if @can_command(node) { @reaches(@node(root).children, node, depth.levels) }
+    }
+  }
+}
+
+pub spec fn Host.reaches(self, from: [Handle], node: Handle, levels: Int) -> Bool {
+  decreases max(levels, 0)
+
+  from.has(node)
+    or (levels > 0 and any next in from { @reaches(@node(next).children, node, levels - 1) })
+}
+
+pub proof fn reaches_all<Kind: Owned + Equal, Value: Owned + Equal>(
+  host: Host<Kind, Value>,
+  depth: Depth,
+) {
+  require every node: Handle {
+    if host.can_command(node) { host.reaches(host.node(root).children, node, depth.levels) }
+  }
+
+  claim host.has_no_strays()
 }

@@ -6,7 +6,9 @@ part proofs/ledger
 part proofs/order
 part proofs/ranks
 part proofs/shape
-part proofs/teardown, proofs/updating
+part proofs/showing
+part proofs/teardown
+part proofs/updating
 
 import ./commands { Command, Handle, LiveNode, Recorder, root }
 import ./lists { all_precede, is_distinct, is_subsequence }
@@ -14,7 +16,7 @@ import ./model { Detail, Fact, Host, HostNode }
 import ./ordering { Run }
 import ./pairing
 import ./props
-import ./views { Identity, View, keeps_promises }
+import ./views { Identity, Picture, View, keeps_promises, pictures_of }
 
 // A node or a fragment, as the host has it.
 type Mounted<Kind: Owned + Copy + Key, Value: Owned + Copy + Equal> {
@@ -38,12 +40,26 @@ pub type Tree<Kind: Owned + Copy + Key, Value: Owned + Copy + Equal> {
   recorder: Recorder<Kind, Value>,
   top: List<Mounted<Kind, Value>>,
 }
-  claim are_built(@top) and are_shown(@top, @recorder.host, root)
+  claim @recorder.commands.is_empty()
+  claim are_built(@top)
+    and are_shown(@top, @recorder.host, root)
+    and account_for(@top, @recorder.host)
 
-pub fn Tree.new() -> Tree<Kind, Value> { Tree { recorder: Recorder.new(), top: [] } }
+pub fn Tree.new() -> Tree<Kind, Value> {
+  claim identical(result.host(), Host<Kind, Value>.empty()) and result.remembers([])
+
+  Tree { recorder: Recorder.new(), top: [] }
+}
 
 // Returns the commands that make the host show `views` under `root`.
 pub fn Tree.show(edit self, views: [View<Kind, Value>]) -> List<Command<Kind, Value>> {
+  claim identical(@host(), (old self).host().run_all(result))
+  claim not @host().is_broken and @host().has_no_strays()
+  claim if views.is_empty() { @remembers(views) }
+  claim if @remembers(views) {
+    @host().shows(@host().node(root).children, pictures_of(views))
+  }
+
   claim every earlier: List<View<Kind, Value>> {
     if (old self).remembers(earlier) and keeps_promises(earlier, views) { @remembers(views) }
   }
@@ -55,8 +71,14 @@ pub fn Tree.show(edit self, views: [View<Kind, Value>]) -> List<Command<Kind, Va
   }
 
   update_children(edit @top, views, root, edit @recorder)
+  proof model.knows_its_children(@recorder.host, root)
+  proof no_node_is_left_behind(@top, @recorder.host)
+  proof if all_mirror(@top, views) { showing(@top, views, @recorder.host) }
   @recorder.flush()
 }
+
+// The host, once it has run all the commands so far.
+pub spec fn Tree.host(self) -> Host<Kind, Value> { @recorder.host }
 
 // Whether this is the tree that `views` describe.
 pub spec fn Tree.remembers(self, views: [View<Kind, Value>]) -> Bool { all_mirror(@top, views) }

@@ -32,7 +32,7 @@ pub spec fn keeps_promises<Kind: Owned + Equal, Value: Owned + Equal>(
   }
 }
 
-pub spec fn View.keeps_promise<Kind: Owned + Equal, Value: Owned + Equal>(
+internal spec fn View.keeps_promise<Kind: Owned + Equal, Value: Owned + Equal>(
   self,
   before: View<Kind, Value>,
 ) -> Bool {
@@ -47,7 +47,7 @@ pub spec fn View.keeps_promise<Kind: Owned + Equal, Value: Owned + Equal>(
   }
 }
 
-pub spec fn View.is_same_as<Kind: Owned + Equal, Value: Owned + Equal>(
+internal spec fn View.is_same_as<Kind: Owned + Equal, Value: Owned + Equal>(
   self,
   other: View<Kind, Value>,
 ) -> Bool {
@@ -56,4 +56,29 @@ pub spec fn View.is_same_as<Kind: Owned + Equal, Value: Owned + Equal>(
     and @props == other.props
     and @children.size == other.children.size
     and every i, child in @children { child.is_same_as(other.children[i]) }
+}
+
+// A node as a view describes it, with no fragments, keys or versions.
+pub spec data Picture<Kind: Owned + Equal, Value: Owned + Equal> {
+  kind: Kind,
+  props: Map<Text, Value>,
+  children: List<Picture<Kind, Value>>,
+}
+
+// The nodes that it puts in its host parent.
+internal spec fn View.pictures<Kind: Owned + Equal, Value: Owned + Equal>(
+  self,
+) -> [Picture<Kind, Value>] {
+  inside = @children.flat_map(child => child.pictures())
+  if @identity.kind is some(kind) {
+    [Picture { kind, props: @props, children: inside }]
+  } else {
+    inside
+  }
+}
+
+pub spec fn pictures_of<Kind: Owned + Equal, Value: Owned + Equal>(
+  views: [View<Kind, Value>],
+) -> [Picture<Kind, Value>] {
+  views.flat_map(view => view.pictures())
 }

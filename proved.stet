@@ -1,0 +1,45 @@
+// This file is only here for its proofs, which are about whole histories of calls.
+import ./core/model { Host }
+import ./core/views { keeps_promises, pictures_of }
+import ./reconciler { Command, Reconciler, View, root }
+
+// What a caller does: show a view, or clear the screen if it's none.
+pub type Frame = View<Int, Text>?
+
+spec fn top_of(frame: Frame) -> [View<Int, Text>] {
+  if frame is some(view) { [view] } else { [] }
+}
+
+// README.md's rule on versions.
+spec fn has_safe_versions(frames: [Frame]) -> Bool {
+  every i in 1..frames.size { keeps_promises(top_of(frames[i - 1]), top_of(frames[i])) }
+}
+
+// Returns all the commands that a new reconciler gives for the frames.
+pub fn replay(frames: [Frame]) -> List<Command<Int, Text>> {
+  spec host = Host<Int, Text>.empty().run_all(result)
+
+  // Whatever the versions are, a host can run every command, and no node is left behind.
+  claim not host.is_broken and host.has_no_strays()
+
+  // If they're safe, the host shows what the last frame describes, whatever came before it.
+  claim if has_safe_versions(frames) and frames.last() is some(last) {
+    host.shows(host.node(root).children, pictures_of(top_of(last)))
+  }
+
+  var screen = Reconciler<Int, Text>.new(), commands = List<Command<Int, Text>>()
+  proof model.reaches_all(screen.host(), model.Depth { levels: 0 })
+  for index, frame in frames {
+    invariant identical(screen.host(), Host<Int, Text>.empty().run_all(commands))
+    invariant not screen.host().is_broken and screen.host().has_no_strays()
+    invariant if has_safe_versions(frames) {
+      screen.is_showing(top_of(if index == 0 { none } else { frames[index - 1] }))
+    }
+
+    next = if frame is some(view) { screen.update(view) } else { screen.clear() }
+    proof model.running_in_turn(Host<Int, Text>.empty(), commands, next)
+    commands.append(next)
+  }
+
+  commands
+}
