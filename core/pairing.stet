@@ -23,6 +23,11 @@ pub fn pair<Item: Key + Copy>(before: [Item], after: [Item]) -> List<Size?> {
     }
   }
 
+  // The nth of some equal items is paired with the nth.
+  claim every i, target in result {
+    every j in 0..after.size { (target == j) == are_counterparts(before, i, after, j) }
+  }
+
   // Equal items of `after` form a chain, which ends at `after.size`.
   var first_free = Map<Item, Size>(), next_equal = List<Size>.filled(after.size, after.size)
   for index, item in reverse after {
@@ -37,6 +42,7 @@ pub fn pair<Item: Key + Copy>(before: [Item], after: [Item]) -> List<Size?> {
     if first_free.put(item, index) is some(later) { next_equal[index] = later }
   }
 
+  prove every key, j in first_free { not after[..j].has(key) and after[..j].count_of(key) == 0 }
   var targets = List<Size?>()
   for at, item in before {
     invariant targets.size == at
@@ -56,6 +62,28 @@ pub fn pair<Item: Key + Copy>(before: [Item], after: [Item]) -> List<Size?> {
       if target is none and first_free.get(before[i]) is some(j) { j >= after.size }
     }
 
+    invariant every key, j in first_free {
+      j <= after.size
+        and after[..j].count_of(key) == min(before[..at].count_of(key), after.count_of(key))
+    }
+
+    invariant every i, target in targets {
+      if target is some(j) {
+        are_counterparts(before, i, after, j)
+      } else {
+        before[..i].count_of(before[i]) >= after.count_of(before[i])
+      }
+    }
+
+    proof if first_free.get(item) is some(j) and j < after.size {
+      one_more(after, j, next_equal[j])
+    }
+
+    prove first_free.has(item) or after.count_of(item) == 0
+    prove every key: Item {
+      before[..at + 1].count_of(key) == before[..at].count_of(key) + if key == item { 1 } else { 0 }
+    }
+
     if edit first_free.get(item) is some(index) and index < after.size {
       targets.push(index)
       index = next_equal[index]
@@ -64,7 +92,46 @@ pub fn pair<Item: Key + Copy>(before: [Item], after: [Item]) -> List<Size?> {
     }
   }
 
+  proof counts_rise(after)
   targets
+}
+
+// The two items are equal, and each has as many equal ones before it.
+pub spec fn are_counterparts<Item: Key + Copy>(
+  before: [Item],
+  i: Int,
+  after: [Item],
+  j: Int,
+) -> Bool {
+  0 <= i < before.size
+    and 0 <= j < after.size
+    and before[i] == after[j]
+    and before[..i].count_of(before[i]) == after[..j].count_of(after[j])
+}
+
+pub proof fn counts_rise<Item: Key + Copy>(items: [Item]) {
+  claim every i, item in items { items[..i].count_of(item) < items.count_of(item) }
+  claim every j, item in items {
+    every i in 0..j {
+      items[i] != item or items[..i].count_of(item) < items[..j].count_of(item)
+    }
+  }
+
+  prove every j in 0..=items.size {
+    every i in 0..j {
+      items[..i].count_of(items[i]) < items[..j].count_of(items[i])
+    }
+  }
+}
+
+proof fn one_more<Item: Key + Copy>(items: [Item], index: Int, next: Int) {
+  require is_next_equal(items, index, next)
+  claim items[..next].count_of(items[index]) == items[..index].count_of(items[index]) + 1
+  claim items[..next].count_of(items[index]) <= items.count_of(items[index])
+
+  prove every end in index + 1..=next {
+    items[..end].count_of(items[index]) == items[..index].count_of(items[index]) + 1
+  }
 }
 
 spec fn is_next_equal<Item: Key + Copy>(items: [Item], index: Int, next: Int) -> Bool {
