@@ -49,7 +49,7 @@ fn lines_up<Kind: Owned + Copy + Key, Value: Owned + Copy + Equal>(
   views: [View<Kind, Value>],
 ) -> Bool {
   proved require are_built(children)
-  claim if result { are_ready(children, views) }
+  claim result == are_ready(children, views)
   claim if result and can_trust(children, views) { are_safe(children, views) }
 
   if children.size != views.size { return false }
@@ -75,7 +75,7 @@ fn Matcher.line_up(
   scope: Scope,
 ) {
   proved require are_built(children)
-  claim are_matched(children, views)
+  claim are_matched(children, views) and stand_for(children, old children, views)
   claim if can_trust(old children, views) { are_safe(children, views) }
   claim @has_ranked(old self, handles_of(old children)) and are_recorded(ranked_of(children), @runs)
   claim every item: Item<Kind, Value> {
@@ -84,6 +84,14 @@ fn Matcher.line_up(
 
   before = replace(edit children, views.map(view => Mounted { identity: view.identity }))
   targets = pairing.pair(before.map(child => child.identity), views.map(view => view.identity))
+  prove every i, target in targets {
+    every j in 0..views.size {
+      if faces(before, i, views, j) { target == j }
+    }
+  } by {
+    unfold faces(before, i, views, j)
+  }
+
   var is_matched = List.filled(views.size, false)
   for index, child in take before {
     invariant children.size == views.size and is_matched.size == views.size
@@ -108,6 +116,10 @@ fn Matcher.line_up(
     invariant every item: Item<Kind, Value> {
       tally(children, item) + @tally(item)
         == tally((old children)[..index], item) + (old self).tally(item)
+    }
+
+    invariant every i in 0..index {
+      if targets[i] is some(j) { children[j].stands_for((old children)[i], views[j]) }
     }
 
     invariant @has_ranked(old self, handles_of((old children)[..index]))
@@ -148,6 +160,11 @@ fn Matcher.line_up(
     }
 
     invariant every j in 0..views.size { are_recorded(children[j].ranked(), @runs) }
+    invariant every i, target in targets {
+      if target is some(j) {
+        is_matched[j] and children[j].stands_for((old children)[i], views[j])
+      }
+    }
 
     if not is_matched[index] { children[index].fill_with_blanks(view) }
   }
@@ -161,7 +178,7 @@ fn Matcher.keep(
   scope: Scope,
 ) {
   proved require child.is_built() and child.identity == view.identity
-  claim child.is_matched_with(view)
+  claim child.is_matched_with(view) and child.stands_for(old child, view)
   claim if (old child).can_trust(view) { child.is_safe_for(view) }
   claim @has_ranked(old self, (old child).handles()) and are_recorded(child.ranked(), @runs)
   claim every item: Item<Kind, Value> {
@@ -224,6 +241,14 @@ fn Matcher.adopt_spares(
   claim terminates
   claim are_matched(children, views)
   claim if are_safe(old children, views) { are_safe(children, views) }
+  claim every j in 0..children.size {
+    every earlier: Mounted<Kind, Value> {
+      if (old children)[j].stands_for(earlier, views[j]) {
+        children[j].stands_for(earlier, views[j])
+      }
+    }
+  }
+
   claim @runs == old @runs
   claim if are_recorded(ranked_of(old children), @runs) { are_recorded(ranked_of(children), @runs) }
   claim every item: Item<Kind, Value> {
@@ -234,6 +259,14 @@ fn Matcher.adopt_spares(
   for index, edit child in children {
     invariant are_matched(children, views)
     invariant if are_safe(old children, views) { are_safe(children, views) }
+    invariant every j in 0..children.size {
+      every earlier: Mounted<Kind, Value> {
+        if (old children)[j].stands_for(earlier, views[j]) {
+          children[j].stands_for(earlier, views[j])
+        }
+      }
+    }
+
     invariant @runs == old @runs
     invariant if are_recorded(ranked_of(old children), @runs) {
       every j in 0..children.size { are_recorded(children[j].ranked(), @runs) }

@@ -7,6 +7,7 @@ part proofs/order
 part proofs/ranks
 part proofs/shape
 part proofs/showing
+part proofs/skipping
 part proofs/teardown
 part proofs/updating
 
@@ -55,6 +56,7 @@ pub fn Tree.new() -> Tree<Kind, Value> {
 pub fn Tree.show(edit self, views: [View<Kind, Value>]) -> List<Command<Kind, Value>> {
   claim identical(@host(), (old self).host().run_all(result))
   claim not @host().is_broken and @host().has_no_strays()
+  claim @carries_over(old self, views)
   claim if views.is_empty() { @remembers(views) }
   claim if @remembers(views) {
     @host().shows(@host().node(root).children, pictures_of(views))
@@ -80,6 +82,10 @@ pub fn Tree.show(edit self, views: [View<Kind, Value>]) -> List<Command<Kind, Va
 // The host, once it has run all the commands so far.
 pub spec fn Tree.host(self) -> Host<Kind, Value> { @recorder.host }
 
+pub spec fn Tree.carries_over(self, was: Tree<Kind, Value>, views: [View<Kind, Value>]) -> Bool {
+  carry_over(@top, was.top, views)
+}
+
 // Whether this is the tree that `views` describe.
 pub spec fn Tree.remembers(self, views: [View<Kind, Value>]) -> Bool { all_mirror(@top, views) }
 
@@ -94,9 +100,11 @@ fn update_children<Kind: Owned + Copy + Key, Value: Owned + Copy + Equal>(
 
   proved require are_built(children) and are_shown(children, recorder.host, parent)
   claim are_built(children) and are_replaced(old children, children, start, recorder.host, parent)
+  claim carry_over(children, old children, views)
   claim if can_trust(old children, views) { all_mirror(children, views) }
 
   if lines_up(children, views) {
+    proof lined_up_children_stand_for_themselves(children, views)
     update_each(edit children, views, edit recorder)
     proof parent_is_untouched(old children, children, start, recorder.host, parent)
     return
@@ -147,6 +155,11 @@ fn update_each<Kind: Owned + Copy + Key, Value: Owned + Copy + Equal>(
   claim if are_built(was) { handles_of(children) == handles_of(was) }
   claim if are_matched(was, views) { ranked_of(children) == ranked_of(was) }
   claim if are_safe(was, views) { all_mirror(children, views) }
+  claim every j in 0..views.size {
+    every earlier: Mounted<Kind, Value> {
+      if was[j].stands_for(earlier, views[j]) { children[j].carries_over(earlier, views[j]) }
+    }
+  }
 
   for index, view in views {
     invariant every i in index..views.size { identical(children[i], was[i]) }
@@ -156,6 +169,12 @@ fn update_each<Kind: Owned + Copy + Key, Value: Owned + Copy + Equal>(
     invariant if are_matched(was, views) { ranked_of(children[..index]) == ranked_of(was[..index]) }
     invariant if are_safe(was, views) {
       every i in 0..index { children[i].mirrors(views[i]) }
+    }
+
+    invariant every j in 0..index {
+      every earlier: Mounted<Kind, Value> {
+        if was[j].stands_for(earlier, views[j]) { children[j].carries_over(earlier, views[j]) }
+      }
     }
 
     spec done = children[..index]
@@ -184,6 +203,10 @@ fn Mounted.update(edit self, view: View<Kind, Value>, edit recorder: Recorder<Ki
   claim if (old self).is_built() { @handles() == (old self).handles() }
   claim if (old self).is_matched_with(view) { @ranked() == (old self).ranked() }
   claim if (old self).is_safe_for(view) { @mirrors(view) }
+  claim every earlier: Mounted<Kind, Value> {
+    if (old self).stands_for(earlier, view) { @carries_over(earlier, view) }
+  }
+
   claim if view.version is not none and view.version == old @version {
     identical(self, old self) and identical(recorder, old recorder)
   }

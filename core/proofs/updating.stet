@@ -235,7 +235,7 @@ proof fn ready_to_place<Kind: Owned + Copy + Key, Value: Owned + Copy + Equal>(
   require cleared.follows(before)
     and cleared.node(parent).is_live
     and are_backed(kept, cleared, parent)
-  require is_subsequence(shown, joined(runs))
+  require is_subsequence(shown, before.node(parent).children)
   require every node: Handle { shown.has(node) == handles_of(kept).has(node) }
   require are_updated(kept, now, cleared, updated)
     and are_built(now)
