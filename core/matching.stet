@@ -6,23 +6,19 @@ part of tree
 
 type Matcher<Kind: Owned + Copy + Key, Value: Owned + Copy + Equal> {
   spares: Map<SpareLabel<Kind>, Deque<Mounted<Kind, Value>>> = Map(),
-  scopes: Map<(Scope, Text), Scope> = Map(),
+  scopes: Scopes = Scopes {},
   rank_count: Size = 0,
   // The nodes of the piece that has each rank.
   runs: ProofOnly<List<List<Handle>>> = proof_only([]),
 }
   claim @runs.size == @rank_count
+  claim every label, _ in @spares { @scopes.has(label.scope) }
   claim every _, queue in @spares {
     every spare in queue.items() { are_recorded(spare.ranked(), @runs) }
   }
   claim every label, queue in @spares {
     every spare in queue.items() { spare.is_spare() and spare.identity == label.identity }
   }
-
-// Stands for the keys of the fragments around a node, up to its host parent.
-type Scope = distinct Int
-
-const outermost = Scope(0)
 
 // What a spare and the view that adopts it have in common.
 data SpareLabel<Kind: Owned> { identity: Identity<Kind>, scope: Scope }
@@ -34,8 +30,14 @@ fn Mounted.spare_label(self, scope: Scope) -> SpareLabel<Kind> {
 }
 
 fn Matcher.inner_scope(edit self, outer: Scope, fragment: Identity<Kind>) -> Scope {
-  key = fragment.key else return outer
-  @scopes.get_or_insert((outer, key), Scope(@scopes.size + 1))
+  proved require @scopes.has(outer)
+  claim @scopes.extends(old @scopes) and @scopes.has(result)
+  claim @scopes.keys_of(result) == (old @scopes).keys_of(outer).within(fragment.key)
+  claim every name: Name<Kind> {
+    identical(@spares_named(name), (old self).spares_named(name))
+  }
+
+  @scopes.inner(outer, fragment.key)
 }
 
 // An unchanged fragment is matched and placed as one piece, however many nodes it has.
@@ -74,99 +76,76 @@ fn Matcher.line_up(
   views: [View<Kind, Value>],
   scope: Scope,
 ) {
-  proved require are_built(children)
-  claim are_matched(children, views) and stand_for(children, old children, views)
-  claim if can_trust(old children, views) { are_safe(children, views) }
-  claim @has_ranked(old self, handles_of(old children)) and are_recorded(ranked_of(children), @runs)
-  claim every item: Item<Kind, Value> {
-    tally(children, item) + @tally(item) == tally(old children, item) + (old self).tally(item)
-  }
+  spec was = old children
+  spec keys = (old @scopes).keys_of(scope)
+  spec is_trusted = can_trust(old children, views)
+
+  proved require are_built(children) and @scopes.has(scope)
+  claim stand_for(children, was, views)
+  claim every j, child in children { @has_matched(child, views[j], is_trusted) }
+  claim @conserves(children, old self, was, keys) and @has_ranked(old self, handles_of(was))
 
   before = replace(edit children, views.map(view => Mounted { identity: view.identity }))
   targets = pairing.pair(before.map(child => child.identity), views.map(view => view.identity))
   prove every i, target in targets {
     every j in 0..views.size {
-      if faces(before, i, views, j) { target == j }
+      if faces(was, i, views, j) { target == j }
     }
   } by {
-    unfold faces(before, i, views, j)
+    unfold faces(was, i, views, j)
   }
 
   var is_matched = List.filled(views.size, false)
   for index, child in take before {
     invariant children.size == views.size and is_matched.size == views.size
+    invariant @conserves(children, old self, was[..index], keys)
+    invariant @has_ranked(old self, handles_of(was[..index]))
     invariant every j in 0..views.size {
       is_matched[j] == any i in 0..index { targets[i] == j }
     }
 
-    invariant every j in 0..views.size {
+    invariant every j, view in views {
       if is_matched[j] {
-        children[j].is_matched_with(views[j])
+        @has_matched(children[j], view, is_trusted)
       } else {
-        children[j].is_empty_for(views[j])
+        children[j].is_empty_for(view)
       }
-    }
-
-    invariant if can_trust(old children, views) {
-      every j in 0..views.size {
-        if is_matched[j] { children[j].is_safe_for(views[j]) }
-      }
-    }
-
-    invariant every item: Item<Kind, Value> {
-      tally(children, item) + @tally(item)
-        == tally((old children)[..index], item) + (old self).tally(item)
     }
 
     invariant every i in 0..index {
-      if targets[i] is some(j) { children[j].stands_for((old children)[i], views[j]) }
+      if targets[i] is some(j) { children[j].stands_for(was[i], views[j]) }
     }
 
-    invariant @has_ranked(old self, handles_of((old children)[..index]))
-    invariant every j in 0..views.size { are_recorded(children[j].ranked(), @runs) }
-
     spec earlier = children
-    proof tally_of_prefix(old children, index)
+    proof counting_one_more(was, index, keys)
     if targets[index] is some(target) {
-      prove not is_matched[target] and children[target].is_empty_for(views[target])
-      prove every item: Item<Kind, Value> { children[target].tally(item) == 0 }
+      prove not is_matched[target] and children[target].holds_nothing()
       is_matched[target] = true
       children[target] = child
       @keep(edit children[target], views[target], scope)
-      proof tally_after_replacing(earlier, children, target)
+      proof replacing_a_child(earlier, children, target, keys)
     } else {
       @add_spares(child, scope)
     }
   }
 
   for index, view in views {
-    invariant children.size == views.size
+    invariant children.size == views.size and @conserves(children, old self, was, keys)
     invariant every j in 0..views.size {
       if is_matched[j] or j < index {
-        children[j].is_matched_with(views[j])
+        @has_matched(children[j], views[j], is_trusted)
       } else {
         children[j].is_empty_for(views[j])
       }
     }
 
-    invariant if can_trust(old children, views) {
-      every j in 0..views.size {
-        if is_matched[j] or j < index { children[j].is_safe_for(views[j]) }
-      }
-    }
-
-    invariant every item: Item<Kind, Value> {
-      tally(children, item) + @tally(item) == tally(old children, item) + (old self).tally(item)
-    }
-
-    invariant every j in 0..views.size { are_recorded(children[j].ranked(), @runs) }
     invariant every i, target in targets {
-      if target is some(j) {
-        is_matched[j] and children[j].stands_for((old children)[i], views[j])
-      }
+      if target is some(j) { is_matched[j] and children[j].stands_for(was[i], views[j]) }
     }
 
+    spec earlier = children
     if not is_matched[index] { children[index].fill_with_blanks(view) }
+    proof replacing_a_child(earlier, children, index, keys)
   }
 }
 
@@ -177,13 +156,10 @@ fn Matcher.keep(
   view: View<Kind, Value>,
   scope: Scope,
 ) {
-  proved require child.is_built() and child.identity == view.identity
-  claim child.is_matched_with(view) and child.stands_for(old child, view)
-  claim if (old child).can_trust(view) { child.is_safe_for(view) }
-  claim @has_ranked(old self, (old child).handles()) and are_recorded(child.ranked(), @runs)
-  claim every item: Item<Kind, Value> {
-    child.tally(item) + @tally(item) == (old child).tally(item) + (old self).tally(item)
-  }
+  proved require child.is_built() and child.identity == view.identity and @scopes.has(scope)
+  claim child.stands_for(old child, view) and @has_matched(child, view, (old child).can_trust(view))
+  claim @conserves([child], old self, [old child], (old @scopes).keys_of(scope))
+  claim @has_ranked(old self, (old child).handles())
 
   if child.needs_opening(view) {
     child.rank = none
@@ -196,15 +172,13 @@ fn Matcher.keep(
 
 fn Mounted.fill_with_blanks(edit self, view: View<Kind, Value>) {
   proved require @is_empty_for(view)
-  claim @is_matched_with(view) and @is_safe_for(view) and @ranked().is_empty()
-  claim every item: Item<Kind, Value> { @tally(item) == 0 }
+  claim @is_matched_with(view) and @is_safe_for(view) and @holds_nothing()
 
   if not @is_fragment() { return }
   for index, inner in view.children {
     invariant are_matched(@children, view.children[..index])
     invariant are_safe(@children, view.children[..index])
-    invariant ranked_of(@children).is_empty()
-    invariant every item: Item<Kind, Value> { tally(@children, item) == 0 }
+    invariant every child in @children { child.holds_nothing() }
 
     var blank = Mounted<Kind, Value> { identity: inner.identity }
     blank.fill_with_blanks(inner)
@@ -213,19 +187,30 @@ fn Mounted.fill_with_blanks(edit self, view: View<Kind, Value>) {
 }
 
 fn Matcher.add_spares(edit self, take child: Mounted<Kind, Value>, scope: Scope) {
-  proved require child.is_built()
+  spec keys = (old @scopes).keys_of(scope)
+
+  proved require child.is_built() and @scopes.has(scope)
   claim terminates
-  claim @has_ranked(old self, child.handles())
-  claim every item: Item<Kind, Value> { @tally(item) == (old self).tally(item) + child.tally(item) }
+  claim @conserves([], old self, [child], keys) and @has_ranked(old self, child.handles())
 
   if child.is_fragment() {
     inner_scope = @inner_scope(scope, child.identity)
+    spec inside = child.children
+    spec inner_keys = keys.within(child.identity.key)
+    for index, inner in take child.children {
+      invariant @scopes.has(inner_scope) and @scopes.keys_of(inner_scope) == inner_keys
+      invariant @conserves([], old self, inside[..index], inner_keys)
+      invariant @has_ranked(old self, handles_of(inside[..index]))
 
-    // allow(deep-input): This goes only as deep as the views that the caller built.
-    for inner in take child.children { @add_spares(inner, inner_scope) }
+      proof counting_one_more(inside, index, inner_keys)
+
+      // allow(deep-input): This goes only as deep as the views that the caller built.
+      @add_spares(inner, inner_scope)
+    }
   } else {
     child.rank = @next_rank(proof_only(child.handles()))
     label = child.spare_label(scope)
+    prove @scopes.scope_of(child.name(keys).keys) == label.scope
     @spares.get_or_insert(label, Deque()).push_back(child)
   }
 }
@@ -237,56 +222,58 @@ fn Matcher.adopt_spares(
   views: ProofOnly<List<View<Kind, Value>>>,
   scope: Scope,
 ) {
-  proved require are_matched(children, views)
-  claim terminates
-  claim are_matched(children, views)
-  claim if are_safe(old children, views) { are_safe(children, views) }
-  claim every j in 0..children.size {
-    every earlier: Mounted<Kind, Value> {
-      if (old children)[j].stands_for(earlier, views[j]) {
-        children[j].stands_for(earlier, views[j])
-      }
-    }
-  }
+  spec was = old children
+  spec keys = (old @scopes).keys_of(scope)
 
+  proved require children.size == views.size and @scopes.has(scope)
+  proved require every j, child in children { @has_matched(child, views[j], false) }
+  claim terminates
+  claim every j, child in children { @has_filled(child, was[j], views[j], keys) }
+  claim @conserves(children, old self, was, keys) and @has_no_new_spares(old self)
   claim @runs == old @runs
-  claim if are_recorded(ranked_of(old children), @runs) { are_recorded(ranked_of(children), @runs) }
-  claim every item: Item<Kind, Value> {
-    tally(children, item) + @tally(item) == tally(old children, item) + (old self).tally(item)
-  }
 
   if @spares.is_empty() { return }
   for index, edit child in children {
-    invariant are_matched(children, views)
-    invariant if are_safe(old children, views) { are_safe(children, views) }
-    invariant every j in 0..children.size {
-      every earlier: Mounted<Kind, Value> {
-        if (old children)[j].stands_for(earlier, views[j]) {
-          children[j].stands_for(earlier, views[j])
-        }
-      }
-    }
-
+    invariant every j in 0..index { @has_filled(children[j], was[j], views[j], keys) }
+    invariant every j in index..children.size { identical(children[j], was[j]) }
+    invariant @conserves(children, old self, was, keys) and @has_no_new_spares(old self)
     invariant @runs == old @runs
-    invariant if are_recorded(ranked_of(old children), @runs) {
-      every j in 0..children.size { are_recorded(children[j].ranked(), @runs) }
-    }
 
-    invariant every item: Item<Kind, Value> {
-      tally(children, item) + @tally(item) == tally(old children, item) + (old self).tally(item)
-    }
+    spec earlier = children
 
-    if child.rank is not none { continue }
-    if child.is_fragment() {
-      inner_scope = @inner_scope(scope, child.identity)
+    // allow(deep-input): This goes only as deep as the views that the caller built.
+    @adopt_spares_in(edit child, proof_only(views[index]), scope)
+    proof replacing_a_child(earlier, children, index, keys)
+  }
+}
 
-      // allow(deep-input): This goes only as deep as the views that the caller built.
-      @adopt_spares(edit child.children, proof_only(views[index].children), inner_scope)
-    } else if @take_spare(child.spare_label(scope)) is some(spare) {
-      child = spare
-      child.forget_versions()
-      proof forgotten_can_trust(child, views[index])
-    }
+fn Matcher.adopt_spares_in(
+  edit self,
+  edit child: Mounted<Kind, Value>,
+  view: ProofOnly<View<Kind, Value>>,
+  scope: Scope,
+) {
+  spec keys = (old @scopes).keys_of(scope)
+
+  proved require @has_matched(child, view, false) and @scopes.has(scope)
+  claim terminates
+  claim @has_filled(child, old child, view, keys)
+  claim @conserves([child], old self, [old child], keys) and @has_no_new_spares(old self)
+  claim @runs == old @runs
+
+  if child.rank is not none {
+    proof built_has_no_blanks(child, keys)
+  } else if child.is_fragment() {
+    inner_scope = @inner_scope(scope, child.identity)
+
+    // allow(deep-input): This goes only as deep as the views that the caller built.
+    @adopt_spares(edit child.children, proof_only(view.children), inner_scope)
+  } else {
+    label = child.spare_label(scope)
+    prove @scopes.scope_of(child.name(keys).keys) == label.scope
+    child = @take_spare(label) else return
+    child.forget_versions()
+    proof forgotten_can_trust(child, view)
   }
 }
 
@@ -297,6 +284,7 @@ fn Mounted.forget_versions(edit self) {
   claim terminates
   claim @is_built() and @is_forgotten
   claim @identity == old @identity and @rank == old @rank and @handles() == (old self).handles()
+  claim every keys: FragmentKeys { @outlines(keys) == (old self).outlines(keys) }
   claim every item: Item<Kind, Value> { @tally(item) == (old self).tally(item) }
 
   // A node may be adopted at every level, and each would walk all that's below it again.
@@ -313,6 +301,20 @@ fn Matcher.take_spare(edit self, label: SpareLabel<Kind>) -> Mounted<Kind, Value
   claim every item: Item<Kind, Value> {
     (old self).tally(item)
       == @tally(item) + if result is some(spare) { spare.tally(item) } else { 0 }
+  }
+
+  claim identical(@scopes, old @scopes)
+  claim every name: Name<Kind> {
+    was = (old self).spares_named(name)
+    if name.identity == label.identity and @scopes.scope_of(name.keys) == label.scope {
+      if result is some(spare) {
+        identical(was, [spare] + @spares_named(name))
+      } else {
+        was.is_empty() and @spares_named(name).is_empty()
+      }
+    } else {
+      identical(@spares_named(name), was)
+    }
   }
 
   edit queue = try @spares.get(label)

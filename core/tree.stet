@@ -1,8 +1,11 @@
 // Keeps the tree that the host is showing, and brings it up to date one host parent at a time.
 part matching
 part placing
+part scopes
 part proofs/content
+part proofs/identity
 part proofs/ledger
+part proofs/matcher
 part proofs/order
 part proofs/ranks
 part proofs/shape

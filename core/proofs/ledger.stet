@@ -44,28 +44,6 @@ spec fn Matcher.tally(self, item: Item<Kind, Value>) -> Int {
   @spares.entry_list().sum(entry => entry.value.items().sum(spare => spare.tally(item)))
 }
 
-proof fn tally_of_prefix<Kind: Owned + Copy + Key, Value: Owned + Copy + Equal>(
-  children: [Mounted<Kind, Value>],
-  at: Int,
-) {
-  require 0 <= at < children.size
-  claim every item: Item<Kind, Value> {
-    tally(children[..at + 1], item) == tally(children[..at], item) + children[at].tally(item)
-  }
-}
-
-proof fn tally_after_replacing<Kind: Owned + Copy + Key, Value: Owned + Copy + Equal>(
-  before: [Mounted<Kind, Value>],
-  after: [Mounted<Kind, Value>],
-  at: Int,
-) {
-  require 0 <= at < before.size and after.size == before.size
-  require identical(after, before.with_item_at(at, after[at]))
-  claim every item: Item<Kind, Value> {
-    tally(after, item) == tally(before, item) - before[at].tally(item) + after[at].tally(item)
-  }
-}
-
 spec fn held<Kind: Owned + Copy + Key, Value: Owned + Copy + Equal>(
   children: [Mounted<Kind, Value>],
   fact: Fact<Kind, Value>,
