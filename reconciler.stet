@@ -68,6 +68,10 @@ pub fn Reconciler.update(edit self, view: View<Kind, Value>) -> List<Command<Kin
     if (old self).is_showing(earlier) and keeps_promises(earlier, [view]) { @is_showing([view]) }
   }
 
+  // A node keeps its handle while its parent, kind and key stay the same, whatever fragment it's
+  // in. If it has no key, those of its fragments have to stay the same.
+  claim @tree.keeps_handles(old @tree)
+
   // Each view that stays in its fragment keeps its node. If its version is unchanged, all that's in
   // it is left as it was, whatever the view holds.
   claim @tree.carries_over(old @tree, [view])

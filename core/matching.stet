@@ -323,6 +323,7 @@ fn Matcher.take_spare(edit self, label: SpareLabel<Kind>) -> Mounted<Kind, Value
 
 fn Matcher.destroy_spares(take self, edit recorder: Recorder<Kind, Value>) {
   claim identical(recorder.commands[..], old recorder.commands + teardown_of(@spare_list()))
+  claim recorder.created == old recorder.created
 
   proof spares_add_up(self)
   spec entries = @spares.entry_list()

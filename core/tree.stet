@@ -3,6 +3,7 @@ part matching
 part placing
 part scopes
 part proofs/content
+part proofs/handles
 part proofs/identity
 part proofs/ledger
 part proofs/matcher
@@ -59,7 +60,7 @@ pub fn Tree.new() -> Tree<Kind, Value> {
 pub fn Tree.show(edit self, views: [View<Kind, Value>]) -> List<Command<Kind, Value>> {
   claim identical(@host(), (old self).host().run_all(result))
   claim not @host().is_broken and @host().has_no_strays()
-  claim @carries_over(old self, views)
+  claim @carries_over(old self, views) and @keeps_handles(old self)
   claim if views.is_empty() { @remembers(views) }
   claim if @remembers(views) {
     @host().shows(@host().node(root).children, pictures_of(views))
@@ -89,6 +90,10 @@ pub spec fn Tree.carries_over(self, was: Tree<Kind, Value>, views: [View<Kind, V
   carry_over(@top, was.top, views)
 }
 
+pub spec fn Tree.keeps_handles(self, was: Tree<Kind, Value>) -> Bool {
+  keep_handles(outlines_of(was.top, :no_keys), outlines_of(@top, :no_keys), was.recorder.created)
+}
+
 // Whether this is the tree that `views` describe.
 pub spec fn Tree.remembers(self, views: [View<Kind, Value>]) -> Bool { all_mirror(@top, views) }
 
@@ -104,12 +109,19 @@ fn update_children<Kind: Owned + Copy + Key, Value: Owned + Copy + Equal>(
   proved require are_built(children) and are_shown(children, recorder.host, parent)
   claim are_built(children) and are_replaced(old children, children, start, recorder.host, parent)
   claim carry_over(children, old children, views)
+  claim keep_handles(
+    outlines_of(old children, :no_keys),
+    outlines_of(children, :no_keys),
+    old recorder.created,
+  )
   claim if can_trust(old children, views) { all_mirror(children, views) }
 
   if lines_up(children, views) {
     proof lined_up_children_stand_for_themselves(children, views)
     update_each(edit children, views, edit recorder)
     proof parent_is_untouched(old children, children, start, recorder.host, parent)
+    proof built_nodes_have_handles(old children, :no_keys)
+    proof keeping_handles(old children, old children, children, old recorder.created)
     return
   }
 
@@ -120,6 +132,8 @@ fn update_children<Kind: Owned + Copy + Key, Value: Owned + Copy + Equal>(
   spec kept = children
   spec spares = matcher.spare_list()
   spec runs = matcher.runs
+  prove start.node(parent).children == joined(runs)
+  proof matching_is_fair(old children, kept, matcher)
   proof spares_add_up(matcher)
   proof destroying_the_spares(old children, kept, spares, start, parent)
   proof model.running_in_turn(recorder.flushed, recorder.commands, teardown_of(spares))
@@ -128,6 +142,7 @@ fn update_children<Kind: Owned + Copy + Key, Value: Owned + Copy + Equal>(
   spec cleared = recorder.host
   update_each(edit children, views, edit recorder)
   spec updated = recorder.host
+  proof keeping_handles(old children, kept, children, old recorder.created)
   proof ready_to_place(kept, children, runs, start, cleared, updated, parent)
 
   place_children(children, rank_count, parent, edit recorder)
@@ -155,6 +170,7 @@ fn update_each<Kind: Owned + Copy + Key, Value: Owned + Copy + Equal>(
   require children.size == views.size
   proved require are_ready(children, views) and can_update(children, recorder.host)
   claim are_built(children) and are_updated(was, children, start, recorder.host)
+  claim continue_from(children, was, old recorder.created)
   claim if are_built(was) { handles_of(children) == handles_of(was) }
   claim if are_matched(was, views) { ranked_of(children) == ranked_of(was) }
   claim if are_safe(was, views) { all_mirror(children, views) }
@@ -168,6 +184,7 @@ fn update_each<Kind: Owned + Copy + Key, Value: Owned + Copy + Equal>(
     invariant every i in index..views.size { identical(children[i], was[i]) }
     invariant every i in 0..index { children[i].is_built() }
     invariant are_updated(was[..index], children[..index], start, recorder.host)
+    invariant continue_from(children[..index], was[..index], old recorder.created)
     invariant if are_built(was) { handles_of(children[..index]) == handles_of(was[..index]) }
     invariant if are_matched(was, views) { ranked_of(children[..index]) == ranked_of(was[..index]) }
     invariant if are_safe(was, views) {
@@ -193,6 +210,14 @@ fn update_each<Kind: Owned + Copy + Key, Value: Owned + Copy + Equal>(
       middle,
       recorder.host,
     )
+    proof continuing_in_turn(
+      was[..index],
+      done,
+      was[index],
+      children[index],
+      old recorder.created,
+      middle.nodes.size - 1,
+    )
     prove identical(children[..index + 1], done + [children[index]])
     prove identical(was[..index + 1], was[..index] + [was[index]])
   }
@@ -203,6 +228,7 @@ fn Mounted.update(edit self, view: View<Kind, Value>, edit recorder: Recorder<Ki
 
   proved require @is_ready_for(view) and can_update([self], recorder.host)
   claim @is_built() and are_updated([old self], [self], start, recorder.host)
+  claim continue_from([self], [old self], old recorder.created)
   claim if (old self).is_built() { @handles() == (old self).handles() }
   claim if (old self).is_matched_with(view) { @ranked() == (old self).ranked() }
   claim if (old self).is_safe_for(view) { @mirrors(view) }
@@ -214,6 +240,7 @@ fn Mounted.update(edit self, view: View<Kind, Value>, edit recorder: Recorder<Ki
     identical(self, old self) and identical(recorder, old recorder)
   }
 
+  proof if @skips(view) { skipped_nodes_continue(self, recorder.created) }
   if @is_unchanged(view) { return }
 
   proof one_child(self)
@@ -231,12 +258,14 @@ fn Mounted.update(edit self, view: View<Kind, Value>, edit recorder: Recorder<Ki
     proof entering_a_node(old self, node.handle, start, prepared)
     update_children(edit @children, view.children, node.handle, edit recorder)
     @width = 1
+    proof node_continues(old self, self, old recorder.created)
     proof leaving_a_node(old self, self, node.handle, start, prepared, recorder.host)
   } else {
     update_each(edit @children, view.children, edit recorder)
     proof widths_add_up(@children)
     @width = @children.sum(child => child.width)
     proof one_child(self)
+    proof fragment_continues(old self, self, old recorder.created)
   }
 }
 
@@ -279,6 +308,7 @@ fn update_props<Kind: Owned + Copy + Key, Value: Owned + Copy + Equal>(
 fn Mounted.destroy(take self, edit recorder: Recorder<Kind, Value>) {
   claim terminates
   claim identical(recorder.commands[..], old recorder.commands + (old self).teardown())
+  claim recorder.created == old recorder.created
 
   for child in take @children {
     // allow(deep-input): This goes only as deep as the views that the caller built.
