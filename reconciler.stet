@@ -30,6 +30,8 @@ pub fn node<Kind: Owned, Value: Owned>(
   take key: Text? = none,
   version: Int? = none,
 ) -> View<Kind, Value> {
+  claim views.is_made_of(result, Identity { kind, key }, version, props, children)
+
   views.describe(Identity { kind, key }, version, props, children)
 }
 
@@ -41,6 +43,8 @@ pub fn fragment<Kind: Owned, Value: Owned>(
   take key: Text? = none,
   version: Int? = none,
 ) -> View<Kind, Value> {
+  claim views.is_made_of(result, Identity<Kind> { kind: none, key }, version, [], children)
+
   views.describe(Identity { kind: none, key }, version, [], children)
 }
 

@@ -82,3 +82,23 @@ pub spec fn pictures_of<Kind: Owned + Equal, Value: Owned + Equal>(
 ) -> [Picture<Kind, Value>] {
   views.flat_map(view => view.pictures())
 }
+
+// The view has just what it was given. If a property is named twice, the last value counts.
+pub spec fn is_made_of<Kind: Owned, Value: Owned>(
+  view: View<Kind, Value>,
+  identity: Identity<Kind>,
+  version: Int?,
+  props: [(Text, Value)],
+  children: [View<Kind, Value>],
+) -> Bool {
+  identical(view.identity, identity)
+    and view.version == version
+    and identical(view.children[..], children)
+    and (every name, _ in view.props {
+      any pair in props { pair.0 == name }
+    })
+    and every i, pair in props {
+      (any later in i + 1..props.size { props[later].0 == pair.0 })
+        or (view.props.get(pair.0) is some(value) and identical(value, pair.1))
+    }
+}
