@@ -92,7 +92,7 @@ fn measure_skipping(size: Size) {
 
 fn main() {
   measure_wide(100_000)
-  measure_deep(10_000)
+  measure_deep(50_000)
   measure_alternating(20_000)
   measure_wide_in_deep(200_000, 30_000)
   measure_skipping(100_000)

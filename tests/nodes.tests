@@ -1,5 +1,5 @@
-import reconciler { Handle, node, root }
-import ./host { Screen, box, text }
+import reconciler { Handle, Reconciler, node, root }
+import ./host { Kind, Screen, box, text }
 
 test "a new subtree is finished before it's placed" {
   var screen = Screen.new()
@@ -17,6 +17,20 @@ test "only the properties that differ are set, and a repeated name has its last 
   screen.show(node(:text, [("x", 1), ("y", 2), ("z", 3)]))
   expect screen.show(node(:text, [("y", 9), ("x", 1), ("y", 4)]))
     == [:set(Handle(1), "z", none), :set(Handle(1), "y", 4)]
+}
+
+test "a NaN is set each time, and a change from 0.0 to -0.0 isn't sent" {
+  var screen = Reconciler<Kind, F64>.new()
+  nan = 0.0 / 0.0
+  _ = screen.update(node(:text, [("x", nan), ("y", 0.0)]))
+  expect screen.update(node(:text, [("x", nan), ("y", -0.0)])) is [:set(_, "x", some(_))]
+}
+
+test "the children that are gone are destroyed before any is created" {
+  var screen = Screen.new()
+  screen.show(box([text("a")]))
+  expect screen.show(box([text("b")]))
+    == [:destroy(Handle(2)), :create(Handle(3), :text), :place(Handle(3), Handle(1), none)]
 }
 
 test "keyed nodes keep their handles, and a rotation is one move" {
