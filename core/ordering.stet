@@ -7,6 +7,10 @@ pub data Run { rank: Size?, nodes: Size }
 // Some runs whose ranks rise: the index of the last, and how many nodes they have in all.
 data Chain { last: Size? = none, nodes: Size = 0 }
 
+fn Chain.extended(self, index: Size, run: Run) -> Chain {
+  Chain { last: index, nodes: @nodes + run.nodes }
+}
+
 // Takes the runs in their new order, and says which stay: those of the chain with the most nodes.
 pub fn choose_staying(runs: [Run], rank_count: Size) -> List<Bool> {
   require runs.all(run => if run.rank is some(rank) { rank < rank_count } else { true })
@@ -37,7 +41,7 @@ pub fn choose_staying(runs: [Run], rank_count: Size) -> List<Bool> {
     rank = run.rank else continue
     chain = best_below(chains, rank)
     previous[index] = chain.last
-    record(edit chains, rank, Chain { last: index, nodes: chain.nodes + run.nodes })
+    record(edit chains, rank, chain.extended(index, run))
   }
 
   var stays = List.filled(runs.size, false), next = best_below(chains, rank_count).last
@@ -59,10 +63,13 @@ pub fn choose_staying(runs: [Run], rank_count: Size) -> List<Bool> {
 // `chains` is a Fenwick tree, in which cell i has the best chain that ends at a rank from
 // i & (i + 1) to i. So this and `record` take logarithmic time.
 fn best_below(chains: [Chain], rank: Size) -> Chain {
+  proved require rank <= chains.size
   claim result.last is none or any cell in 0..rank { chains.get(cell) == result }
 
   var best = Chain {}, end = rank
   while end > 0 {
+    invariant end <= rank
+
     if chains[end - 1].nodes > best.nodes { best = chains[end - 1] }
     end &= end - 1
   }

@@ -11,13 +11,15 @@ fn place_children<Kind: Owned + Copy + Key, Value: Owned + Copy + Equal>(
 ) {
   spec start = old recorder.host
   spec nodes = handles_of(children)
-  spec is_ready = start.can_arrange(parent, nodes)
-    and ranks_follow(pieces_of(children), start.node(parent).children)
 
-  proved require are_built(children)
-  claim if is_ready {
-    recorder.host.rearranges(start, parent, nodes) and recorder.host.node(parent).children == nodes
+  proved require are_built(children) and start.can_arrange(parent, nodes)
+  proved require ranks_follow(pieces_of(children), start.node(parent).children)
+  proved require every piece in pieces_of(children) {
+    if piece.rank is some(rank) { rank < rank_count }
   }
+
+  claim recorder.host.rearranges(start, parent, nodes)
+    and recorder.host.node(parent).children == nodes
 
   var pieces = List<read Mounted<Kind, Value>>()
   add_pieces(children, edit pieces)
@@ -27,33 +29,32 @@ fn place_children<Kind: Owned + Copy + Key, Value: Owned + Copy + Equal>(
   )
   spec all = pieces_of(children)
   proof pieces_have_every_node(children)
-  proof if is_ready {
-    staying_nodes_are_in_order(all, stays, 0, start.node(parent).children)
-  }
+  proof staying_nodes_are_in_order(all, stays, 0, start.node(parent).children)
 
   var unplaced = 0
   for index, piece in pieces {
     invariant 0 <= unplaced <= index
-    invariant if is_ready {
-      is_partly_placed(start, recorder.host, parent, all, unplaced, staying(all, stays, index))
-    }
+    invariant is_partly_placed(
+      start,
+      recorder.host,
+      parent,
+      all,
+      unplaced,
+      staying(all, stays, index),
+    )
 
     if not stays[index] { continue }
-    proof if is_ready {
-      placing_up_to(start, recorder.host, parent, all, stays, unplaced, index)
-    }
+    proof placing_up_to(start, recorder.host, parent, all, stays, unplaced, index)
 
     anchor = piece.first_handle()
     place_pieces(pieces[unplaced..index], parent, anchor, edit recorder)
     unplaced = index + 1
   }
 
-  proof if is_ready {
-    placing_up_to(start, recorder.host, parent, all, stays, unplaced, all.size)
-  }
+  proof placing_up_to(start, recorder.host, parent, all, stays, unplaced, all.size)
 
   place_pieces(pieces[unplaced..], parent, none, edit recorder)
-  proof if is_ready { model.all_placed(start, recorder.host, parent, nodes) }
+  proof model.all_placed(start, recorder.host, parent, nodes)
 }
 
 fn place_pieces<Kind: Owned + Copy + Key, Value: Owned + Copy + Equal>(
@@ -120,10 +121,11 @@ fn Mounted.place(self, parent: Handle, before: Handle?, edit recorder: Recorder<
 }
 
 fn Mounted.first_handle(self) -> Handle {
-  proved require @is_built()
+  proved require @is_built() and @width > 0
   claim @handles().first() == result
 
   if @node is some(node) { return node.handle }
+  proof widths_add_up(@children)
   first = @children.first_where(child => child.width > 0) else panic("a piece has a node")
   first.first_handle()
 }

@@ -58,6 +58,15 @@ pub fn Tree.new() -> Tree<Kind, Value> {
 
 // Returns the commands that make the host show `views` under `root`.
 pub fn Tree.show(edit self, views: [View<Kind, Value>]) -> List<Command<Kind, Value>> {
+  // It can only run out of stack, or overflow a count of nodes.
+  claim never panics except [
+    "deep recursion",
+    Recorder.record,
+    Matcher.next_rank,
+    width_of,
+    ordering.Chain.extended,
+    prelude.Slice.sum,
+  ]
   claim identical(@host(), (old self).host().run_all(result))
   claim not @host().is_broken and @host().has_no_strays()
   claim @carries_over(old self, views) and @keeps_handles(old self)
@@ -143,6 +152,7 @@ fn update_children<Kind: Owned + Copy + Key, Value: Owned + Copy + Equal>(
   update_each(edit children, views, edit recorder)
   spec updated = recorder.host
   proof keeping_handles(old children, kept, children, old recorder.created)
+  proof pieces_are_ranked(children, runs)
   proof ready_to_place(kept, children, runs, start, cleared, updated, parent)
 
   place_children(children, rank_count, parent, edit recorder)
@@ -262,11 +272,20 @@ fn Mounted.update(edit self, view: View<Kind, Value>, edit recorder: Recorder<Ki
     proof leaving_a_node(old self, self, node.handle, start, prepared, recorder.host)
   } else {
     update_each(edit @children, view.children, edit recorder)
-    proof widths_add_up(@children)
-    @width = @children.sum(child => child.width)
+    @width = width_of(@children)
     proof one_child(self)
     proof fragment_continues(old self, self, old recorder.created)
   }
+}
+
+fn width_of<Kind: Owned + Copy + Key, Value: Owned + Copy + Equal>(
+  children: [Mounted<Kind, Value>],
+) -> Size {
+  proved require are_built(children)
+  claim result == handles_of(children).size
+
+  proof widths_add_up(children)
+  children.sum(child => child.width)
 }
 
 fn update_props<Kind: Owned + Copy + Key, Value: Owned + Copy + Equal>(
