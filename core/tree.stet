@@ -58,6 +58,8 @@ pub fn Tree.new() -> Tree<Kind, Value> {
 
 // Returns the commands that make the host show `views` under `root`.
 pub fn Tree.show(edit self, views: [View<Kind, Value>]) -> List<Command<Kind, Value>> {
+  claim terminates
+
   // It can only run out of stack, or overflow a count of nodes.
   claim never panics except [
     "deep recursion",
