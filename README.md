@@ -65,17 +65,25 @@ For example, a list of users and a list of groups may both have an item with key
 Always hand over a view's real content, since it's needed if the view is new, or has moved to another parent or fragment. To save building it, keep the View and pass it again: copies share their children.
 
 ## Size
-Under one parent with 100,000 keyed rows, an update takes about 10 ms if no row comes, goes or moves, and 50 ms if they're reversed. A skipped subtree's size doesn't count. Only the stack limits depth: 50,000 levels work in a native program, and a million panic.
+Under one parent with 100,000 keyed rows, an update takes about 10 ms if no row comes, goes or moves, and 50 ms if they're reversed. A skipped subtree's size doesn't count, except that a skipped fragment may have to be moved, or searched for its first node. Only the stack limits depth: 50,000 levels work in a native program, and a million panic.
 
 ## What's proved and what's tested
-These are proved, for calls that return. Generic code is proved for the types that this project gives it.
-- Each new node gets a handle that was never used before.
-- Tearing down a subtree gives one `destroy` for each of its nodes, children before parents.
-- The changes worked out for a node's properties are exactly those that differ.
-- In one list of siblings, only equal ones are paired, none is paired twice, and none is given up while an equal one is free.
-- The siblings that are chosen to stay were already in the right order, going by the old positions that they're given.
-- Updating a node or a fragment whose version is unchanged alters nothing in it, and emits no command.
+These are proved of `update` and `clear`, after any history of calls. The claims are in reconciler.stet and proved.stet. They speak of the strict host in core/model.stet, which runs the commands that are returned.
+- **The host can run every command.** No handle is created twice, no node is destroyed twice or used afterward, children are destroyed before their parents, and a node's parent never changes. No property is set to the value that it has.
+- **No node is left behind.** After each call, every live node is somewhere under `root`.
+- **The host ends up like a fresh build,** with just the described nodes, kinds and properties, in order. This supposes that every update so far has kept the rule on versions. The other points don't.
+- **A node keeps its handle** while its parent node, kind and key stay the same, along with its fragments' keys if it has no key. If several nodes are alike in all that, none is destroyed while another is created. A handle never passes to a node that differs in any of those.
+- **An unchanged view is left as it was,** whatever it holds, as long as it and all the views above it stay in their fragments. Among siblings with one kind and key, the nth is matched with the nth.
+- **A call ends,** and can only panic by running out of stack or overflowing a count of nodes. Those two are checked at run time. That claim is on `Tree.show`, which both calls go through.
 
-The types keep the package from destroying a node twice, or setting or moving a destroyed one.
+Where the proofs stop:
+- They're for the types that this project uses: Ints or a plain variant as kinds, and Ints or Text as values. They take a value to equal itself, which a NaN doesn't, so floats are only tested. A program that imports the package doesn't have to prove anything, and test/importer.sh checks that.
+- They say nothing of your own host, or of whether your versions keep the rule. Nothing checks those at run time.
 
-How those parts fit together is only tested, on examples and on random histories against a strict host: that the host ends up like a fresh build, that handles survive across fragments, that no node is left behind, that the fewest nodes move, and that honest versions don't change the result. Indexes, sums and the stack are checked at run time.
+These are only tested:
+- That the fewest nodes move, on random histories against a strict host. Those also try the rules above, both with a version for each different content and with items that count their own.
+- Which of several alike nodes gets which handle, when they move between fragments.
+- The order of the commands where a host could run them either way, as NOTES.md lists it.
+- Time and depth, including that a skipped subtree isn't walked. test/scale.stet times wide, deep, alternating and skipped trees.
+
+The lemmas are in core/proofs/, and each file there begins with what it shows. `stet doc core/tree.stet --code` prints a file without its proofs.
