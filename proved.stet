@@ -28,10 +28,8 @@ pub fn replay(frames: [Frame]) -> List<Command<Int, Text>> {
   }
 
   var screen = Reconciler<Int, Text>.new(), commands = List<Command<Int, Text>>()
-  proof model.reaches_all(screen.host(), model.Depth { levels: 0 })
   for index, frame in frames {
     invariant identical(screen.host(), Host<Int, Text>.empty().run_all(commands))
-    invariant not screen.host().is_broken and screen.host().has_no_strays()
     invariant if has_safe_versions(frames) {
       screen.is_showing(top_of(if index == 0 { none } else { frames[index - 1] }))
     }

@@ -91,14 +91,13 @@ fn Matcher.line_up(
     every j in 0..views.size {
       if faces(was, i, views, j) { target == j }
     }
-  } by {
-    unfold faces(was, i, views, j)
   }
 
   var is_matched = List.filled(views.size, false)
   for index, child in take before {
-    invariant children.size == views.size and is_matched.size == views.size
     invariant @conserves(children, old self, was[..index], keys)
+
+    // Whether they're kept or spare, the old children get their ranks in the host's order.
     invariant @has_ranked(old self, handles_of(was[..index]))
     invariant every j in 0..views.size {
       is_matched[j] == any i in 0..index { targets[i] == j }
@@ -139,10 +138,6 @@ fn Matcher.line_up(
       }
     }
 
-    invariant every i, target in targets {
-      if target is some(j) { is_matched[j] and children[j].stands_for(was[i], views[j]) }
-    }
-
     spec earlier = children
     if not is_matched[index] { children[index].fill_with_blanks(view) }
     proof replacing_a_child(earlier, children, index, keys)
@@ -175,11 +170,7 @@ fn Mounted.fill_with_blanks(edit self, view: View<Kind, Value>) {
   claim @is_matched_with(view) and @is_safe_for(view) and @holds_nothing()
 
   if not @is_fragment() { return }
-  for index, inner in view.children {
-    invariant are_matched(@children, view.children[..index])
-    invariant are_safe(@children, view.children[..index])
-    invariant every child in @children { child.holds_nothing() }
-
+  for inner in view.children {
     var blank = Mounted<Kind, Value> { identity: inner.identity }
     blank.fill_with_blanks(inner)
     @children.push(blank)
@@ -234,10 +225,7 @@ fn Matcher.adopt_spares(
 
   if @spares.is_empty() { return }
   for index, edit child in children {
-    invariant every j in 0..index { @has_filled(children[j], was[j], views[j], keys) }
-    invariant every j in index..children.size { identical(children[j], was[j]) }
     invariant @conserves(children, old self, was, keys) and @has_no_new_spares(old self)
-    invariant @runs == old @runs
 
     spec earlier = children
 

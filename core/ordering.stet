@@ -68,8 +68,6 @@ fn best_below(chains: [Chain], rank: Size) -> Chain {
 
   var best = Chain {}, end = rank
   while end > 0 {
-    invariant end <= rank
-
     if chains[end - 1].nodes > best.nodes { best = chains[end - 1] }
     end &= end - 1
   }

@@ -116,22 +116,12 @@ pub proof fn counts_rise<Item: Key + Copy>(items: [Item]) {
       items[i] != item or items[..i].count_of(item) < items[..j].count_of(item)
     }
   }
-
-  prove every j in 0..=items.size {
-    every i in 0..j {
-      items[..i].count_of(items[i]) < items[..j].count_of(items[i])
-    }
-  }
 }
 
 proof fn one_more<Item: Key + Copy>(items: [Item], index: Int, next: Int) {
   require is_next_equal(items, index, next)
   claim items[..next].count_of(items[index]) == items[..index].count_of(items[index]) + 1
   claim items[..next].count_of(items[index]) <= items.count_of(items[index])
-
-  prove every end in index + 1..=next {
-    items[..end].count_of(items[index]) == items[..index].count_of(items[index]) + 1
-  }
 }
 
 spec fn is_next_equal<Item: Key + Copy>(items: [Item], index: Int, next: Int) -> Bool {

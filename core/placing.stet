@@ -125,7 +125,6 @@ fn Mounted.first_handle(self) -> Handle {
   claim @handles().first() == result
 
   if @node is some(node) { return node.handle }
-  proof widths_add_up(@children)
   first = @children.first_where(child => child.width > 0) else panic("a piece has a node")
   first.first_handle()
 }

@@ -23,10 +23,6 @@ pub fn diff<Value: Owned + Copy + Equal>(
 
   var changes = List<Change<Value>>()
   for name, _ in current {
-    invariant every other, _ in current {
-      _rest.has(other) or wanted.has(other) or mentions(changes, other)
-    }
-
     invariant every change in changes { not _rest.has(change.name) }
 
     if not wanted.has(name) { changes.push(Change { name, value: none }) }

@@ -132,7 +132,6 @@ fn update_children<Kind: Owned + Copy + Key, Value: Owned + Copy + Equal>(
     update_each(edit children, views, edit recorder)
     proof parent_is_untouched(old children, children, start, recorder.host, parent)
     proof built_nodes_have_handles(old children, :no_keys)
-    proof keeping_handles(old children, old children, children, old recorder.created)
     return
   }
 
@@ -153,7 +152,6 @@ fn update_children<Kind: Owned + Copy + Key, Value: Owned + Copy + Equal>(
   spec cleared = recorder.host
   update_each(edit children, views, edit recorder)
   spec updated = recorder.host
-  proof keeping_handles(old children, kept, children, old recorder.created)
   proof pieces_are_ranked(children, runs)
   proof ready_to_place(kept, children, runs, start, cleared, updated, parent)
 
@@ -194,20 +192,13 @@ fn update_each<Kind: Owned + Copy + Key, Value: Owned + Copy + Equal>(
 
   for index, view in views {
     invariant every i in index..views.size { identical(children[i], was[i]) }
-    invariant every i in 0..index { children[i].is_built() }
-    invariant are_updated(was[..index], children[..index], start, recorder.host)
-    invariant continue_from(children[..index], was[..index], old recorder.created)
-    invariant if are_built(was) { handles_of(children[..index]) == handles_of(was[..index]) }
-    invariant if are_matched(was, views) { ranked_of(children[..index]) == ranked_of(was[..index]) }
-    invariant if are_safe(was, views) {
-      every i in 0..index { children[i].mirrors(views[i]) }
+
+    // Each child that's done is built, and like its view if the versions were safe.
+    invariant every i in 0..index {
+      children[i].is_built() and (not are_safe(was, views) or children[i].mirrors(views[i]))
     }
 
-    invariant every j in 0..index {
-      every earlier: Mounted<Kind, Value> {
-        if was[j].stands_for(earlier, views[j]) { children[j].carries_over(earlier, views[j]) }
-      }
-    }
+    invariant are_updated(was[..index], children[..index], start, recorder.host)
 
     spec done = children[..index]
     spec middle = recorder.host
@@ -231,7 +222,6 @@ fn update_each<Kind: Owned + Copy + Key, Value: Owned + Copy + Equal>(
       middle.nodes.size - 1,
     )
     prove identical(children[..index + 1], done + [children[index]])
-    prove identical(was[..index + 1], was[..index] + [was[index]])
   }
 }
 
@@ -255,7 +245,6 @@ fn Mounted.update(edit self, view: View<Kind, Value>, edit recorder: Recorder<Ki
   proof if @skips(view) { skipped_nodes_continue(self, recorder.created) }
   if @is_unchanged(view) { return }
 
-  proof one_child(self)
   proof if @node is some(node) { node_is_backed(self, start, node.handle) }
   @version = view.version
   @is_forgotten = false

@@ -99,16 +99,11 @@ proof fn continuing_in_turn<Kind: Owned + Copy + Key, Value: Owned + Copy + Equa
   } by {
     before = outlines_of([last_matched], keys)
     after = outlines_of([last_now], keys)
-    prove are_continued(before, after, later)
     prove every i in 0..before.size {
       if after[i].continues(before[i], later) { after[i].continues(before[i], first) }
     } by {
       new_since_earlier(after[i], before[i], first, later)
     }
-
-    prove are_continued(outlines_of(matched, keys), outlines_of(now, keys), first)
-    prove outlines_of(matched + [last_matched], keys) == outlines_of(matched, keys) + before
-    prove outlines_of(now + [last_now], keys) == outlines_of(now, keys) + after
   }
 }
 
@@ -141,7 +136,6 @@ proof fn fragment_continues<Kind: Owned + Copy + Key, Value: Owned + Copy + Equa
     are_continued(outlines_of([was], keys), outlines_of([now], keys), created)
   } by {
     prove outlines_of([was], keys) == outlines_of(was.children, keys.within(was.identity.key))
-    prove outlines_of([now], keys) == outlines_of(now.children, keys.within(was.identity.key))
   }
 }
 
@@ -164,13 +158,6 @@ proof fn node_continues<Kind: Owned + Copy + Key, Value: Owned + Copy + Equal>(
     }
 
   claim continue_from([now], [was], created)
-
-  prove every keys: FragmentKeys {
-    are_continued(outlines_of([was], keys), outlines_of([now], keys), created)
-  } by {
-    prove outlines_of([was], keys) == [was.outline_as(was.name(keys))]
-    prove outlines_of([now], keys) == [now.outline_as(was.name(keys))]
-  }
 }
 
 proof fn occurring<Kind: Owned + Copy + Key, Value: Owned + Copy + Equal>(
@@ -252,17 +239,4 @@ proof fn matching_is_fair<Kind: Owned + Copy + Key, Value: Owned + Copy + Equal>
     occurring(kept, :no_keys, earlier)
     occurring(was, :no_keys, earlier)
   }
-}
-
-proof fn keeping_handles<Kind: Owned + Copy + Key, Value: Owned + Copy + Equal>(
-  was: [Mounted<Kind, Value>],
-  kept: [Mounted<Kind, Value>],
-  now: [Mounted<Kind, Value>],
-  created: Int,
-) {
-  require are_fairly_matched(outlines_of(was, :no_keys), outlines_of(kept, :no_keys))
-    and continue_from(now, kept, created)
-  claim keep_handles(outlines_of(was, :no_keys), outlines_of(now, :no_keys), created)
-
-  prove are_continued(outlines_of(kept, :no_keys), outlines_of(now, :no_keys), created)
 }

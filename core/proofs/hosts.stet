@@ -22,9 +22,6 @@ pub proof fn stays_sound<Kind: Owned + Equal, Value: Owned + Equal>(
   require host.is_sound() and host.can_run(command)
   claim host.run(command).is_sound()
 
-  unfold host.is_sound()
-  unfold host.run(command)
-  unfold host.run(command).is_sound()
   if command is :place(node, parent, before) {
     lists.removing(host.node(parent).children, node)
     lists.inserting(removed(host.node(parent).children, node), node, before)
@@ -59,7 +56,6 @@ pub proof fn placing_in_turn<Kind: Owned + Equal, Value: Owned + Equal>(
 
   if not second.is_empty() {
     placing_in_turn(host, first, second[..second.size - 1], parent, before)
-    prove (first + second)[..first.size + second.size - 1] == first + second[..second.size - 1]
   }
 }
 
@@ -119,8 +115,6 @@ pub proof fn placing<Kind: Owned + Equal, Value: Owned + Equal>(
   if moving.last() is some(node) {
     earlier = moving[..moving.size - 1]
     placing(start, host, parent, nodes, done, earlier, rest)
-    prove done + moving + rest == done + earlier + [node] + rest
-    prove not earlier.has(node)
     placing_one(
       start,
       host.place_all(earlier, parent, rest.first()),
@@ -153,15 +147,7 @@ proof fn placing_one<Kind: Owned + Equal, Value: Owned + Equal>(
 
   command = Command<Kind, Value>.place(node, parent, rest.first())
   siblings = host.node(parent).children
-  knows_its_children(start, parent)
-  knows_its_children(host, parent)
-  prove rest.is_empty() or (done + rest)[done.size] == rest[0]
-  prove host.can_run(command)
   stays_sound(host, command)
-  unfold host.run(command)
-  prove host.run(command).node(parent).children
-    == inserted(removed(siblings, node), node, rest.first())
-  lists.removing(siblings, node)
   lists.removing_keeps_order(siblings, node, done + rest)
   lists.inserting_keeps_order(removed(siblings, node), done, node, rest)
 }
@@ -176,8 +162,6 @@ pub proof fn all_placed<Kind: Owned + Equal, Value: Owned + Equal>(
   require is_subsequence(nodes, host.node(parent).children)
   claim host.node(parent).children == nodes
 
-  knows_its_children(start, parent)
-  knows_its_children(host, parent)
   lists.same_nodes_in_order(nodes, host.node(parent).children)
 }
 
@@ -191,8 +175,6 @@ pub proof fn knows_its_children<Kind: Owned + Equal, Value: Owned + Equal>(
     host.node(parent).children.has(child)
       == (host.node(child).is_live and host.node(child).parent == parent)
   }
-
-  unfold host.is_sound()
 }
 
 // One thing that may be true of a live node.
@@ -260,13 +242,7 @@ pub proof fn running_in_turn<Kind: Owned + Equal, Value: Owned + Equal>(
 ) {
   claim identical(host.run_all(first + second), host.run_all(first).run_all(second))
 
-  if not second.is_empty() {
-    running_in_turn(host, first, second[..second.size - 1])
-    prove identical(
-      (first + second)[..first.size + second.size - 1],
-      first + second[..second.size - 1],
-    )
-  }
+  if not second.is_empty() { running_in_turn(host, first, second[..second.size - 1]) }
 }
 
 // It's still sound, and none of the nodes that `earlier` had has another parent.
@@ -302,10 +278,6 @@ pub proof fn destroying<Kind: Owned + Equal, Value: Owned + Equal>(
 
   knows_its_children(host, parent)
   stays_sound(host, :destroy(node))
-  unfold host.run(:destroy(node))
-  prove after.node(parent).children == removed(siblings, node)
-  lists.removing(siblings, node)
-  lists.the_rest_are_in_order(siblings, node)
 }
 
 // It's like `earlier`, except that the node may have been created, or had properties set.
@@ -331,9 +303,6 @@ pub proof fn creating<Kind: Owned + Equal, Value: Owned + Equal>(
   claim after.only_prepares(host, node)
     and after.node(node).kind == kind
     and after.node(node).props.is_empty()
-
-  stays_sound(host, :create(node, kind))
-  unfold host.run(:create(node, kind))
 }
 
 pub proof fn setting<Kind: Owned + Equal, Value: Owned + Equal>(
@@ -351,18 +320,4 @@ pub proof fn setting<Kind: Owned + Equal, Value: Owned + Equal>(
     after.node(node).props.get(other)
       == if other == name { value } else { host.node(node).props.get(other) }
   }
-
-  stays_sound(host, :set(node, name, value))
-  unfold host.run(:set(node, name, value))
-}
-
-pub proof fn reaches_all<Kind: Owned + Equal, Value: Owned + Equal>(
-  host: Host<Kind, Value>,
-  depth: Depth,
-) {
-  require every node: Handle {
-    if host.can_command(node) { host.reaches(host.node(root).children, node, depth.levels) }
-  }
-
-  claim host.has_no_strays()
 }

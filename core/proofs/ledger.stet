@@ -134,8 +134,6 @@ proof fn backed_nodes_are_live<Kind: Owned + Copy + Key, Value: Owned + Copy + E
     handles_of(children).count_of(node) == 1 and host.can_command(node) and node != parent
   } by {
     siblings_are_tallied(children, node)
-    fact = Fact<Kind, Value> { node, detail: :is_live }
-    prove held(children, fact) <= host.count_apart(parent, fact)
   }
 
   lists.single_nodes_are_distinct(handles_of(children))

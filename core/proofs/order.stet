@@ -88,12 +88,7 @@ proof fn staying_nodes_are_in_order<Kind: Owned + Copy + Key, Value: Owned + Cop
     }
   }
 
-  if start < pieces.size {
-    staying_nodes_are_in_order(pieces, stays, start + 1, shown)
-    if stays[start] {
-      lists.joining(pieces[start].handles(), staying(pieces, stays, start + 1), shown)
-    }
-  }
+  if start < pieces.size { staying_nodes_are_in_order(pieces, stays, start + 1, shown) }
 }
 
 proof fn staying_nodes_come_later<Kind: Owned + Copy + Key, Value: Owned + Copy + Equal>(
@@ -105,10 +100,7 @@ proof fn staying_nodes_come_later<Kind: Owned + Copy + Key, Value: Owned + Copy 
   decreases pieces.size - start
   claim every node in staying(pieces, stays, start) { handles_of(pieces[start..]).has(node) }
 
-  if start < pieces.size {
-    staying_nodes_come_later(pieces, stays, start + 1)
-    prove handles_of(pieces[start..]) == pieces[start].handles() + handles_of(pieces[start + 1..])
-  }
+  if start < pieces.size { staying_nodes_come_later(pieces, stays, start + 1) }
 }
 
 // The first `done` pieces are in order, and so are the nodes of `rest` after them.
@@ -155,6 +147,5 @@ proof fn placing_up_to<Kind: Owned + Copy + Key, Value: Owned + Copy + Equal>(
   prove handles_of(pieces[..end]) == placed + moving
   prove handles_of(pieces) == placed + moving + later
   staying_nodes_come_later(pieces, stays, end)
-  lists.parts_are_apart(placed, moving, later)
   model.placing(start, host, parent, handles_of(pieces), placed, moving, rest)
 }

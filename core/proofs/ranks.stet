@@ -40,12 +40,6 @@ proof fn runs_are_in_order(runs: [List<Handle>], first: Int, second: Int) {
   claim if first < second { all_precede(runs[first], runs[second], joined(runs)) }
 
   prove joined(runs) == joined(runs[..first]) + runs[first] + joined(runs[first + 1..])
-
-  lists.parts_are_in_order(joined(runs[..first]), runs[first], joined(runs[first + 1..]))
-  if first < second {
-    prove runs[first + 1..][second - first - 1] == runs[second]
-    prove every node in runs[second] { joined(runs[first + 1..]).has(node) }
-  }
 }
 
 proof fn pieces_are_ranked<Kind: Owned + Copy + Key, Value: Owned + Copy + Equal>(
@@ -62,7 +56,6 @@ proof fn pieces_are_ranked<Kind: Owned + Copy + Key, Value: Owned + Copy + Equal
       if piece.rank is some(rank) { rank < runs.size and runs[rank] == piece.handles() }
     }
   } by {
-    prove are_recorded(child.ranked(), runs)
     if child.identity.kind is none and child.rank is none {
       pieces_are_ranked(child.children, runs)
     }
@@ -83,12 +76,8 @@ proof fn ranks_follow_the_host<Kind: Owned + Copy + Key, Value: Owned + Copy + E
   pieces = pieces_of(children)
   pieces_are_ranked(children, runs)
   pieces_have_every_node(children)
-  lists.subsequence_has_the_same_order(shown, joined(runs))
   prove every piece in pieces { piece.rank is none or is_subsequence(piece.handles(), shown) } by {
-    if piece.rank is some(rank) {
-      runs_are_in_order(runs, rank, rank)
-      prove every node in piece.handles() { handles_of(pieces).has(node) and shown.has(node) }
-    }
+    if piece.rank is some(rank) { runs_are_in_order(runs, rank, rank) }
   }
 
   prove every first in pieces {

@@ -58,7 +58,6 @@ proof fn child_is_backed<Kind: Owned + Copy + Key, Value: Owned + Copy + Equal>(
   }
 
   child = children[at]
-  prove every fact: Fact<Kind, Value> { child.tally(:fact(fact)) <= held(children, fact) }
   if child.node is some(node) { node_is_backed(child, host, node.handle) }
 }
 
@@ -84,7 +83,6 @@ proof fn held_nodes_are_reached<Kind: Owned + Copy + Key, Value: Owned + Copy + 
     if child.tally(:fact(fact)) > 0 { host.reaches(handles_of(children), node, levels) }
   } by {
     child_is_backed(children, i, host)
-    prove child.size() <= levels
     prove every inner in child.handles() { handles_of(children).has(inner) }
     held_nodes_are_reached(
       child.children,
@@ -116,6 +114,4 @@ proof fn no_node_is_left_behind<Kind: Owned + Copy + Key, Value: Owned + Copy + 
   } by {
     held_nodes_are_reached(top, host, node, depth.levels)
   }
-
-  model.reaches_all(host, depth)
 }

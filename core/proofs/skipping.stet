@@ -91,13 +91,6 @@ proof fn lined_up_children_stand_for_themselves<Kind: Owned + Copy + Key, Value:
   identities = children.map(child => child.identity)
   prove identities == views.map(view => view.identity)
   pairing.counts_rise(identities)
-  prove every j in 0..children.size {
-    every i in 0..children.size {
-      if faces(children, i, views, j) { i == j }
-    }
-  } by {
-    unfold faces(children, i, views, j)
-  }
 
   prove every j, child in children { child.stands_for(child, views[j]) } by {
     if child.opens(views[j]) {

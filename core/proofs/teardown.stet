@@ -49,10 +49,7 @@ proof fn tearing_down<Kind: Owned + Copy + Key, Value: Owned + Copy + Equal>(
   prove every n in 0..=children.size {
     are_torn_down(children[..n], host, host.run_all(teardown_of(children[..n])), parent)
   } by {
-    if n == 0 {
-      model.knows_its_children(host, parent)
-      lists.parts_are_in_order([], host.node(parent).children, [])
-    } else {
+    if n > 0 {
       child = children[n - 1]
       middle = host.run_all(teardown_of(children[..n - 1]))
       after = middle.run_all(child.teardown())
@@ -61,8 +58,6 @@ proof fn tearing_down<Kind: Owned + Copy + Key, Value: Owned + Copy + Equal>(
       tearing_down(child.children, middle, child.inner_parent(parent))
       tearing_down_one(child, middle, parent)
       tearing_down_in_turn(children[..n - 1], [child], host, middle, after, parent)
-      prove identical(children[..n], children[..n - 1] + [child])
-      prove identical(teardown_of(children[..n]), teardown_of(children[..n - 1]) + child.teardown())
       model.running_in_turn(host, teardown_of(children[..n - 1]), child.teardown())
     }
   }
@@ -84,20 +79,10 @@ proof fn next_can_be_torn_down<Kind: Owned + Copy + Key, Value: Owned + Copy + E
   require are_torn_down(children[..at], before, host, parent)
   claim can_tear_down([children[at]], host, parent)
 
-  prove every fact: Fact<Kind, Value> {
-    held(children, fact)
-      == held(children[..at], fact) + held([children[at]], fact) + held(children[at + 1..], fact)
-  }
-
   prove handles_of(children)
     == handles_of(children[..at]) + handles_of([children[at]]) + handles_of(children[at + 1..])
 
   backed_nodes_are_live(children, before, parent)
-  lists.parts_are_apart(
-    handles_of(children[..at]),
-    handles_of([children[at]]),
-    handles_of(children[at + 1..]),
-  )
 }
 
 proof fn inside_can_be_torn_down<Kind: Owned + Copy + Key, Value: Owned + Copy + Equal>(
@@ -107,8 +92,6 @@ proof fn inside_can_be_torn_down<Kind: Owned + Copy + Key, Value: Owned + Copy +
 ) {
   require can_tear_down([child], host, parent)
   claim can_tear_down(child.children, host, child.inner_parent(parent))
-
-  prove every fact: Fact<Kind, Value> { held([child], fact) == child.tally(:fact(fact)) }
 
   if child.node is some(node) { node_is_backed(child, host, node.handle) }
 }
@@ -134,7 +117,6 @@ proof fn tearing_down_one<Kind: Owned + Copy + Key, Value: Owned + Copy + Equal>
     node_is_untouched(host, emptied, parent)
     prove emptied.node(node.handle).children.is_empty()
     model.destroying(emptied, parent, node.handle)
-    prove identical(host.run_all(child.teardown()), emptied.run(:destroy(node.handle)))
   }
 }
 
@@ -149,17 +131,6 @@ proof fn tearing_down_in_turn<Kind: Owned + Copy + Key, Value: Owned + Copy + Eq
   require are_torn_down(first, before, middle, parent)
     and are_torn_down(second, middle, after, parent)
   claim are_torn_down(first + second, before, after, parent)
-
-  prove handles_of(first + second) == handles_of(first) + handles_of(second)
-  prove every fact: Fact<Kind, Value> {
-    held(first + second, fact) == held(first, fact) + held(second, fact)
-  }
-
-  lists.subsequences_chain(
-    after.node(parent).children,
-    middle.node(parent).children,
-    before.node(parent).children,
-  )
 }
 
 // The spares, in the order in which they're destroyed.

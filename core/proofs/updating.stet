@@ -67,10 +67,6 @@ proof fn next_can_be_updated<Kind: Owned + Copy + Key, Value: Owned + Copy + Equ
     and can_update(was, before)
     and are_updated(was[..at], now, before, host)
   claim can_update([was[at]], host)
-
-  prove every fact: Fact<Kind, Value> {
-    held(was, fact) == held(was[..at], fact) + held([was[at]], fact) + held(was[at + 1..], fact)
-  }
 }
 
 proof fn updating_in_turn<Kind: Owned + Copy + Key, Value: Owned + Copy + Equal>(
@@ -87,14 +83,6 @@ proof fn updating_in_turn<Kind: Owned + Copy + Key, Value: Owned + Copy + Equal>
   claim are_updated(was + [last_was], now + [last_now], before, after)
 
   prove handles_of(was + [last_was]) == handles_of(was) + handles_of([last_was])
-  prove handles_of(now + [last_now]) == handles_of(now) + handles_of([last_now])
-  prove every fact: Fact<Kind, Value> {
-    held(was + [last_was], fact) == held(was, fact) + held([last_was], fact)
-  }
-
-  prove every fact: Fact<Kind, Value> {
-    held(now + [last_now], fact) == held(now, fact) + held([last_now], fact)
-  }
 }
 
 proof fn one_child<Kind: Owned + Copy + Key, Value: Owned + Copy + Equal>(
@@ -127,7 +115,6 @@ proof fn entering_a_node<Kind: Owned + Copy + Key, Value: Owned + Copy + Equal>(
       == before.count(fact) - held([was], fact)
   }
 
-  one_child(was)
   if was.node is not none { node_is_backed(was, before, node) }
 }
 
@@ -149,12 +136,6 @@ proof fn leaving_a_node<Kind: Owned + Copy + Key, Value: Owned + Copy + Equal>(
   claim are_updated([was], [now], before, after)
 
   entering_a_node(was, node, before, host)
-  one_child(was)
-  one_child(now)
-  prove every fact: Fact<Kind, Value> {
-    held([now], fact) - held(now.children, fact)
-      == after.count(fact) - after.count_apart(node, fact)
-  }
 }
 
 // Updating the children does nothing to their parent.
@@ -203,8 +184,6 @@ proof fn destroying_the_spares<Kind: Owned + Copy + Key, Value: Owned + Copy + E
     after.node(parent).children.has(node) == handles_of(kept).has(node)
   }
 
-  model.knows_its_children(before, parent)
-  lists.single_nodes_are_distinct(handles_of(was))
   prove every node: Handle {
     handles_of(was).has(node) == (handles_of(kept).has(node) or handles_of(spares).has(node))
       and not (handles_of(kept).has(node) and handles_of(spares).has(node))
@@ -212,10 +191,8 @@ proof fn destroying_the_spares<Kind: Owned + Copy + Key, Value: Owned + Copy + E
     siblings_are_tallied(was, node)
     siblings_are_tallied(kept, node)
     siblings_are_tallied(spares, node)
-    prove handles_of(was).count_of(node) <= 1
   }
 
-  prove every fact: Fact<Kind, Value> { held(kept, fact) + held(spares, fact) == held(was, fact) }
   tearing_down(spares, before, parent)
 }
 
@@ -246,7 +223,6 @@ proof fn ready_to_place<Kind: Owned + Copy + Key, Value: Owned + Copy + Equal>(
 
   parent_is_untouched(kept, now, cleared, updated, parent)
   backed_nodes_are_live(now, updated, parent)
-  model.knows_its_children(before, parent)
   ranks_follow_the_host(now, runs, shown)
 }
 
@@ -270,7 +246,6 @@ proof fn after_placing<Kind: Owned + Copy + Key, Value: Owned + Copy + Equal>(
   claim are_replaced(was, now, before, after, parent)
 
   parent_is_untouched(kept, now, cleared, updated, parent)
-  model.knows_its_children(cleared, parent)
   prove every fact: Fact<Kind, Value> { held(kept, fact) + held(spares, fact) == held(was, fact) }
   prove every fact: Fact<Kind, Value> {
     after.count_apart(parent, fact) == updated.count_apart(parent, fact)
