@@ -74,7 +74,7 @@ These are proved of `update` and `clear`, after any history of calls. The claims
 - **The host ends up like a fresh build,** with just the described nodes, kinds and properties, in order. This supposes that every update so far has kept the rule on versions. The other points don't.
 - **A node keeps its handle** while its parent node, kind and key stay the same, along with its fragments' keys if it has no key. If several nodes are alike in all that, none is destroyed while another is created. A handle never passes to a node that differs in any of those.
 - **An unchanged view is left as it was,** whatever it holds, as long as it and all the views above it stay in their fragments. Among siblings with one kind and key, the nth is matched with the nth.
-- **A call ends,** and can only panic by running out of stack or overflowing a count of nodes. Those two are checked at run time. That claim is on `Tree.show`, which both calls go through.
+- **A call ends,** and as long as there is memory, it can only panic by running out of stack or overflowing a count of nodes. Those two are checked at run time. That claim is on `Tree.show`, which both calls go through.
 
 Where the proofs stop:
 - They're for the types that this project uses: Ints or a plain variant as kinds, and Ints or Text as values. They take a value to equal itself, which a NaN doesn't, so floats are only tested. A program that imports the package doesn't have to prove anything, and test/importer.sh checks that.
