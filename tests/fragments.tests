@@ -1,5 +1,5 @@
-import reconciler { fragment }
-import ./host { Screen, box, text }
+import reconciler { View, fragment }
+import ./host { Kind, Screen, box, text }
 
 test "fragments create no nodes, even at the top" {
   var screen = Screen.new()
@@ -43,6 +43,26 @@ test "a keyed fragment takes its unkeyed nodes through fragments that have no ke
   screen.show(box([fragment([fragment([row]), fragment([])], "open")]))
   expect screen.show(box([fragment([fragment([]), fragment([row])], "open")])).is_empty()
   expect screen.show(box([fragment([row], "open")])).is_empty()
+}
+
+// Each row gives its editor the same key.
+fn rows(names: [Str]) -> View<Kind, Int> {
+  fragment(names.map(name => fragment([text("editor")], name)))
+}
+
+test "rows keep their own editors when the banner above them and the first row go together" {
+  var screen = Screen.new()
+  screen.show(box([fragment([box([])]), rows(["ann", "bo", "cy"])]))
+  expect screen.host.outline() == "box1(box2 text3 text4 text5)"
+  screen.show(box([rows(["bo", "cy"])]))
+  expect screen.host.outline() == "box1(text4 text5)"
+}
+
+test "a new row doesn't take the editor of a later row that's being wrapped" {
+  var screen = Screen.new()
+  screen.show(box([rows(["bo"])]))
+  screen.show(box([fragment([rows(["ann", "bo"])])]))
+  expect screen.host.outline() == "box1(text3 text2)"
 }
 
 test "a fragment that moves to another keyed fragment only keeps its keyed nodes" {
