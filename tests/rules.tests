@@ -4,19 +4,20 @@ import reconciler { Handle, View, root }
 import ./host { Commands, Host, Kind, Screen }
 import ./sketch { Sketch }
 
-// A node is known by its kind and key. If it has no key, those of its fragments stand in.
+// A node's kind and key, and the keys of the fragments around it, up to its parent.
 data Name { kind: Kind, key: Text?, fragment_keys: List<Text> }
 data Expected { name: Name, sketch: Sketch }
+
+// What can't change while a node has its handle. A keyed node may move to other fragments.
+fn Name.lasting(self) -> Name {
+  if @key is none { self } else { Name { ..self, fragment_keys: [] } }
+}
 
 fn flatten(sketches: [Sketch], fragment_keys: List<Text> = []) -> List<Expected> {
   var nodes = List<Expected>()
   for sketch in sketches {
     if sketch.kind is some(kind) {
-      inherited: List<Text> = if sketch.key is none { fragment_keys } else { [] }
-      nodes.push(Expected {
-        name: Name { kind, key: sketch.key, fragment_keys: inherited },
-        sketch,
-      })
+      nodes.push(Expected { name: Name { kind, key: sketch.key, fragment_keys }, sketch })
     } else if sketch.key is some(key) {
       nodes.append(flatten(sketch.children, fragment_keys + [key]))
     } else {
@@ -42,19 +43,34 @@ fn expect_shown(host: Host, parent: Handle, sketches: [Sketch], edit names: Map<
 
 data Frame { host: Host, names: Map<Handle, Name> = Map() }
 
-// No handle changes its name, and no node is replaced by one with the same parent and name.
+// No handle changes its lasting name, and no node is replaced by one with the same parent and
+// lasting name.
 fn expect_handles_kept(before: Frame, after: Frame) {
   var lost = Set<(Handle?, Name)>()
   for handle, name in before.names {
     if after.names.has(handle) {
-      expect after.names[handle] == name
+      expect after.names[handle].lasting() == name.lasting()
     } else {
-      lost.add((before.host.nodes[handle].parent, name))
+      lost.add((before.host.nodes[handle].parent, name.lasting()))
     }
   }
 
   for handle, name in after.names {
-    expect before.names.has(handle) or not lost.has((after.host.nodes[handle].parent, name))
+    parent = after.host.nodes[handle].parent
+    expect before.names.has(handle) or not lost.has((parent, name.lasting()))
+  }
+}
+
+// A row or a list never loses a node, by its being destroyed or going elsewhere, while it gets
+// another of the same kind and key.
+fn expect_fragments_keep_their_own(before: Frame, after: Frame) {
+  var lost = Set<(Handle?, Name)>()
+  for handle, name in before.names {
+    if after.names.get(handle) != name { lost.add((before.host.nodes[handle].parent, name)) }
+  }
+
+  for handle, name in after.names {
+    expect before.names.get(handle) == name or not lost.has((after.host.nodes[handle].parent, name))
   }
 }
 
@@ -98,6 +114,7 @@ fn Watched.show(edit self, sketch: Sketch, view: View<Kind, Int>) {
   var frame = Frame { host: @screen.host }
   expect_shown(frame.host, root, [sketch], edit frame.names)
   expect_handles_kept(@last, frame)
+  expect_fragments_keep_their_own(@last, frame)
   expect_fewest_placed(@last.host, frame.host, commands)
 
   // Skipping only saves time.
