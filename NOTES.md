@@ -5,14 +5,14 @@ None.
 
 ## Rules that must always hold
 1. After I run the commands, my host looks exactly as if I had built the tree afresh, as long as I've kept README.md's rule on versions.
-2. A node keeps its handle as long as its parent node, kind and key stay the same, and a handle never comes to mean another node. If it has no key, the keys of the fragments around it, up to that parent, have to stay the same too. If several nodes are alike in all that, they may trade handles, but none is destroyed while another is created.
+2. A node keeps its handle as long as its parent node, kind and key stay the same, and a handle never comes to mean another node. If it has no key, the keys of the fragments around it, up to that parent, have to stay the same too. If several nodes are alike in all that, none is destroyed while another is created. They may trade handles, but a node whose fragments' keys stay the same is never swapped for one from fragments with other keys.
 3. No node is destroyed twice, or used after it's destroyed, and none is left behind.
 4. Children are destroyed before their parents.
 5. A subtree whose version hasn't changed isn't looked into, as long as it stays in its fragment. If it, or a node above it, moves to another, it's compared in full.
 6. Only what differs is touched: no property is set to the value that it has, and no more nodes move than have to.
 
 ## Other rules
-- If one keyed fragment replaces another, and both hold a node of the same kind and key, the new fragment inherits that node.
+- If one keyed fragment replaces another, and both hold a node of the same kind and key, the new fragment inherits that node. If there are several to inherit, they're handed out in order.
 - A new node gets its properties and children before it's placed.
 - Among one parent's children, those that are gone are destroyed before any is created.
 - A node's removed properties come before its other changes. A new order of properties isn't a change.

@@ -46,7 +46,7 @@ The host has to run every command, in order.
 ## Which nodes are kept
 - **A keyed node** keeps its handle as long as its parent node, kind and key stay the same, even if it moves to another fragment.
 - **Unkeyed siblings** of one kind are matched in order, as are those with the same kind and key, and unkeyed fragments. Put one that comes and goes in a fragment that's always there, and it won't take a neighbor's node.
-- **A fragment's children** are matched within it first, so two lists under one parent can use the same keys. If their items have versions, see below.
+- **A fragment's children** are matched within it first, so two lists under one parent can use the same keys. A keyed list or row also keeps its own nodes when it moves through unkeyed fragments. If the items have versions, see below.
 - **An unkeyed node** can only be kept while the keys of the fragments around it, up to its parent node, stay the same. So a keyed fragment takes its unkeyed nodes along when it moves among its siblings, or through unkeyed fragments. They're made anew if its key changes, or if it moves into or out of another keyed fragment, as from "open" to "done". That keeps one row's editor from passing to another row. To keep a node through such a move, give it a key.
 
 ## Versions
@@ -82,8 +82,8 @@ Where the proofs stop:
 
 These are only tested:
 - That the fewest nodes move, on random histories against a strict host. Those also try the rules above, both with a version for each different content and with items that count their own.
-- Which of several alike nodes gets which handle, when they move between fragments.
+- Which of several alike nodes gets which handle, when they move between fragments. The random histories check that each keyed row or list keeps its own.
 - The order of the commands where a host could run them either way, as NOTES.md lists it.
-- Time and depth, including that a skipped subtree isn't walked. test/scale.stet times wide, deep, alternating and skipped trees.
+- Time and depth, including that a skipped subtree isn't walked. test/scale.stet times wide, deep, alternating and skipped trees, and rows that all use one key.
 
 The lemmas are in core/proofs/, and each file there begins with what it shows. `stet doc core/tree.stet --code` prints a file without its proofs.

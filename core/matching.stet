@@ -1,41 +1,31 @@
 // Decides which of a host parent's old children each new view continues.
 //
 // Views are first matched within their own fragments, so two lists can use the same keys. The nodes
-// that are left over are spares, which views in other fragments may then adopt.
+// that are left over are spares, which views in other fragments may then adopt: first those views
+// whose fragments have the same keys as the spare's had, and then any.
 part of tree
 
 type Matcher<Kind: Owned + Copy + Key, Value: Owned + Copy + Equal> {
-  spares: Map<SpareLabel<Kind>, Deque<Mounted<Kind, Value>>> = Map(),
+  spares: Spares<Kind, Value> = Spares {},
   scopes: Scopes = Scopes {},
   rank_count: Size = 0,
   // The nodes of the piece that has each rank.
   runs: ProofOnly<List<List<Handle>>> = proof_only([]),
 }
   claim @runs.size == @rank_count
-  claim every label, _ in @spares { @scopes.has(label.scope) }
-  claim every _, queue in @spares {
-    every spare in queue.items() { are_recorded(spare.ranked(), @runs) }
+  claim every slot in @spares.slots {
+    if slot is some(spare) {
+      spare.mounted.is_spare()
+        and are_recorded(spare.mounted.ranked(), @runs)
+        and @scopes.has(spare.scope)
+        and @scopes.keys_of(spare.scope) == spare.keys
+    }
   }
-  claim every label, queue in @spares {
-    every spare in queue.items() { spare.is_spare() and spare.identity == label.identity }
-  }
-
-// What a spare and the view that adopts it have in common.
-data SpareLabel<Kind: Owned> { identity: Identity<Kind>, scope: Scope }
-
-// A node with no key of its own stays in its scope, or a new row would inherit what was typed into
-// a deleted one.
-fn Mounted.spare_label(self, scope: Scope) -> SpareLabel<Kind> {
-  SpareLabel { identity: @identity, scope: if @identity.key is none { scope } else { outermost } }
-}
 
 fn Matcher.inner_scope(edit self, outer: Scope, fragment: Identity<Kind>) -> Scope {
   proved require @scopes.has(outer)
   claim @scopes.extends(old @scopes) and @scopes.has(result)
   claim @scopes.keys_of(result) == (old @scopes).keys_of(outer).within(fragment.key)
-  claim every name: Name<Kind> {
-    identical(@spares_named(name), (old self).spares_named(name))
-  }
 
   @scopes.inner(outer, fragment.key)
 }
@@ -200,9 +190,7 @@ fn Matcher.add_spares(edit self, take child: Mounted<Kind, Value>, scope: Scope)
     }
   } else {
     child.rank = @next_rank(proof_only(child.handles()))
-    label = child.spare_label(scope)
-    prove @scopes.scope_of(child.name(keys).keys) == label.scope
-    @spares.get_or_insert(label, Deque()).push_back(child)
+    @spares.add(Spare { mounted: child, scope, keys: proof_only(keys) })
   }
 }
 
@@ -212,6 +200,7 @@ fn Matcher.adopt_spares(
   edit children: [Mounted<Kind, Value>],
   views: ProofOnly<List<View<Kind, Value>>>,
   scope: Scope,
+  reach: Reach,
 ) {
   spec was = old children
   spec keys = (old @scopes).keys_of(scope)
@@ -219,18 +208,18 @@ fn Matcher.adopt_spares(
   proved require children.size == views.size and @scopes.has(scope)
   proved require every j, child in children { @has_matched(child, views[j], false) }
   claim terminates
-  claim every j, child in children { @has_filled(child, was[j], views[j], keys) }
+  claim every j, child in children { @has_filled(child, was[j], views[j], keys, reach) }
   claim @conserves(children, old self, was, keys) and @has_no_new_spares(old self)
   claim @runs == old @runs
 
-  if @spares.is_empty() { return }
+  if @spares.slots.is_empty() { return }
   for index, edit child in children {
     invariant @conserves(children, old self, was, keys) and @has_no_new_spares(old self)
 
     spec earlier = children
 
     // allow(deep-input): This goes only as deep as the views that the caller built.
-    @adopt_spares_in(edit child, proof_only(views[index]), scope)
+    @adopt_spares_in(edit child, proof_only(views[index]), scope, reach)
     proof replacing_a_child(earlier, children, index, keys)
   }
 }
@@ -240,12 +229,13 @@ fn Matcher.adopt_spares_in(
   edit child: Mounted<Kind, Value>,
   view: ProofOnly<View<Kind, Value>>,
   scope: Scope,
+  reach: Reach,
 ) {
   spec keys = (old @scopes).keys_of(scope)
 
   proved require @has_matched(child, view, false) and @scopes.has(scope)
   claim terminates
-  claim @has_filled(child, old child, view, keys)
+  claim @has_filled(child, old child, view, keys, reach)
   claim @conserves([child], old self, [old child], keys) and @has_no_new_spares(old self)
   claim @runs == old @runs
 
@@ -255,11 +245,10 @@ fn Matcher.adopt_spares_in(
     inner_scope = @inner_scope(scope, child.identity)
 
     // allow(deep-input): This goes only as deep as the views that the caller built.
-    @adopt_spares(edit child.children, proof_only(view.children), inner_scope)
+    @adopt_spares(edit child.children, proof_only(view.children), inner_scope, reach)
   } else {
-    label = child.spare_label(scope)
-    prove @scopes.scope_of(child.name(keys).keys) == label.scope
-    child = @take_spare(label) else return
+    spare = @spares.remove(child.spare_label(scope, reach)) else return
+    child = take spare.mounted
     child.forget_versions()
     proof forgotten_can_trust(child, view)
   }
@@ -283,57 +272,6 @@ fn Mounted.forget_versions(edit self) {
 
   // allow(deep-input): This goes only as deep as the views that the caller built.
   for edit child in @children { child.forget_versions() }
-}
-
-fn Matcher.take_spare(edit self, label: SpareLabel<Kind>) -> Mounted<Kind, Value>? {
-  claim every item: Item<Kind, Value> {
-    (old self).tally(item)
-      == @tally(item) + if result is some(spare) { spare.tally(item) } else { 0 }
-  }
-
-  claim identical(@scopes, old @scopes)
-  claim every name: Name<Kind> {
-    was = (old self).spares_named(name)
-    if name.identity == label.identity and @scopes.scope_of(name.keys) == label.scope {
-      if result is some(spare) {
-        identical(was, [spare] + @spares_named(name))
-      } else {
-        was.is_empty() and @spares_named(name).is_empty()
-      }
-    } else {
-      identical(@spares_named(name), was)
-    }
-  }
-
-  edit queue = try @spares.get(label)
-  queue.pop_front()
-}
-
-fn Matcher.destroy_spares(take self, edit recorder: Recorder<Kind, Value>) {
-  claim identical(recorder.commands[..], old recorder.commands + teardown_of(@spare_list()))
-  claim recorder.created == old recorder.created
-
-  proof spares_add_up(self)
-  spec entries = @spares.entry_list()
-  spec var done = 0
-  for _, edit queue in @spares {
-    invariant 0 <= done <= entries.size and _rest.entry_list().size == entries.size - done
-    invariant every i in done..entries.size { identical(@spares.entry_list()[i], entries[i]) }
-    invariant identical(
-      recorder.commands[..],
-      old recorder.commands + entries[..done].flat_map(entry => teardown_of(entry.value.items())),
-    )
-
-    prove identical(queue, entries[done].value)
-    spec wanted = recorder.commands + teardown_of(queue.items())
-    while queue.pop_front() is some(spare) {
-      invariant identical(wanted, recorder.commands + teardown_of(queue.items()))
-
-      spare.destroy(edit recorder)
-    }
-
-    spec done += 1
-  }
 }
 
 fn Matcher.next_rank(edit self, nodes: ProofOnly<List<Handle>>) -> Size {

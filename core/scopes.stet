@@ -49,14 +49,3 @@ spec fn Scopes.keys_of(self, scope: Scope) -> FragmentKeys {
 }
 
 spec fn Scopes.extends(self, earlier: Scopes) -> Bool { earlier.meanings.is_prefix_of(@meanings) }
-
-spec fn Scopes.scope_of(self, keys: FragmentKeys) -> Scope? {
-  opaque
-
-  claim if result is some(scope) { @has(scope) and @keys_of(scope) == keys }
-  claim every scope: Scope {
-    if @has(scope) and @keys_of(scope) == keys { result == scope }
-  }
-
-  if @meanings.find(keys) is some(at) { Scope(at) } else { none }
-}

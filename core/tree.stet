@@ -2,6 +2,7 @@
 part matching
 part placing
 part scopes
+part spares
 part proofs/content
 part proofs/handles
 part proofs/identity
@@ -137,10 +138,13 @@ fn update_children<Kind: Owned + Copy + Key, Value: Owned + Copy + Equal>(
 
   var matcher = Matcher<Kind, Value> {}
   matcher.line_up(edit children, views, outermost)
-  matcher.adopt_spares(edit children, proof_only(views), outermost)
+
+  // Every row takes back its own nodes before any takes another's.
+  matcher.adopt_spares(edit children, proof_only(views), outermost, :same_scope)
+  matcher.adopt_spares(edit children, proof_only(views), outermost, :any_scope)
   rank_count = matcher.rank_count
   spec kept = children
-  spec spares = matcher.spare_list()
+  spec spares = nodes_in(matcher.spares.slots)
   spec runs = matcher.runs
   prove start.node(parent).children == joined(runs)
   proof matching_is_fair(old children, kept, matcher)
@@ -148,7 +152,7 @@ fn update_children<Kind: Owned + Copy + Key, Value: Owned + Copy + Equal>(
   proof destroying_the_spares(old children, kept, spares, start, parent)
   proof model.running_in_turn(recorder.flushed, recorder.commands, teardown_of(spares))
 
-  matcher.destroy_spares(edit recorder)
+  matcher.spares.destroy(edit recorder)
   spec cleared = recorder.host
   update_each(edit children, views, edit recorder)
   spec updated = recorder.host

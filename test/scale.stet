@@ -73,6 +73,19 @@ fn measure_wide_in_deep(size: Size, depth: Size) {
   measure(edit screen, "build wide in deep", view, 3 * size)
 }
 
+// Each row is a fragment that gives its node the same key, so the node would fit any row.
+fn alike(ids: [Int]) -> View<Kind, Int> {
+  fragment(ids.map(id => fragment([node(:row, [("id", id)], key: "editor")], key: "{id}")))
+}
+
+fn measure_alike(size: Size) {
+  var screen = Screen.new()
+  ids = List.filled_by(size, id => id)
+  measure(edit screen, "build alike", alike(ids), 3 * size)
+  measure(edit screen, "wrap and reverse", fragment([alike(ids.reversed())]), size - 1)
+  measure(edit screen, "replace every row", fragment([alike(ids.map(id => id + size))]), size)
+}
+
 // If matching or placing looked inside what's skipped, these would take as long as many builds.
 fn measure_skipping(size: Size) {
   rows = List.filled_by(size, row)
@@ -95,5 +108,6 @@ fn main() {
   measure_deep(50_000)
   measure_alternating(20_000)
   measure_wide_in_deep(200_000, 30_000)
+  measure_alike(100_000)
   measure_skipping(100_000)
 }

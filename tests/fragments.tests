@@ -65,6 +65,13 @@ test "a new row doesn't take the editor of a later row that's being wrapped" {
   expect screen.host.outline() == "box1(text3 text2)"
 }
 
+test "new rows inherit in order the keyed nodes that no row takes back" {
+  var screen = Screen.new()
+  screen.show(box([rows(["ann", "bo", "cy", "di"])]))
+  screen.show(box([fragment([rows(["ed", "ann", "flo"])])]))
+  expect screen.host.outline() == "box1(text3 text2 text4)"
+}
+
 test "a fragment that moves to another keyed fragment only keeps its keyed nodes" {
   var screen = Screen.new()
   row = fragment([text(), text("title")], "row1")

@@ -227,15 +227,13 @@ proof fn matching_is_fair<Kind: Owned + Copy + Key, Value: Owned + Copy + Equal>
   matched = outlines_of(kept, :no_keys)
   built_nodes_have_handles(was, :no_keys)
   prove every node in matched {
-    if node.handle is none { matcher.spares_named(node.name).is_empty() } else { before.has(node) }
+    if node.handle is none { not matcher.has_spare(node.name) } else { before.has(node) }
   } by {
     occurring(kept, :no_keys, node)
     occurring(was, :no_keys, node)
   }
 
-  prove every earlier in before {
-    matched.has(earlier) or not matcher.spares_named(earlier.name).is_empty()
-  } by {
+  prove every earlier in before { matched.has(earlier) or matcher.has_spare(earlier.name) } by {
     occurring(kept, :no_keys, earlier)
     occurring(was, :no_keys, earlier)
   }

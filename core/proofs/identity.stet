@@ -54,15 +54,17 @@ spec fn occurrences<Kind: Owned + Copy + Key, Value: Owned + Copy + Equal>(
   children.sum(child => child.occurrences(keys, outline))
 }
 
-// The spares that a blank with this name could adopt.
-spec fn Matcher.spares_named(self, name: Name<Kind>) -> [Mounted<Kind, Value>] {
-  scope = @scopes.scope_of(name.keys) else return []
-  queue = @spares.get(SpareLabel { identity: name.identity, scope }) else return []
-  queue.items()
+spec fn Spare.name(self) -> Name<Kind> { @mounted.name(@keys) }
+
+// Whether there's a spare that a blank with this name could adopt.
+spec fn Matcher.has_spare(self, name: Name<Kind>) -> Bool {
+  any slot in @spares.slots { slot is some(spare) and spare.name() == name }
 }
 
 spec fn Matcher.occurrences(self, outline: Outline<Kind>) -> Int {
-  @spares_named(outline.name).count(spare => spare.outline_as(outline.name) == outline)
+  @spares.slots.count(
+    slot => slot is some(spare) and spare.mounted.outline_as(spare.name()) == outline
+  )
 }
 
 // Each node that has a handle is among the children or the spares, under the name that it had.
@@ -84,13 +86,13 @@ spec fn Matcher.keeps_names(
 spec fn Matcher.has_nothing_for(self, mounted: Mounted<Kind, Value>, keys: FragmentKeys) -> Bool {
   every outline: Outline<Kind> {
     if outline.handle is none and mounted.occurrences(keys, outline) > 0 {
-      @spares_named(outline.name).is_empty()
+      not @has_spare(outline.name)
     }
   }
 }
 
 spec fn Matcher.has_no_new_spares(self, before: Matcher<Kind, Value>) -> Bool {
-  every name: Name<Kind> { @spares_named(name).size <= before.spares_named(name).size }
+  every name: Name<Kind> { not @has_spare(name) or before.has_spare(name) }
 }
 
 proof fn built_has_no_blanks<Kind: Owned + Copy + Key, Value: Owned + Copy + Equal>(

@@ -41,7 +41,7 @@ spec fn tally<Kind: Owned + Copy + Key, Value: Owned + Copy + Equal>(
 }
 
 spec fn Matcher.tally(self, item: Item<Kind, Value>) -> Int {
-  @spares.entry_list().sum(entry => entry.value.items().sum(spare => spare.tally(item)))
+  @spares.slots.sum(slot => if slot is some(spare) { spare.mounted.tally(item) } else { 0 })
 }
 
 spec fn held<Kind: Owned + Copy + Key, Value: Owned + Copy + Equal>(

@@ -35,16 +35,18 @@ spec fn Matcher.has_matched(
     and (not is_trusted or child.is_safe_for(view))
 }
 
-// Adopting spares has undone none of the matching, and has left no blank that could have one.
+// Adopting spares has undone none of the matching, and has left no blank that could have one,
+// if it reached into any scope.
 spec fn Matcher.has_filled(
   self,
   child: Mounted<Kind, Value>,
   was: Mounted<Kind, Value>,
   view: View<Kind, Value>,
   keys: FragmentKeys,
+  reach: Reach,
 ) -> Bool {
   @has_matched(child, view, was.is_safe_for(view))
-    and @has_nothing_for(child, keys)
+    and (reach == :same_scope or @has_nothing_for(child, keys))
     and every earlier: Mounted<Kind, Value> {
       if was.stands_for(earlier, view) { child.stands_for(earlier, view) }
     }

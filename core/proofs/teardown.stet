@@ -134,31 +134,24 @@ proof fn tearing_down_in_turn<Kind: Owned + Copy + Key, Value: Owned + Copy + Eq
 }
 
 // The spares, in the order in which they're destroyed.
-spec fn Matcher.spare_list(self) -> [Mounted<Kind, Value>] {
-  @spares.entry_list().flat_map(entry => entry.value.items())
+spec fn nodes_in<Kind: Owned + Copy + Key, Value: Owned + Copy + Equal>(
+  slots: [Spare<Kind, Value>?],
+) -> [Mounted<Kind, Value>] {
+  slots.filter_map(slot => slot?.mounted)
 }
 
 proof fn spares_add_up<Kind: Owned + Copy + Key, Value: Owned + Copy + Equal>(
   matcher: Matcher<Kind, Value>,
 ) {
-  claim every item: Item<Kind, Value> { tally(matcher.spare_list(), item) == matcher.tally(item) }
-  claim identical(
-    teardown_of(matcher.spare_list()),
-    matcher.spares.entry_list().flat_map(entry => teardown_of(entry.value.items())),
-  )
-
-  entries = matcher.spares.entry_list()
-  prove every n in 0..=entries.size {
-    identical(
-      teardown_of(entries[..n].flat_map(entry => entry.value.items())),
-      entries[..n].flat_map(entry => teardown_of(entry.value.items())),
-    )
+  claim every item: Item<Kind, Value> {
+    tally(nodes_in(matcher.spares.slots), item) == matcher.tally(item)
   }
 
+  slots = matcher.spares.slots
   prove every item: Item<Kind, Value> {
-    every n in 0..=entries.size {
-      tally(entries[..n].flat_map(entry => entry.value.items()), item)
-        == entries[..n].sum(entry => entry.value.items().sum(spare => spare.tally(item)))
+    every n in 0..=slots.size {
+      tally(nodes_in(slots[..n]), item)
+        == slots[..n].sum(slot => if slot is some(spare) { spare.mounted.tally(item) } else { 0 })
     }
   }
 }
