@@ -9,7 +9,7 @@ None.
 3. No node is destroyed twice, or used after it's destroyed, and none is left behind.
 4. Children are destroyed before their parents.
 5. A subtree whose version hasn't changed isn't looked into, as long as it stays in its fragment. If it, or a node above it, moves to another, it's compared in full.
-6. Only what differs is touched: no property is set to the value that it has, and no more nodes move than have to.
+6. Only what differs is touched: no property is set to the value that it has, and of the nodes that are kept, no more move than have to.
 
 ## Other rules
 - If one keyed fragment replaces another, and both hold a node of the same kind and key, the new fragment inherits that node. If there are several to inherit, they're handed out in order.

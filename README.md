@@ -45,9 +45,9 @@ The host has to run every command, in order.
 
 ## Which nodes are kept
 - **A keyed node** keeps its handle as long as its parent node, kind and key stay the same, even if it moves to another fragment.
-- **Unkeyed siblings** of one kind are matched in order, as are those with the same kind and key, and unkeyed fragments. Put one that comes and goes in a fragment that's always there, and it won't take a neighbor's node.
+- **Unkeyed siblings** of one kind are matched in order, as are those with the same kind and key, and unkeyed fragments. Put one that comes and goes in a keyed fragment, and it won't take a neighbor's node. A fragment with no key isn't enough if the neighbor leaves in the same update.
 - **A fragment's children** are matched within it first, so two lists under one parent can use the same keys. A keyed list or row also keeps its own nodes when it moves through unkeyed fragments. If the items have versions, see below.
-- **An unkeyed node** can only be kept while the keys of the fragments around it, up to its parent node, stay the same. So a keyed fragment takes its unkeyed nodes along when it moves among its siblings, or through unkeyed fragments. They're made anew if its key changes, or if it moves into or out of another keyed fragment, as from "open" to "done". That keeps one row's editor from passing to another row. To keep a node through such a move, give it a key.
+- **An unkeyed node** can only be kept while the keys of the fragments around it, up to its parent node, stay the same. So a keyed fragment takes its unkeyed nodes along when it moves among its siblings, or through unkeyed fragments. They're made anew if its key changes, or if it moves into or out of another keyed fragment, as from "open" to "done". That keeps one row's editor from passing to another row. To keep a node through such a move, give it a key that no other node under that parent has, such as "ann/editor". If every row calls its own "editor", rows that make such a move together may trade them, and a new row inherits a deleted one's.
 
 ## Versions
 If a view has the same version as the one that it's matched with, it's skipped, with all that's in it. It can still be moved.

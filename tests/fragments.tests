@@ -81,9 +81,29 @@ test "a fragment that moves to another keyed fragment only keeps its keyed nodes
   expect screen.host.outline() == "box1(text4 text3)"
 }
 
+// README.md warns of this.
+test "rows that swap keyed fragments trade editors, unless those have keys of their own" {
+  has_own_keys = each(true, false)
+  ann = fragment([text(if has_own_keys { "ann/editor" } else { "editor" })], "ann")
+  bo = fragment([text(if has_own_keys { "bo/editor" } else { "editor" })], "bo")
+  var screen = Screen.new()
+  screen.show(box([fragment([ann], "open"), fragment([bo], "done")]))
+  screen.show(box([fragment([bo], "open"), fragment([ann], "done")]))
+  expect screen.host.outline()
+    == if has_own_keys { "box1(text3 text2)" } else { "box1(text2 text3)" }
+}
+
 test "an empty fragment holds a place, so that what fills it doesn't take a neighbor's node" {
   var screen = Screen.new()
   screen.show(box([fragment([]), text()]))
   screen.show(box([fragment([text()]), text()]))
   expect screen.host.outline() == "box1(text3 text2)"
+}
+
+test "what fills a place takes the node of a neighbor that's leaving, unless the place has a key" {
+  key: Text? = each("place", none)
+  var screen = Screen.new()
+  screen.show(box([fragment([], key), text()]))
+  screen.show(box([fragment([text()], key)]))
+  expect screen.host.outline() == if key is none { "box1(text2)" } else { "box1(text3)" }
 }
