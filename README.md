@@ -58,7 +58,7 @@ A view's *path* is its kind and key, and those of every node and fragment above 
 
 There are two easy ways to keep it.
 - **Take versions from one counter** for the whole screen, and take a new one whenever anything inside changes. Keys then don't matter.
-- **Let each item count its own versions,** as the demo does, and see that its path means that item alone. So give it a key that no sibling has. Do the same for each node and fragment above it that could have a sibling of its kind. If another item takes over a key, don't let it start at the version that the last one ended on.
+- **Let each item count its own versions,** as the demo does, and see that its path means that item alone. So give it a key that no sibling has. Do the same for each node and fragment above it that could have a sibling of its kind, or be replaced by one, as one tab's list is by another's. If another item takes over a key, don't let it start at the version that the last one ended on.
 
 For example, a list of users and a list of groups may both have an item with key "1" and version 0, but then the lists need keys too. Without them, when the users go, the groups take their place and the first group is skipped, still showing a user.
 

@@ -51,22 +51,22 @@ fn Host.print(self, parent: Handle, indent: Str) {
 
 // The app.
 
-// Each edit of a task raises its revision.
-data Task { title: Text, is_done: Bool = false, revision: Int = 0 }
+// Each edit of a task raises its revision. The id is the key, since two tasks may share a title.
+data Task { id: Int, title: Text, is_done: Bool = false, revision: Int = 0 }
 
 fn task_view(task: Task) -> View<Kind, Text> {
   fragment(
     [node(:checkbox, [("checked", "{task.is_done}")]), node(:label, [("text", task.title)])],
-    key: task.title,
+    key: "{task.id}",
     version: task.revision,
   )
 }
 
 fn main() {
   frames: List<List<Task>> = [
-    [Task { title: "shop" }, Task { title: "cook" }],
-    [Task { title: "cook" }, Task { title: "shop", is_done: true, revision: 1 }],
-    [Task { title: "cook" }],
+    [Task { id: 1, title: "shop" }, Task { id: 2, title: "cook" }],
+    [Task { id: 2, title: "cook" }, Task { id: 1, title: "shop", is_done: true, revision: 1 }],
+    [Task { id: 2, title: "cook" }],
   ]
 
   var host = Host { widgets: Map.of_pairs([(root, Widget { kind: :window })]) }

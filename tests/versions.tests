@@ -103,3 +103,11 @@ test "without those keys, one list's item is taken for the other's" {
   screen.show(box([list_of_one(2, none, kind)]))
   expect label_sizes(screen) == [1]
 }
+
+test "a list that takes another's place needs a key too, though they're never siblings" {
+  has_keys = each(true, false)
+  var screen = Screen.new()
+  screen.show(list_of_one(1, if has_keys { "users" } else { none }, :box))
+  screen.show(list_of_one(2, if has_keys { "groups" } else { none }, :box))
+  expect label_sizes(screen) == [if has_keys { 2 } else { 1 }]
+}
