@@ -1,7 +1,9 @@
 # Notes
 
 ## Open questions
-None.
+- **Should a keyed node follow its row into another keyed fragment?** If every row has an input keyed "editor", and Ann's goes from "open" to "done" as Bo's goes the other way, they trade inputs, with whatever was typed in them. Taken as the caller's job, who can use the key "ann/editor". The alternative is to prefer a node whose nearest keyed fragment has the same key.
+- **Should a broken promise about versions be caught?** Today the host silently goes stale, as when one unkeyed list replaces another and both have an item with key "1" and version 0. Taken as no, since a skipped subtree isn't looked into. The alternative is a checking mode, for development, that compares them anyway.
+- **Should a change from 0.0 to -0.0 be sent?** It isn't, so the host then differs from a fresh build in that sign. Taken as no, since values are compared with `==`. The alternative is to let the caller supply the comparison.
 
 ## Rules that must always hold
 1. After I run the commands, my host looks exactly as if I had built the tree afresh, as long as I've kept README.md's rule on versions.
