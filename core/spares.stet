@@ -84,12 +84,7 @@ fn Spares.destroy(take self, edit recorder: Recorder<Kind, Value>) {
   claim identical(recorder.commands[..], old recorder.commands + teardown_of(nodes_in(slots)))
   claim recorder.created == old recorder.created
 
-  for index, slot in take @slots {
-    invariant identical(
-      recorder.commands[..],
-      old recorder.commands + teardown_of(nodes_in(slots[..index])),
-    )
-
+  for slot in take @slots {
     if take slot is some(spare) { spare.mounted.destroy(edit recorder) }
   }
 }
