@@ -35,6 +35,17 @@ pub fn node<Kind: Owned, Value: Owned>(
   views.describe(Identity { kind, key }, version, props, children)
 }
 
+// Describes a host node with a global key, which names it across the reconciler's whole screen.
+pub fn global_node<Kind: Owned, Value: Owned>(
+  take kind: Kind,
+  take key: Text,
+  take props: List<(Text, Value)> = [],
+  take children: List<View<Kind, Value>> = [],
+  version: Int? = none,
+) -> View<Kind, Value> {
+  views.describe(Identity { kind, key, is_global: true }, version, props, children)
+}
+
 // Describes a group that has no node of its own: its children go straight into the nearest node
 // above it. A key identifies the group, and with it those children that have no keys. A version
 // works as a node's does.

@@ -1,7 +1,8 @@
 // A description of what the host should show.
 
-// What tells a view from its siblings. A fragment has no kind.
-pub data Identity<Kind: Owned> { kind: Kind?, key: Text? }
+// What tells a view from its siblings. A fragment has no kind, and a global key never matches an
+// ordinary one.
+pub data Identity<Kind: Owned> { kind: Kind?, key: Text?, is_global: Bool = false }
 
 // Copies of a view share its children, so it's cheap to keep one and hand it over again.
 pub type View<Kind: Owned, Value: Owned> {
