@@ -6,7 +6,9 @@
 pub module
 
 import ./core/commands
+import ./core/globals { Globals }
 import ./core/model { Host }
+import ./core/seating { Seating }
 import ./core/tree { Tree }
 import ./core/views { Identity, keeps_promises, pictures_of }
 
@@ -36,14 +38,14 @@ pub fn node<Kind: Owned, Value: Owned>(
 }
 
 // Describes a host node with a global key, which names it across the reconciler's whole screen.
-pub fn global_node<Kind: Owned, Value: Owned>(
+pub fn global_node<Kind: Owned + Copy, Value: Owned>(
   take kind: Kind,
   take key: Text,
   take props: List<(Text, Value)> = [],
   take children: List<View<Kind, Value>> = [],
   version: Int? = none,
 ) -> View<Kind, Value> {
-  views.describe(Identity { kind, key, is_global: true }, version, props, children)
+  views.describe_global(kind, key, version, props, children)
 }
 
 // Describes a group that has no node of its own: its children go straight into the nearest node
@@ -62,6 +64,8 @@ pub fn fragment<Kind: Owned, Value: Owned>(
 // Remembers what one host is showing. It's unique because a copy would command the same nodes.
 pub unique type Reconciler<Kind: Owned + Copy + Key, Value: Owned + Copy + Equal> {
   tree: Tree<Kind, Value>,
+  // This is none until a global key is used. Till then the tree's commands are the host's.
+  globals: Globals<Kind, Value>? = none,
 }
 
 // Starts with nothing under `root`.
@@ -91,7 +95,7 @@ pub fn Reconciler.update(edit self, view: View<Kind, Value>) -> List<Command<Kin
   // it is left as it was, whatever the view holds.
   claim @tree.carries_over(old @tree, [view])
 
-  @tree.show([view])
+  @show([view])
 }
 
 // Returns the commands that destroy every node. The reconciler can then be used again.
@@ -99,7 +103,20 @@ pub fn Reconciler.clear(edit self) -> List<Command<Kind, Value>> {
   claim identical(@host(), (old self).host().run_all(result))
   claim not @host().is_broken and @host().has_no_strays() and @is_showing([])
 
-  @tree.show([])
+  @show([])
+}
+
+// Returns the handle of the node that has this global key now, or none if no node has it.
+pub fn Reconciler.handle_of(self, global_key: Str) -> Handle? {
+  (try @globals).handle_of(global_key)
+}
+
+fn Reconciler.show(edit self, top: [View<Kind, Value>]) -> List<Command<Kind, Value>> {
+  created = @tree.created()
+  var seating = Seating<Kind, Value> {}
+  own = @tree.show(top, edit seating)
+  if @globals is none and not seating.visits.is_empty() { @globals = Globals.new(created) }
+  if edit @globals is some(table) { table.update(own, seating.visits) } else { own }
 }
 
 // A strict host that has run all the commands so far.

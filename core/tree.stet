@@ -22,6 +22,7 @@ import ./model { Detail, Fact, Host, HostNode }
 import ./ordering { Run }
 import ./pairing
 import ./props
+import ./seating { Seating, Visit }
 import ./views { Identity, Picture, View, keeps_promises, pictures_of }
 
 // A node or a fragment, as the host has it.
@@ -57,8 +58,16 @@ pub fn Tree.new() -> Tree<Kind, Value> {
   Tree { recorder: Recorder.new(), top: [] }
 }
 
-// Returns the commands that make the host show `views` under `root`.
-pub fn Tree.show(edit self, views: [View<Kind, Value>]) -> List<Command<Kind, Value>> {
+// How many handles it has handed out.
+pub fn Tree.created(self) -> Size { @recorder.created }
+
+// Returns the commands that make the host show `views` under `root`. Of a node with a global key
+// that's only the seat, and the rest is left to the caller, in `seating`.
+pub fn Tree.show(
+  edit self,
+  views: [View<Kind, Value>],
+  edit seating: Seating<Kind, Value>,
+) -> List<Command<Kind, Value>> {
   claim terminates
 
   // It can only run out of stack, or overflow a count of nodes.
@@ -88,7 +97,7 @@ pub fn Tree.show(edit self, views: [View<Kind, Value>]) -> List<Command<Kind, Va
     promises_give_trust(@top, earlier, views)
   }
 
-  update_children(edit @top, views, root, edit @recorder)
+  update_children(edit @top, views, root, edit @recorder, edit seating)
   proof model.knows_its_children(@recorder.host, root)
   proof no_node_is_left_behind(@top, @recorder.host)
   proof if all_mirror(@top, views) { showing(@top, views, @recorder.host) }
@@ -115,6 +124,7 @@ fn update_children<Kind: Owned + Copy + Key, Value: Owned + Copy + Equal>(
   views: [View<Kind, Value>],
   parent: Handle,
   edit recorder: Recorder<Kind, Value>,
+  edit seating: Seating<Kind, Value>,
 ) {
   spec start = old recorder.host
 
@@ -130,7 +140,7 @@ fn update_children<Kind: Owned + Copy + Key, Value: Owned + Copy + Equal>(
 
   if lines_up(children, views) {
     proof lined_up_children_stand_for_themselves(children, views)
-    update_each(edit children, views, edit recorder)
+    update_each(edit children, views, edit recorder, edit seating)
     proof parent_is_untouched(old children, children, start, recorder.host, parent)
     proof built_nodes_have_handles(old children, :no_keys)
     return
@@ -154,7 +164,7 @@ fn update_children<Kind: Owned + Copy + Key, Value: Owned + Copy + Equal>(
 
   matcher.spares.destroy(edit recorder)
   spec cleared = recorder.host
-  update_each(edit children, views, edit recorder)
+  update_each(edit children, views, edit recorder, edit seating)
   spec updated = recorder.host
   proof pieces_are_ranked(children, runs)
   proof ready_to_place(kept, children, runs, start, cleared, updated, parent)
@@ -177,6 +187,7 @@ fn update_each<Kind: Owned + Copy + Key, Value: Owned + Copy + Equal>(
   edit children: [Mounted<Kind, Value>],
   views: [View<Kind, Value>],
   edit recorder: Recorder<Kind, Value>,
+  edit seating: Seating<Kind, Value>,
 ) {
   spec was = old children
   spec start = old recorder.host
@@ -207,7 +218,7 @@ fn update_each<Kind: Owned + Copy + Key, Value: Owned + Copy + Equal>(
     spec done = children[..index]
     spec middle = recorder.host
     proof next_can_be_updated(was, index, done, start, middle)
-    children[index].update(view, edit recorder)
+    children[index].update(view, edit recorder, edit seating)
     proof updating_in_turn(
       was[..index],
       done,
@@ -229,7 +240,12 @@ fn update_each<Kind: Owned + Copy + Key, Value: Owned + Copy + Equal>(
   }
 }
 
-fn Mounted.update(edit self, view: View<Kind, Value>, edit recorder: Recorder<Kind, Value>) {
+fn Mounted.update(
+  edit self,
+  view: View<Kind, Value>,
+  edit recorder: Recorder<Kind, Value>,
+  edit seating: Seating<Kind, Value>,
+) {
   spec start = old recorder.host
 
   proved require @is_ready_for(view) and can_update([self], recorder.host)
@@ -258,15 +274,19 @@ fn Mounted.update(edit self, view: View<Kind, Value>, edit recorder: Recorder<Ki
   }
 
   if @node is some(node) {
+    if view.global is some(global) {
+      seating.visits.push(Visit { seat: node.handle, view: global })
+    }
+
     update_props(edit @props, view.props, node, edit recorder)
     spec prepared = recorder.host
     proof entering_a_node(old self, node.handle, start, prepared)
-    update_children(edit @children, view.children, node.handle, edit recorder)
+    update_children(edit @children, view.children, node.handle, edit recorder, edit seating)
     @width = 1
     proof node_continues(old self, self, old recorder.created)
     proof leaving_a_node(old self, self, node.handle, start, prepared, recorder.host)
   } else {
-    update_each(edit @children, view.children, edit recorder)
+    update_each(edit @children, view.children, edit recorder, edit seating)
     @width = width_of(@children)
     proof one_child(self)
     proof fragment_continues(old self, self, old recorder.created)

@@ -10,6 +10,16 @@ pub type View<Kind: Owned, Value: Owned> {
   internal version: Int?,
   internal props: Map<Text, Value>,
   internal children: Frozen<List<View<Kind, Value>>>,
+  // A node with a global key is described apart. To its parent it's only a seat, with no properties
+  // or children.
+  internal global: Frozen<GlobalView<Kind, Value>>? = none,
+}
+
+pub data GlobalView<Kind: Owned, Value: Owned> {
+  kind: Kind,
+  key: Text,
+  // Just the node, as the top of a tree of its own.
+  top: List<View<Kind, Value>>,
 }
 
 pub fn describe<Kind: Owned, Value: Owned>(
@@ -19,6 +29,19 @@ pub fn describe<Kind: Owned, Value: Owned>(
   take children: List<View<Kind, Value>>,
 ) -> View<Kind, Value> {
   View { identity, version, props: Map.of_pairs(props), children: Frozen.of(children) }
+}
+
+pub fn describe_global<Kind: Owned + Copy, Value: Owned>(
+  take kind: Kind,
+  take key: Text,
+  version: Int?,
+  take props: List<(Text, Value)>,
+  take children: List<View<Kind, Value>>,
+) -> View<Kind, Value> {
+  node = describe(Identity { kind, key: none }, version, props, children)
+  var seat = describe<Kind, Value>(Identity { kind, key, is_global: true }, version, [], [])
+  seat.global = Frozen.of(GlobalView { kind, key, top: [node] })
+  seat
 }
 
 // The caller's rule: a view with the same path and version as one in `earlier` is the same as it.

@@ -78,6 +78,8 @@ pub fn Screen.clear(edit self) -> ignorable Commands {
   commands
 }
 
+pub fn Screen.handle_of(self, key: Str) -> Handle? { @reconciler.handle_of(key) }
+
 pub fn text(key: Text? = none) -> View<Kind, Int> { reconciler.node(:text, key: key) }
 
 pub fn box(children: List<View<Kind, Int>>, key: Text? = none) -> View<Kind, Int> {

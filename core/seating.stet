@@ -1,0 +1,14 @@
+// What passes between a tree and the code that fills its seats.
+//
+// A seat stands in for a node with a global key. The tree creates, places and destroys it like any
+// other node, and never sees what's inside.
+import ./commands { Handle }
+import ./views { GlobalView }
+
+// A seat that wasn't skipped, and what it has to show.
+pub data Visit<Kind: Owned, Value: Owned> { seat: Handle, view: Frozen<GlobalView<Kind, Value>> }
+
+pub data Seating<Kind: Owned, Value: Owned> {
+  // The tree adds these, in the order in which they're described.
+  visits: List<Visit<Kind, Value>> = [],
+}
