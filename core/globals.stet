@@ -23,14 +23,16 @@ data Local { tree: TreeId, handle: Handle }
 fn top_of(tree: TreeId) -> Local { Local { tree, handle: Handle(1) } }
 
 type Global<Kind: Owned + Copy + Key, Value: Owned + Copy + Equal> {
+  kind: Kind,
   key: Text,
+  seat: Local,
   tree: Tree<Kind, Value>,
 }
 
 type Seat<Kind: Owned, Value: Owned> {
   // What it was last asked to show.
   view: Frozen<GlobalView<Kind, Value>>,
-  // This is only none during an update.
+  // This is only none during an update, before it's filled or once its node has left.
   occupant: TreeId? = none,
 }
 
@@ -61,11 +63,11 @@ fn Globals.oldest(self, key: Str) -> TreeId? {
 }
 
 // Adds a global node, with nothing in its tree yet.
-fn Globals.add(edit self, key: Str) -> TreeId {
+fn Globals.add(edit self, view: GlobalView<Kind, Value>, seat: Local) -> TreeId {
   @tree_count += 1
   id = TreeId(@tree_count)
-  @nodes[id] = Global { key, tree: Tree.new() }
-  _ = @by_key.add((key, Int(id)))
+  @nodes[id] = Global { kind: view.kind, key: view.key, seat, tree: Tree.new() }
+  _ = @by_key.add((view.key, Int(id)))
   id
 }
 

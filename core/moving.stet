@@ -7,6 +7,8 @@ type Update<Kind: Owned, Value: Owned> {
   output: List<Command<Kind, Value>> = [],
   places: List<(TreeId, Command<Kind, Value>)> = [],
   destroys: List<Local> = [],
+  // The nodes whose seats are gone. Each is destroyed in the end, unless another seat takes it.
+  free: Set<TreeId> = Set(),
 }
 
 // Takes what the outermost tree did in an update, and returns the commands for the host.
@@ -56,7 +58,11 @@ fn Globals.follow(
     match command {
       :create(_, _) | :set(_, _, _) => @translate(tree, command, edit update.output)
       :place(_, _, _) => update.places.push((tree, command))
-      :destroy(handle) => update.destroys.push(Local { tree, handle })
+      :destroy(handle) => {
+        local = Local { tree, handle }
+        update.destroys.push(local)
+        if @seats.get(local) is some(seat) and seat.occupant is some(id) { update.free.add(id) }
+      }
     }
   }
 
@@ -85,10 +91,26 @@ fn Globals.show(
 // Gives a seat a node, and then does so for the empty seats inside that.
 fn Globals.fill(edit self, local: Local, edit update: Update<Kind, Value>) {
   view = copy @seats[local].view
-  id = @add(view.key)
+  id = @move_oldest(view, local, edit update) else @add(view, local)
   @seats[local].occupant = id
 
   var empty = List<Local>()
   @show(id, view, edit update, edit empty)
   for inner in empty { @fill(inner, edit update) }
+}
+
+// Takes the oldest node with the view's key out of its seat, if it's of that kind and free to go.
+fn Globals.move_oldest(
+  edit self,
+  view: GlobalView<Kind, Value>,
+  to: Local,
+  edit update: Update<Kind, Value>,
+) -> TreeId? {
+  id = try @oldest(view.key)
+  if @nodes[id].kind != view.kind or not update.free.has(id) { return none }
+
+  update.free.swap_remove(id)
+  left = replace(edit @nodes[id].seat, to)
+  @seats[left].occupant = none
+  id
 }

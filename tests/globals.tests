@@ -80,3 +80,78 @@ test "the order of commands only gives way while there are global keys" {
   expect screen.show(text("c"))
     == [:destroy(Handle(5)), :create(Handle(6), :text), :place(Handle(6), root, none)]
 }
+
+test "a card moves to another column in one command, with what's in it" {
+  var screen = Screen.new()
+  c1 = card("c1", [text()])
+  screen.show(board([c1], []))
+  expect screen.host.outline() == "box1(box3(text4)) box2"
+  expect screen.handle_of("c1") == Handle(3)
+  expect screen.show(board([], [c1])) == [:place(Handle(3), Handle(2), none)]
+  expect screen.handle_of("c1") == Handle(3)
+  expect screen.show(board([c1], [])) == [:place(Handle(3), Handle(1), none)]
+  expect screen.handle_of("c1") == Handle(3)
+}
+
+test "a card leaves before its column is destroyed" {
+  var screen = Screen.new()
+  screen.show(board([card("c1")], []))
+  expect screen.show(box([card("c1")], "done"))
+    == [:place(Handle(3), Handle(2), none), :destroy(Handle(1))]
+}
+
+test "a node can move into a new parent, and out again" {
+  var screen = Screen.new()
+  screen.show(card("v"))
+  expect screen.show(box([card("v")]))
+    == [:create(Handle(2), :box), :place(Handle(1), Handle(2), none), :place(Handle(2), root, none)]
+  expect screen.show(card("v")) == [:place(Handle(1), root, none), :destroy(Handle(2))]
+}
+
+fn label(content: Int) -> View<Kind, Int> { node(:text, [("text", content)]) }
+
+test "a card that moves is compared if its version has changed" {
+  var screen = Screen.new()
+  screen.show(board([card("c1", [label(1)], 7)], []))
+  expect screen.show(board([], [card("c1", [label(2)], 8)]))
+    == [:set(Handle(4), "text", 2), :place(Handle(3), Handle(2), none)]
+}
+
+test "a card that moves is skipped if its version hasn't changed" {
+  var screen = Screen.new()
+  screen.show(board([card("c1", [label(1)], 7)], []))
+  expect screen.show(board([], [card("c1", [label(2)], 7)])) == [:place(Handle(3), Handle(2), none)]
+  expect screen.host.nodes[Handle(4)].props["text"] == 1
+}
+
+test "a card is skipped even if a node above it moves to another fragment" {
+  var screen = Screen.new()
+  screen.show(fragment([box([label(1), card("c1", [label(1)], 7)], "list")], "open"))
+  expect screen.show(fragment([box([label(2), card("c1", [label(2)], 7)], "list")], "done"))
+    == [:set(Handle(2), "text", 2)]
+}
+
+test "a repeat doesn't take a node from a skipped subtree" {
+  var screen = Screen.new()
+  done = node(:box, children: [card("c1")], key: "done", version: 3)
+  screen.show(fragment([box([], "todo"), done]))
+  expect screen.show(fragment([box([card("c1")], "todo"), done]))
+    == [:create(Handle(4), :box), :place(Handle(4), Handle(1), none)]
+  expect screen.handle_of("c1") == Handle(3)
+  expect screen.show(fragment([box([], "todo"), done])) == [:destroy(Handle(4))]
+  expect screen.handle_of("c1") == Handle(3)
+}
+
+test "of several nodes with one key, the oldest is asked for, and only it changes parent" {
+  var screen = Screen.new()
+  screen.show(board([card("c1"), card("c1")], []))
+  expect screen.host.outline() == "box1(box3 box4) box2"
+  screen.show(board([], [card("c1"), card("c1")]))
+  expect screen.host.outline() == "box1 box2(box3 box5)"
+  screen.show(board([card("c1")], [card("c1"), card("c1")]))
+  expect screen.host.outline() == "box1(box6) box2(box3 box5)"
+  expect screen.handle_of("c1") == Handle(3)
+  screen.show(board([card("c1")], []))
+  expect screen.handle_of("c1") == Handle(6)
+  expect screen.show(board([], [card("c1")])) == [:place(Handle(6), Handle(2), none)]
+}

@@ -35,20 +35,29 @@ fn Host.run_one(edit self, command: Command<Kind, Int>) {
       if value is some(given) { props[name] = given } else { _ = props.swap_remove(name) }
     }
     :place(node, parent, before) => {
-      expect node != root and (@nodes[node].parent else parent) == parent
+      expect node != root and not @is_within(parent, node)
+      @detach(node)
       @nodes[node].parent = parent
       edit siblings = @nodes[parent].children
-      siblings.retain(sibling => sibling != node)
       index = if before is some(next) { siblings.find(next) } else { siblings.size }
       siblings.insert(index else panic("a node goes before a sibling"), node)
     }
     :destroy(node) => {
       expect node != root and @nodes[node].children.is_empty()
-      parent = @nodes[node].parent else panic("a node is placed before it's destroyed")
-      @nodes[parent].children.retain(sibling => sibling != node)
+      expect @nodes[node].parent is not none
+      @detach(node)
       @nodes.swap_remove(node)
     }
   }
+}
+
+fn Host.detach(edit self, node: Handle) {
+  parent = @nodes[node].parent else return
+  @nodes[parent].children.retain(sibling => sibling != node)
+}
+
+fn Host.is_within(self, node: Handle, outer: Handle) -> Bool {
+  node == outer or (@nodes[node].parent is some(parent) and @is_within(parent, outer))
 }
 
 // Writes out what's under `parent`, with each node's handle, as in "box1(text2 text3)".

@@ -43,13 +43,14 @@ fn expect_shown(host: Host, parent: Handle, sketches: [Sketch], edit names: Map<
 
 data Frame { host: Host, names: Map<Handle, Name> = Map() }
 
-// No handle changes its lasting name, and no node is replaced by one with the same parent and
-// lasting name.
+// No handle changes its parent or lasting name, and no node is replaced by one with the same parent
+// and lasting name.
 fn expect_handles_kept(before: Frame, after: Frame) {
   var lost = Set<(Handle?, Name)>()
   for handle, name in before.names {
     if after.names.has(handle) {
       expect after.names[handle].lasting() == name.lasting()
+      expect after.host.nodes[handle].parent == before.host.nodes[handle].parent
     } else {
       lost.add((before.host.nodes[handle].parent, name.lasting()))
     }
