@@ -34,6 +34,10 @@ type Seat<Kind: Owned, Value: Owned> {
   view: Frozen<GlobalView<Kind, Value>>,
   // This is only none during an update, before it's filled or once its node has left.
   occupant: TreeId? = none,
+  // The node that its tree has placed it in.
+  parent: Handle = root,
+  // Whether its tree has destroyed it, in the update that's under way.
+  is_gone: Bool = false,
 }
 
 pub type Globals<Kind: Owned + Copy + Key, Value: Owned + Copy + Equal> {

@@ -1,4 +1,10 @@
 // Carries an update from the outermost tree down through the global nodes, and fills their seats.
+//
+// The nodes that stay in their seats are updated first. Each empty seat then takes the oldest node
+// with its key, if that's free to go, or else a new one. A node is free if its seat is gone, or if
+// it's inside a free node. That one can't be waited for, since its new seat may be inside this one.
+// So a seat can lose its node and still turn out to be needed, though only if the key is repeated.
+// It then gets a new node.
 part of globals
 
 // What's only needed until the update ends.
@@ -7,8 +13,13 @@ type Update<Kind: Owned, Value: Owned> {
   output: List<Command<Kind, Value>> = [],
   places: List<(TreeId, Command<Kind, Value>)> = [],
   destroys: List<Local> = [],
-  // The nodes whose seats are gone. Each is destroyed in the end, unless another seat takes it.
+  // The nodes that are known to be free to go, and some that are known not to be.
   free: Set<TreeId> = Set(),
+  settled: Set<TreeId> = Set(),
+  // The seats of each free tree that have lost their nodes, or that lead to one that has.
+  losses: Map<TreeId, List<Handle>> = Map(),
+  // The node that each such seat has lost, unless its tree has placed the seat since.
+  lost: Map<Local, TreeId> = Map(),
 }
 
 // Takes what the outermost tree did in an update, and returns the commands for the host.
@@ -28,6 +39,14 @@ pub fn Globals.update(
   var empty = List<Local>()
   @follow(outermost, commands, visits, edit update, edit empty)
   for seat in empty { @fill(seat, edit update) }
+
+  // A node that replaces a lost one goes next to it, before that leaves.
+  for local, id in update.lost {
+    seat = @seats[local]
+    if seat.occupant is none { continue }
+    parent = @on_host(Local { ..local, handle: seat.parent })
+    update.output.push(:place(@on_host(local), parent, @on_host(top_of(id))))
+  }
 
   // A tree's commands come before those of the trees that it seats. So a parent has only its final
   // ancestors by the time that it's given a child, and that child isn't one of them.
@@ -57,11 +76,18 @@ fn Globals.follow(
   for command in take commands {
     match command {
       :create(_, _) | :set(_, _, _) => @translate(tree, command, edit update.output)
-      :place(_, _, _) => update.places.push((tree, command))
+      :place(handle, parent, _) => {
+        local = Local { tree, handle }
+        update.places.push((tree, command))
+        update.lost.swap_remove(local)
+        if edit @seats.get(local) is some(seat) { seat.parent = parent }
+      }
       :destroy(handle) => {
         local = Local { tree, handle }
         update.destroys.push(local)
-        if @seats.get(local) is some(seat) and seat.occupant is some(id) { update.free.add(id) }
+        edit seat = @seats.get(local) else continue
+        seat.is_gone = true
+        if seat.occupant is some(id) { update.free.add(id) }
       }
     }
   }
@@ -74,6 +100,29 @@ fn Globals.follow(
       empty.push(local)
     }
   }
+
+  @follow_losses(tree, edit update, edit empty)
+}
+
+// Finds the seats that have lost their nodes in what a tree has skipped, without looking at the
+// rest.
+fn Globals.follow_losses(
+  self,
+  tree: TreeId,
+  edit update: Update<Kind, Value>,
+  edit empty: List<Local>,
+) {
+  losses = update.losses.swap_remove(tree) else return
+  for handle in losses {
+    seat = @seats[Local { tree, handle }]
+    if seat.is_gone { continue }
+    if seat.occupant is some(id) {
+      update.free.swap_remove(id)
+      @follow_losses(id, edit update, edit empty)
+    } else {
+      empty.push(Local { tree, handle })
+    }
+  }
 }
 
 fn Globals.show(
@@ -83,6 +132,7 @@ fn Globals.show(
   edit update: Update<Kind, Value>,
   edit empty: List<Local>,
 ) {
+  update.free.swap_remove(id)
   var seating = Seating<Kind, Value> {}
   commands = @nodes[id].tree.show(view.top, edit seating)
   @follow(id, commands, seating.visits, edit update, edit empty)
@@ -90,6 +140,9 @@ fn Globals.show(
 
 // Gives a seat a node, and then does so for the empty seats inside that.
 fn Globals.fill(edit self, local: Local, edit update: Update<Kind, Value>) {
+  // One that has lost its node is listed twice if it's also visited.
+  if @seats[local].occupant is not none { return }
+
   view = copy @seats[local].view
   id = @move_oldest(view, local, edit update) else @add(view, local)
   @seats[local].occupant = id
@@ -107,10 +160,27 @@ fn Globals.move_oldest(
   edit update: Update<Kind, Value>,
 ) -> TreeId? {
   id = try @oldest(view.key)
-  if @nodes[id].kind != view.kind or not update.free.has(id) { return none }
+  if @nodes[id].kind != view.kind or not @is_free(id, edit update) { return none }
 
-  update.free.swap_remove(id)
   left = replace(edit @nodes[id].seat, to)
   @seats[left].occupant = none
+  if not @seats[left].is_gone { update.lost[left] = id }
   id
+}
+
+// Says whether a node that's wanted elsewhere is free to go. It notes the answer for each node that
+// it passes on the way up, so that none is passed twice, and leaves a way back down to the loss.
+fn Globals.is_free(self, id: TreeId, edit update: Update<Kind, Value>) -> Bool {
+  if update.free.has(id) { return true }
+  if id == outermost or update.settled.has(id) { return false }
+
+  seat = @nodes[id].seat
+  if not @is_free(seat.tree, edit update) {
+    update.settled.add(id)
+    return false
+  }
+
+  update.free.add(id)
+  update.losses.get_or_insert(seat.tree, []).push(seat.handle)
+  true
 }

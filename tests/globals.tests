@@ -155,3 +155,43 @@ test "of several nodes with one key, the oldest is asked for, and only it change
   expect screen.handle_of("c1") == Handle(6)
   expect screen.show(board([], [card("c1")])) == [:place(Handle(6), Handle(2), none)]
 }
+
+test "a node can swap places with its parent" {
+  var screen = Screen.new()
+  screen.show(card("a", [card("b")]))
+  expect screen.show(card("b", [card("a")]))
+    == [:place(Handle(2), root, none), :place(Handle(1), Handle(2), none)]
+}
+
+test "a node leaves before the global nodes around it are destroyed" {
+  var screen = Screen.new()
+  screen.show(card("a", [card("b", [box([card("c")])], 1)], 1))
+  expect screen.show(card("c")) == [
+    :place(Handle(4), root, none),
+    :destroy(Handle(3)),
+    :destroy(Handle(2)),
+    :destroy(Handle(1)),
+  ]
+  expect screen.handle_of("b") is none
+}
+
+test "a node leaves its parent even if that's skipped, and is replaced there" {
+  var screen = Screen.new()
+  b = card("b", [label(1)])
+  screen.show(board([], [card("a", [card("inner", [text(), b, label(2)], 1)], 1)]))
+  expect screen.host.outline() == "box1 box2(box3(box4(text5 box7(text8) text6)))"
+
+  // The skipped card is given with nothing in it, to show that it isn't looked into.
+  screen.show(board([card("b"), card("a", [], 1)], []))
+  expect screen.host.outline() == "box1(box7 box3(box4(text5 box9(text10) text6))) box2"
+  expect screen.host.nodes[Handle(10)].props["text"] == 1
+  expect screen.handle_of("b") == Handle(7)
+}
+
+test "a node stays in a parent that moves, if that's described before the repeat" {
+  var screen = Screen.new()
+  a = card("a", [card("b")], 1)
+  screen.show(board([], [a]))
+  screen.show(board([a, card("b")], []))
+  expect screen.host.outline() == "box1(box3(box4) box5) box2"
+}
