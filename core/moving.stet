@@ -134,6 +134,15 @@ fn Globals.show(
 ) {
   update.free.swap_remove(id)
   var seating = Seating<Kind, Value> {}
+  if update.losses.get(id) is some(losses) {
+    for handle in losses {
+      seat = @seats[Local { tree: id, handle }]
+      if seat.occupant is none {
+        seating.vacated.get_or_insert(seat.parent, Set()).add(handle)
+      }
+    }
+  }
+
   commands = @nodes[id].tree.show(view.top, edit seating)
   @follow(id, commands, seating.visits, edit update, edit empty)
 }

@@ -6,6 +6,7 @@ part of tree
 fn place_children<Kind: Owned + Copy + Key, Value: Owned + Copy + Equal>(
   children: [Mounted<Kind, Value>],
   rank_count: Size,
+  vacated: Set<Handle>,
   parent: Handle,
   edit recorder: Recorder<Kind, Value>,
 ) {
@@ -24,7 +25,7 @@ fn place_children<Kind: Owned + Copy + Key, Value: Owned + Copy + Equal>(
   var pieces = List<read Mounted<Kind, Value>>()
   add_pieces(children, edit pieces)
   stays = ordering.choose_staying(
-    pieces.map(piece => Run { rank: piece.rank, nodes: piece.width }),
+    pieces.map(piece => Run { rank: piece.rank, nodes: piece.width_without(vacated) }),
     rank_count,
   )
   spec all = pieces_of(children)
@@ -55,6 +56,16 @@ fn place_children<Kind: Owned + Copy + Key, Value: Owned + Copy + Equal>(
 
   place_pieces(pieces[unplaced..], parent, none, edit recorder)
   proof model.all_placed(start, recorder.host, parent, nodes)
+}
+
+// A seat whose node has left gets a new one, which has to be placed even if the seat stays.
+fn Mounted.width_without(self, vacated: Set<Handle>) -> Size {
+  if vacated.is_empty() { return @width }
+  if @node is some(node) {
+    return if vacated.has(node.handle) { 0 } else { 1 }
+  }
+
+  @children.sum(child => child.width_without(vacated))
 }
 
 fn place_pieces<Kind: Owned + Copy + Key, Value: Owned + Copy + Equal>(

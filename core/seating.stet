@@ -9,6 +9,8 @@ import ./views { GlobalView }
 pub data Visit<Kind: Owned, Value: Owned> { seat: Handle, view: Frozen<GlobalView<Kind, Value>> }
 
 pub data Seating<Kind: Owned, Value: Owned> {
+  // The seats whose nodes have left since the tree's last update, by their parents.
+  vacated: Map<Handle, Set<Handle>> = Map(),
   // The tree adds these, in the order in which they're described.
   visits: List<Visit<Kind, Value>> = [],
 }

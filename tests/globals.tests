@@ -195,3 +195,15 @@ test "a node stays in a parent that moves, if that's described before the repeat
   screen.show(board([a, card("b")], []))
   expect screen.host.outline() == "box1(box3(box4) box5) box2"
 }
+
+test "no node moves to make way for one that's replaced" {
+  var screen = Screen.new()
+  is_skipped = each(false, true)
+  b = if is_skipped { fragment([card("b")], version: 1) } else { card("b") }
+  (first, second) = each(([text(), b], [b, text()]), ([b, text()], [text(), b]))
+  screen.show(box([card("a", first)]))
+  commands = screen.show(fragment([card("b"), card("a", second)]))
+
+  // Those are for a, b and the new b.
+  expect commands.count(command => command is :place(_, _, _)) == 3
+}
