@@ -1,11 +1,11 @@
 // Checks the rules in NOTES.md on random histories, by looking only at the host.
-import random
+import random { Rng }
 import reconciler { Handle, View, root }
 import ./host { Commands, Host, Kind, Screen }
 import ./sketch { Sketch }
 
 // A node's kind and key, and the keys of the fragments around it, up to its parent.
-data Name { kind: Kind, key: Text?, fragment_keys: List<Text> }
+data Name { kind: Kind, key: Text?, is_global: Bool, fragment_keys: List<Text> }
 data Expected { name: Name, sketch: Sketch }
 
 // What can't change while a node has its handle. A keyed node may move to other fragments.
@@ -17,7 +17,9 @@ fn flatten(sketches: [Sketch], fragment_keys: List<Text> = []) -> List<Expected>
   var nodes = List<Expected>()
   for sketch in sketches {
     if sketch.kind is some(kind) {
-      nodes.push(Expected { name: Name { kind, key: sketch.key, fragment_keys }, sketch })
+      key = sketch.global() else sketch.key
+      name = Name { kind, key, is_global: sketch.global() is not none, fragment_keys }
+      nodes.push(Expected { name, sketch })
     } else if sketch.key is some(key) {
       nodes.append(flatten(sketch.children, fragment_keys + [key]))
     } else {
@@ -41,17 +43,38 @@ fn expect_shown(host: Host, parent: Handle, sketches: [Sketch], edit names: Map<
   }
 }
 
-data Frame { host: Host, names: Map<Handle, Name> = Map() }
+data Frame {
+  host: Host,
+  names: Map<Handle, Name> = Map(),
+  // The nodes that have each global key.
+  globals: Map<Text, List<Handle>> = Map(),
+}
 
-// No handle changes its parent or lasting name, and no node is replaced by one with the same parent
-// and lasting name.
+fn Frame.has_repeats(self) -> Bool { @globals.any((_, handles) => handles.size > 1) }
+
+// Whether the node and all those above it have the parents that they had.
+fn has_stayed(node: Handle, before: Frame, after: Frame) -> Bool {
+  parent = before.host.nodes[node].parent else return true
+  after.host.nodes.get(node)?.parent == parent and has_stayed(parent, before, after)
+}
+
+// A repeated global key may lose its place under a parent that's on the move.
+fn may_be_replaced(node: Handle, before: Frame, after: Frame) -> Bool {
+  name = before.names[node]
+  name.is_global
+    and (after.globals.get(name.key else "") is some(handles) and handles.size > 1)
+    and not has_stayed(before.host.nodes[node].parent else root, before, after)
+}
+
+// No handle changes its lasting name, or its parent unless it has a global key. No node is replaced
+// by one with the same parent and lasting name.
 fn expect_handles_kept(before: Frame, after: Frame) {
   var lost = Set<(Handle?, Name)>()
   for handle, name in before.names {
     if after.names.has(handle) {
       expect after.names[handle].lasting() == name.lasting()
-      expect after.host.nodes[handle].parent == before.host.nodes[handle].parent
-    } else {
+      expect name.is_global or after.host.nodes[handle].parent == before.host.nodes[handle].parent
+    } else if not may_be_replaced(handle, before, after) {
       lost.add((before.host.nodes[handle].parent, name.lasting()))
     }
   }
@@ -67,12 +90,47 @@ fn expect_handles_kept(before: Frame, after: Frame) {
 fn expect_fragments_keep_their_own(before: Frame, after: Frame) {
   var lost = Set<(Handle?, Name)>()
   for handle, name in before.names {
-    if after.names.get(handle) != name { lost.add((before.host.nodes[handle].parent, name)) }
+    if not has_same_place(handle, before, after) and not may_be_replaced(handle, before, after) {
+      lost.add((before.host.nodes[handle].parent, name))
+    }
   }
 
   for handle, name in after.names {
-    expect before.names.get(handle) == name or not lost.has((after.host.nodes[handle].parent, name))
+    expect has_same_place(handle, before, after)
+      or not lost.has((after.host.nodes[handle].parent, name))
   }
+}
+
+fn has_same_place(node: Handle, before: Frame, after: Frame) -> Bool {
+  before.names.get(node) == after.names.get(node)
+    and before.host.nodes.get(node)?.parent == after.host.nodes.get(node)?.parent
+}
+
+// Only a key's oldest node changes parent, and it isn't destroyed while a view of its kind gets a
+// new one. So a key that isn't repeated keeps its handle.
+fn expect_globals_kept(before: Frame, after: Frame) {
+  for key, was in before.globals {
+    now = after.globals.get(key) else continue
+    oldest = was.min() else panic("a key that's listed has a node")
+    for handle in now {
+      if was.has(handle) {
+        expect handle == oldest
+          or after.host.nodes[handle].parent == before.host.nodes[handle].parent
+      } else {
+        expect now.has(oldest) or after.names[handle].kind != before.names[oldest].kind
+      }
+    }
+  }
+}
+
+fn expect_in_phases(commands: Commands) {
+  phases = commands.map(command => match command {
+    :create(_, _) | :set(_, _, _) => 0
+    :place(_, _, _) => 1
+    :destroy(_) => 2
+  })
+
+  expect phases.is_sorted()
 }
 
 // Every child has to be placed, apart from the most that were in the same order before.
@@ -104,7 +162,7 @@ fn longest_common(a: [Handle], b: [Handle]) -> Int {
 }
 
 // A screen whose every update is checked, and another that's shown the same with no versions.
-type Watched { screen: Screen, unskipped: Screen, last: Frame }
+type Watched { screen: Screen, unskipped: Screen, last: Frame, has_repeated: Bool = false }
 
 fn Watched.new() -> Watched {
   Watched { screen: Screen.new(), unskipped: Screen.new(), last: Frame { host: Host.new() } }
@@ -114,13 +172,26 @@ fn Watched.show(edit self, sketch: Sketch, view: View<Kind, Int>) {
   commands = @screen.show(view)
   var frame = Frame { host: @screen.host }
   expect_shown(frame.host, root, [sketch], edit frame.names)
+  for handle, name in frame.names {
+    if name.is_global and name.key is some(key) {
+      frame.globals.get_or_insert(key, []).push(handle)
+    }
+  }
+
   expect_handles_kept(@last, frame)
+  expect_globals_kept(@last, frame)
   expect_fragments_keep_their_own(@last, frame)
   expect_fewest_placed(@last.host, frame.host, commands)
+  if not @last.globals.is_empty() or not frame.globals.is_empty() { expect_in_phases(commands) }
 
-  // Skipping only saves time.
+  for key in @last.globals.keys() + frame.globals.keys() {
+    expect @screen.handle_of(key) == frame.globals.get(key).map(handles => handles.min() else root)
+  }
+
+  // Skipping only saves time, except that it can change which repeat of a global key is met first.
+  @has_repeated = @has_repeated or frame.has_repeats()
   @unskipped.show(sketch.unversioned_view())
-  expect frame.host == @unskipped.host
+  expect @has_repeated or frame.host == @unskipped.host
 
   @last = frame
 }
@@ -145,11 +216,75 @@ test "the rules hold if each item counts its own versions" (seed: u64) {
   var rng = random.new(seed), clipboard = List<Sketch>(), earlier = List<Sketch>()
   var sketch = Sketch.draw(edit rng, 3), watched = Watched.new()
   for _ in 0..12 {
-    sketch.count_revisions(earlier)
+    sketch.count_revisions(earlier, [])
     watched.show(sketch, sketch.counted_view())
     earlier = [sketch]
     for _ in 0..rng.below(6) { sketch.change(edit rng, edit clipboard) }
   }
 
   watched.clear()
+}
+
+// With few global keys they're always repeated, and with many they hardly ever are, unless a part
+// of the tree is copied.
+data Mix { key_count: Int, can_copy: Bool }
+
+fn any_mix() -> Mix {
+  each(
+    Mix { key_count: 4, can_copy: true },
+    Mix { key_count: 1_000_000, can_copy: true },
+    Mix { key_count: 1_000_000, can_copy: false },
+  )
+}
+
+fn Mix.stir(self, edit sketch: Sketch, edit rng: Rng, edit clipboard: List<Sketch>) {
+  if rng.chance(0.25) { sketch.add_global_keys(edit rng, @key_count) }
+  for _ in 0..rng.below(3) { sketch.change(edit rng, edit clipboard) }
+  for _ in 0..rng.below(5) { sketch.move_a_part(edit rng, @can_copy) }
+}
+
+test "the rules hold with global keys" (seed: u64) {
+  mix = any_mix()
+  var rng = random.new(seed), clipboard = List<Sketch>(), versions = Map<Text, Int>()
+  var sketch = Sketch.draw(edit rng, 3), watched = Watched.new()
+  for _ in 0..12 {
+    mix.stir(edit sketch, edit rng, edit clipboard)
+    watched.show(sketch, sketch.view(edit versions))
+  }
+
+  watched.clear()
+}
+
+test "the rules hold with global keys if each item counts its own versions" (seed: u64) {
+  mix = any_mix()
+  var rng = random.new(seed), clipboard = List<Sketch>(), earlier = List<Sketch>()
+  var sketch = Sketch.draw(edit rng, 3), watched = Watched.new()
+  for _ in 0..12 {
+    mix.stir(edit sketch, edit rng, edit clipboard)
+    sketch.count_revisions(earlier, earlier.flat_map(top => top.globals()))
+    watched.show(sketch, sketch.counted_view())
+    earlier = [sketch]
+  }
+
+  watched.clear()
+}
+
+test "whatever the versions are, the host can run every command, and asking gives a live node" (
+  seed: u64,
+) {
+  mix = any_mix()
+  var rng = random.new(seed), clipboard = List<Sketch>(), keys = Set<Text>()
+  var sketch = Sketch.draw(edit rng, 3), screen = Screen.new()
+  for _ in 0..12 {
+    mix.stir(edit sketch, edit rng, edit clipboard)
+    before = copy screen.host
+    commands = screen.show(sketch.careless_view(edit rng))
+    expect_fewest_placed(before, screen.host, commands)
+    keys.extend(sketch.globals().filter_map(node => node.global()))
+    expect keys.filter_map(key => screen.handle_of(key)).all(node => screen.host.nodes.has(node))
+  }
+
+  screen.clear()
+  expect screen.host.nodes.keys() == [root]
+  expect keys.all(key => screen.handle_of(key) is none)
 }
