@@ -6,7 +6,7 @@ part of tree
 fn place_children<Kind: Owned + Copy + Key, Value: Owned + Copy + Equal>(
   children: [Mounted<Kind, Value>],
   rank_count: Size,
-  vacated: Set<Handle>,
+  vacated: read Set<Handle>?,
   parent: Handle,
   edit recorder: Recorder<Kind, Value>,
 ) {
@@ -25,7 +25,10 @@ fn place_children<Kind: Owned + Copy + Key, Value: Owned + Copy + Equal>(
   var pieces = List<read Mounted<Kind, Value>>()
   add_pieces(children, edit pieces)
   stays = ordering.choose_staying(
-    pieces.map(piece => Run { rank: piece.rank, nodes: piece.width_without(vacated) }),
+    pieces.map(piece => Run {
+      rank: piece.rank,
+      nodes: if vacated is some(seats) { piece.width_without(seats) } else { piece.width },
+    }),
     rank_count,
   )
   spec all = pieces_of(children)

@@ -79,7 +79,6 @@ fn Spares.remove(edit self, label: SpareLabel<Kind>) -> Spare<Kind, Value>? {
 }
 
 fn Spares.leave_out_of(self, edit nodes: Set<Handle>) {
-  if nodes.is_empty() { return }
   for slot in @slots {
     if slot is some(spare) and spare.mounted.node is some(node) { nodes.swap_remove(node.handle) }
   }

@@ -162,8 +162,7 @@ fn update_children<Kind: Owned + Copy + Key, Value: Owned + Copy + Equal>(
   proof destroying_the_spares(old children, kept, spares, start, parent)
   proof model.running_in_turn(recorder.flushed, recorder.commands, teardown_of(spares))
 
-  var vacated = seating.vacated.swap_remove(parent) else Set()
-  matcher.spares.leave_out_of(edit vacated)
+  if edit seating.vacated.get(parent) is some(seats) { matcher.spares.leave_out_of(edit seats) }
   matcher.spares.destroy(edit recorder)
   spec cleared = recorder.host
   update_each(edit children, views, edit recorder, edit seating)
@@ -171,7 +170,7 @@ fn update_children<Kind: Owned + Copy + Key, Value: Owned + Copy + Equal>(
   proof pieces_are_ranked(children, runs)
   proof ready_to_place(kept, children, runs, start, cleared, updated, parent)
 
-  place_children(children, rank_count, vacated, parent, edit recorder)
+  place_children(children, rank_count, seating.vacated.get(parent), parent, edit recorder)
   proof after_placing(
     old children,
     kept,

@@ -1,12 +1,12 @@
 // Times updates of large trees, and panics if one takes the wrong number of commands, or too long.
-import reconciler { Reconciler, View, fragment, node }
+import reconciler { Reconciler, View, fragment, global_node, node }
 
 type Kind = list | row
 type Screen = Reconciler<Kind, Int>
 
 fn row(id: Int) -> View<Kind, Int> { node(:row, [("id", id)], key: "{id}") }
 
-// No update here needs a tenth of a second. One whose work grew with the square of the tree's size
+// No update here needs half a second. One whose work grew with the square of the tree's size
 // would need several seconds.
 const time_limit = 2s
 
@@ -103,6 +103,74 @@ fn measure_skipping(size: Size) {
   Console.print("10,000 updates that skip in {Clock.monotonic() - start}")
 }
 
+type Views = List<View<Kind, Int>>
+
+fn card(key: Text, children: Views = [], version: Int? = none) -> View<Kind, Int> {
+  global_node(:row, key, children: children, version: version)
+}
+
+fn board(todo: Views, done: Views) -> View<Kind, Int> {
+  fragment([node(:list, children: todo, key: "todo"), node(:list, children: done, key: "done")])
+}
+
+fn measure_moving(size: Size) {
+  var screen = Screen.new()
+  cards = List.filled_by(size, id => card("card {id}", [row(id)]))
+  measure(edit screen, "build cards", board(cards, []), 5 * size + 4)
+  measure(edit screen, "change nothing", board(cards, []), 0)
+  measure(edit screen, "move every card", board([], cards), size)
+  measure(edit screen, "move them back reversed", board(cards.reversed(), []), size)
+  start = Clock.monotonic()
+  for id in 0..size {
+    if screen.handle_of("card {id}") is none { panic("a card has no handle") }
+  }
+
+  Console.print("{size.with_commas()} handles asked for in {Clock.monotonic() - start}")
+  if Clock.monotonic() - start > time_limit { panic("asking took too long") }
+  measure(edit screen, "remove all", fragment([]), 2 * size + 2)
+}
+
+fn measure_repeats(size: Size) {
+  var screen = Screen.new()
+  cards = List.filled(size, card("same"))
+  measure(edit screen, "build repeats", board(cards, []), 2 * size + 4)
+  measure(edit screen, "move every repeat", board([], cards), 3 * size - 2)
+}
+
+// Each card holds the one before it.
+fn nested(ids: [Int]) -> View<Kind, Int> {
+  var view = fragment<Kind, Int>([])
+  for id in ids { view = card("{id}", [view]) }
+  view
+}
+
+fn measure_deep_cards(depth: Size) {
+  var screen = Screen.new()
+  ids = List.filled_by(depth, id => id)
+  measure(edit screen, "build deep cards", nested(ids), 2 * depth)
+  measure(edit screen, "change nothing", nested(ids), 0)
+  measure(edit screen, "turn them inside out", nested(ids.reversed()), depth)
+  measure(edit screen, "remove all", fragment([]), depth)
+}
+
+// A skipped card full of cards goes from column to column. Every other time, it loses one of them
+// to a repeat of its key.
+fn measure_skipping_cards(size: Size) {
+  cards = fragment(List.filled_by(size, id => card("{id}")), version: 1)
+  deck = card("deck", [cards, card("joker")], 1)
+  var screen = Screen.new()
+  measure(edit screen, "build a deck", board([deck], []), 2 * size + 8)
+  start = Clock.monotonic()
+  for _ in 1..=5_000 {
+    moved = screen.update(board([], [card("joker"), copy deck])).size
+    moved_back = screen.update(board([copy deck], [])).size
+    if (moved, moved_back) != (4, 2) { panic("an update took the wrong number of commands") }
+    if Clock.monotonic() - start > time_limit { panic("skipping took too long") }
+  }
+
+  Console.print("10,000 updates that move it in {Clock.monotonic() - start}")
+}
+
 fn main() {
   measure_wide(100_000)
   measure_deep(50_000)
@@ -110,4 +178,8 @@ fn main() {
   measure_wide_in_deep(200_000, 30_000)
   measure_alike(100_000)
   measure_skipping(100_000)
+  measure_moving(100_000)
+  measure_repeats(100_000)
+  measure_deep_cards(50_000)
+  measure_skipping_cards(100_000)
 }
