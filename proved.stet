@@ -1,6 +1,6 @@
 // This file is only here for its proofs, which are about whole histories of calls.
 import ./core/model { Host }
-import ./core/views { keeps_promises, pictures_of }
+import ./core/views { are_plain, keeps_promises, pictures_of }
 import ./reconciler { Command, Reconciler, View, root }
 
 // What a caller does: show a view, or clear the screen if it's none.
@@ -8,6 +8,10 @@ pub type Frame = View<Int, Text>?
 
 spec fn top_of(frame: Frame) -> [View<Int, Text>] {
   if frame is some(view) { [view] } else { [] }
+}
+
+spec fn has_no_global_keys(frames: [Frame]) -> Bool {
+  every frame in frames { are_plain(top_of(frame)) }
 }
 
 // README.md's rule on versions.
@@ -20,16 +24,21 @@ pub fn replay(frames: [Frame]) -> List<Command<Int, Text>> {
   spec host = Host<Int, Text>.empty().run_all(result)
 
   // Whatever the versions are, a host can run every command, and no node is left behind.
-  claim not host.is_broken and host.has_no_strays()
+  claim if has_no_global_keys(frames) { not host.is_broken and host.has_no_strays() }
 
   // If they're safe, the host shows what the last frame describes, whatever came before it.
-  claim if has_safe_versions(frames) and frames.last() is some(last) {
+  claim if has_no_global_keys(frames)
+      and has_safe_versions(frames)
+      and frames.last() is some(last) {
     host.shows(host.node(root).children, pictures_of(top_of(last)))
   }
 
   var screen = Reconciler<Int, Text>.new(), commands = List<Command<Int, Text>>()
   for index, frame in frames {
-    invariant identical(screen.host(), Host<Int, Text>.empty().run_all(commands))
+    invariant if has_no_global_keys(frames) {
+      screen.is_plain() and identical(screen.host(), Host<Int, Text>.empty().run_all(commands))
+    }
+
     invariant if has_safe_versions(frames) {
       screen.is_showing(top_of(if index == 0 { none } else { frames[index - 1] }))
     }

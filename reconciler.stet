@@ -10,7 +10,7 @@ import ./core/globals { Globals }
 import ./core/model { Host }
 import ./core/seating { Seating }
 import ./core/tree { Tree }
-import ./core/views { Identity, keeps_promises, pictures_of }
+import ./core/views { Identity, are_plain, keeps_promises, pictures_of }
 
 pub type Handle = commands.Handle
 pub type Command<Kind, Value> = commands.Command<Kind, Value>
@@ -45,6 +45,8 @@ pub fn global_node<Kind: Owned + Copy, Value: Owned>(
   take children: List<View<Kind, Value>> = [],
   version: Int? = none,
 ) -> View<Kind, Value> {
+  claim views.is_seat_for(result, kind, key, version, props, children)
+
   views.describe_global(kind, key, version, props, children)
 }
 
@@ -71,6 +73,7 @@ pub unique type Reconciler<Kind: Owned + Copy + Key, Value: Owned + Copy + Equal
 // Starts with nothing under `root`.
 pub fn Reconciler.new() -> Reconciler<Kind, Value> {
   claim identical(result.host(), Host<Kind, Value>.empty()) and result.is_showing([])
+  claim result.is_plain()
 
   Reconciler { tree: Tree.new() }
 }
@@ -78,8 +81,13 @@ pub fn Reconciler.new() -> Reconciler<Kind, Value> {
 // Returns the commands that make the host show `view` under `root`. The host has to run them all,
 // in order, before those of the next call.
 pub fn Reconciler.update(edit self, view: View<Kind, Value>) -> List<Command<Kind, Value>> {
+  // Until a global key is used, `host()` is the caller's host. After that the other claims only
+  // speak of the outermost tree, before its commands are translated.
+  claim if (old self).is_plain() and are_plain([view]) {
+    @is_plain() and identical(@host(), (old self).host().run_all(result))
+  }
+
   // The host can run every command, and no node is left behind.
-  claim identical(@host(), (old self).host().run_all(result))
   claim not @host().is_broken and @host().has_no_strays()
 
   // It then shows the view, if the rule on versions was kept.
@@ -100,7 +108,10 @@ pub fn Reconciler.update(edit self, view: View<Kind, Value>) -> List<Command<Kin
 
 // Returns the commands that destroy every node. The reconciler can then be used again.
 pub fn Reconciler.clear(edit self) -> List<Command<Kind, Value>> {
-  claim identical(@host(), (old self).host().run_all(result))
+  claim if (old self).is_plain() {
+    @is_plain() and identical(@host(), (old self).host().run_all(result))
+  }
+
   claim not @host().is_broken and @host().has_no_strays() and @is_showing([])
 
   @show([])
@@ -112,6 +123,9 @@ pub fn Reconciler.handle_of(self, global_key: Str) -> Handle? {
 }
 
 fn Reconciler.show(edit self, top: [View<Kind, Value>]) -> List<Command<Kind, Value>> {
+  // So without global keys, a call ends and doesn't panic just as `Tree.show` claims.
+  claim if (old self).is_plain() and are_plain(top) { Globals.update never called }
+
   created = @tree.created()
   var seating = Seating<Kind, Value> {}
   own = @tree.show(top, edit seating)
@@ -119,7 +133,10 @@ fn Reconciler.show(edit self, top: [View<Kind, Value>]) -> List<Command<Kind, Va
   if edit @globals is some(table) { table.update(own, seating.visits) } else { own }
 }
 
-// A strict host that has run all the commands so far.
+// Whether no global key has been used so far.
+internal spec fn Reconciler.is_plain(self) -> Bool { @globals is none }
+
+// A strict host that has run all the commands so far, if it's plain.
 internal spec fn Reconciler.host(self) -> Host<Kind, Value> { @tree.host() }
 
 // Whether `top` is what it remembers, and what the host has under `root`.

@@ -111,6 +111,7 @@ fn Globals.translate(
     :destroy(handle) => {
       local = Local { tree, handle }
       if @seats.swap_remove(local) is some(seat) {
+        // allow(may-not-terminate): Each call takes a node out of the table.
         if seat.occupant is some(id) { @destroy(id, edit output) }
       } else {
         output.push(:destroy(@on_host(local)))

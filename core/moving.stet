@@ -95,6 +95,7 @@ fn Globals.follow(
   for visit in visits {
     local = Local { tree, handle: visit.seat }
     if @seats[local].occupant is some(id) {
+      // allow(may-not-terminate): This goes only as deep as the views that the caller built.
       @show(id, visit.view, edit update, edit empty)
     } else {
       empty.push(local)
@@ -118,6 +119,8 @@ fn Globals.follow_losses(
     if seat.is_gone { continue }
     if seat.occupant is some(id) {
       update.free.swap_remove(id)
+
+      // allow(may-not-terminate): Each call takes a tree out of `losses`.
       @follow_losses(id, edit update, edit empty)
     } else {
       empty.push(Local { tree, handle })
@@ -158,6 +161,8 @@ fn Globals.fill(edit self, local: Local, edit update: Update<Kind, Value>) {
 
   var empty = List<Local>()
   @show(id, view, edit update, edit empty)
+
+  // allow(may-not-terminate): Each seat is for a view in this one, or has lost its node just once.
   for inner in empty { @fill(inner, edit update) }
 }
 
@@ -184,6 +189,8 @@ fn Globals.is_free(self, id: TreeId, edit update: Update<Kind, Value>) -> Bool {
   if id == outermost or update.settled.has(id) { return false }
 
   seat = @nodes[id].seat
+
+  // allow(may-not-terminate): A node never takes a seat inside itself, so this gets to the top.
   if not @is_free(seat.tree, edit update) {
     update.settled.add(id)
     return false

@@ -24,6 +24,8 @@ fn place_children<Kind: Owned + Copy + Key, Value: Owned + Copy + Equal>(
 
   var pieces = List<read Mounted<Kind, Value>>()
   add_pieces(children, edit pieces)
+  spec all = pieces_of(children)
+  proof pieces_have_every_node(children)
   stays = ordering.choose_staying(
     pieces.map(piece => Run {
       rank: piece.rank,
@@ -31,8 +33,6 @@ fn place_children<Kind: Owned + Copy + Key, Value: Owned + Copy + Equal>(
     }),
     rank_count,
   )
-  spec all = pieces_of(children)
-  proof pieces_have_every_node(children)
   proof staying_nodes_are_in_order(all, stays, 0, start.node(parent).children)
 
   var unplaced = 0
@@ -63,12 +63,23 @@ fn place_children<Kind: Owned + Copy + Key, Value: Owned + Copy + Equal>(
 
 // A seat whose node has left gets a new one, which has to be placed even if the seat stays.
 fn Mounted.width_without(self, vacated: Set<Handle>) -> Size {
+  proved require @is_built()
+  claim result <= @width
+
   if vacated.is_empty() { return @width }
   if @node is some(node) {
     return if vacated.has(node.handle) { 0 } else { 1 }
   }
 
-  @children.sum(child => child.width_without(vacated))
+  proof widths_add_up(@children)
+  var width = 0
+  for index, child in @children {
+    invariant 0 <= width <= @children[..index].sum(earlier => earlier.width)
+
+    width += child.width_without(vacated)
+  }
+
+  width
 }
 
 fn place_pieces<Kind: Owned + Copy + Key, Value: Owned + Copy + Equal>(

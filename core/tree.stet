@@ -23,7 +23,7 @@ import ./ordering { Run }
 import ./pairing
 import ./props
 import ./seating { Seating, Visit }
-import ./views { Identity, Picture, View, keeps_promises, pictures_of }
+import ./views { Identity, Picture, View, are_plain, keeps_promises, pictures_of }
 
 // A node or a fragment, as the host has it.
 type Mounted<Kind: Owned + Copy + Key, Value: Owned + Copy + Equal> {
@@ -82,6 +82,7 @@ pub fn Tree.show(
   claim identical(@host(), (old self).host().run_all(result))
   claim not @host().is_broken and @host().has_no_strays()
   claim @carries_over(old self, views) and @keeps_handles(old self)
+  claim if are_plain(views) { seating.visits.size == old seating.visits.size }
   claim if views.is_empty() { @remembers(views) }
   claim if @remembers(views) {
     @host().shows(@host().node(root).children, pictures_of(views))
@@ -137,6 +138,7 @@ fn update_children<Kind: Owned + Copy + Key, Value: Owned + Copy + Equal>(
     old recorder.created,
   )
   claim if can_trust(old children, views) { all_mirror(children, views) }
+  claim if are_plain(views) { seating.visits.size == old seating.visits.size }
 
   if lines_up(children, views) {
     proof lined_up_children_stand_for_themselves(children, views)
@@ -200,6 +202,7 @@ fn update_each<Kind: Owned + Copy + Key, Value: Owned + Copy + Equal>(
   claim if are_built(was) { handles_of(children) == handles_of(was) }
   claim if are_matched(was, views) { ranked_of(children) == ranked_of(was) }
   claim if are_safe(was, views) { all_mirror(children, views) }
+  claim if are_plain(views) { seating.visits.size == old seating.visits.size }
   claim every j in 0..views.size {
     every earlier: Mounted<Kind, Value> {
       if was[j].stands_for(earlier, views[j]) { children[j].carries_over(earlier, views[j]) }
@@ -255,6 +258,7 @@ fn Mounted.update(
   claim if (old self).is_built() { @handles() == (old self).handles() }
   claim if (old self).is_matched_with(view) { @ranked() == (old self).ranked() }
   claim if (old self).is_safe_for(view) { @mirrors(view) }
+  claim if view.is_plain() { seating.visits.size == old seating.visits.size }
   claim every earlier: Mounted<Kind, Value> {
     if (old self).stands_for(earlier, view) { @carries_over(earlier, view) }
   }

@@ -44,6 +44,15 @@ pub fn describe_global<Kind: Owned + Copy, Value: Owned>(
   seat
 }
 
+// Whether no view in it has a global key.
+internal spec fn View.is_plain(self) -> Bool {
+  @global is none and every child in @children { child.is_plain() }
+}
+
+pub spec fn are_plain<Kind: Owned, Value: Owned>(views: [View<Kind, Value>]) -> Bool {
+  every view in views { view.is_plain() }
+}
+
 // The caller's rule: a view with the same path and version as one in `earlier` is the same as it.
 pub spec fn keeps_promises<Kind: Owned + Equal, Value: Owned + Equal>(
   earlier: [View<Kind, Value>],
@@ -116,6 +125,7 @@ pub spec fn is_made_of<Kind: Owned, Value: Owned>(
   children: [View<Kind, Value>],
 ) -> Bool {
   identical(view.identity, identity)
+    and view.global is none
     and view.version == version
     and identical(view.children[..], children)
     and (every name, _ in view.props {
@@ -125,4 +135,22 @@ pub spec fn is_made_of<Kind: Owned, Value: Owned>(
       (any later in i + 1..props.size { props[later].0 == pair.0 })
         or (view.props.get(pair.0) is some(value) and identical(value, pair.1))
     }
+}
+
+// The same for a node with a global key.
+pub spec fn is_seat_for<Kind: Owned, Value: Owned>(
+  seat: View<Kind, Value>,
+  kind: Kind,
+  key: Text,
+  version: Int?,
+  props: [(Text, Value)],
+  children: [View<Kind, Value>],
+) -> Bool {
+  identical(seat.identity, Identity { kind, key, is_global: true })
+    and seat.version == version
+    and seat.global is some(global)
+    and identical(global.kind, kind)
+    and global.key == key
+    and global.top.size == 1
+    and is_made_of(global.top[0], Identity { kind, key: none }, version, props, children)
 }
