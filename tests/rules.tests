@@ -240,10 +240,13 @@ fn any_mix() -> Mix {
 fn Mix.stir(self, edit sketch: Sketch, edit rng: Rng, edit clipboard: List<Sketch>) {
   if rng.chance(0.25) { sketch.add_global_keys(edit rng, @key_count) }
   for _ in 0..rng.below(3) { sketch.change(edit rng, edit clipboard) }
-  for _ in 0..rng.below(5) { sketch.move_a_part(edit rng, @can_copy) }
+
+  // Each copy could nearly double the tree.
+  for _ in 0..rng.below(5) { sketch.move_a_part(edit rng, @can_copy and sketch.size() < 120) }
 }
 
 test "the rules hold with global keys" (seed: u64) {
+  set_time_limit(120s)
   mix = any_mix()
   var rng = random.new(seed), clipboard = List<Sketch>(), versions = Map<Text, Int>()
   var sketch = Sketch.draw(edit rng, 3), watched = Watched.new()
@@ -256,6 +259,7 @@ test "the rules hold with global keys" (seed: u64) {
 }
 
 test "the rules hold with global keys if each item counts its own versions" (seed: u64) {
+  set_time_limit(120s)
   mix = any_mix()
   var rng = random.new(seed), clipboard = List<Sketch>(), earlier = List<Sketch>()
   var sketch = Sketch.draw(edit rng, 3), watched = Watched.new()
@@ -272,6 +276,7 @@ test "the rules hold with global keys if each item counts its own versions" (see
 test "whatever the versions are, the host can run every command, and asking gives a live node" (
   seed: u64,
 ) {
+  set_time_limit(120s)
   mix = any_mix()
   var rng = random.new(seed), clipboard = List<Sketch>(), keys = Set<Text>()
   var sketch = Sketch.draw(edit rng, 3), screen = Screen.new()

@@ -71,6 +71,8 @@ pub fn Sketch.globals(self) -> List<Sketch> {
   if @global() is none { inside } else { [self] + inside }
 }
 
+pub fn Sketch.size(self) -> Int { 1 + @children.sum(child => child.size()) }
+
 // Gives global keys to about half of the views that have none, out of this many keys.
 pub fn Sketch.add_global_keys(edit self, edit rng: Rng, key_count: Int) {
   if @global_key is none and rng.chance(0.5) { @global_key = "{rng.below(key_count)}" }
