@@ -131,6 +131,13 @@ test "a card is skipped even if a node above it moves to another fragment" {
     == [:set(Handle(2), "text", 2)]
 }
 
+test "what's inside a card that moves is skipped by its own version" {
+  var screen = Screen.new()
+  screen.show(board([card("c1", [label(1), fragment([label(1)], version: 7)])], []))
+  expect screen.show(board([], [card("c1", [label(2), fragment([label(2)], version: 7)])]))
+    == [:set(Handle(4), "text", 2), :place(Handle(3), Handle(2), none)]
+}
+
 test "a repeat doesn't take a node from a skipped subtree" {
   var screen = Screen.new()
   done = node(:box, children: [card("c1")], key: "done", version: 3)

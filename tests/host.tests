@@ -25,7 +25,7 @@ pub fn Host.run(edit self, commands: Commands) {
 fn Host.run_one(edit self, command: Command<Kind, Int>) {
   match command {
     :create(node, kind) => {
-      expect not @ever_used.has(node)
+      expect not @ever_used.has(node) and Int(node) == @ever_used.size
       @ever_used.add(node)
       @nodes[node] = HostNode { kind }
     }

@@ -242,7 +242,9 @@ fn Mix.stir(self, edit sketch: Sketch, edit rng: Rng, edit clipboard: List<Sketc
   for _ in 0..rng.below(3) { sketch.change(edit rng, edit clipboard) }
 
   // Each copy could nearly double the tree.
-  for _ in 0..rng.below(5) { sketch.move_a_part(edit rng, @can_copy and sketch.size() < 120) }
+  for _ in 0..rng.below(5) {
+    sketch.move_a_part(edit rng, @can_copy and sketch.size() < 120)
+  }
 }
 
 test "the rules hold with global keys" (seed: u64) {
