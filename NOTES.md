@@ -5,7 +5,7 @@
 2. A node keeps its handle as long as its parent node, kind and key stay the same, and a handle never comes to mean another node. If it has no key, the keys of the fragments around it, up to that parent, have to stay the same too. If several nodes are alike in all that, none is destroyed while another is created. They may trade handles, but a node whose fragments' keys stay the same is never swapped for one from fragments with other keys. All this holds of a global key too, unless the key is repeated and the node, or one above it, changes parent.
 3. No node is destroyed twice, or used after it's destroyed, and none is left behind.
 4. Children are destroyed before their parents.
-5. A subtree whose version hasn't changed isn't looked into, as long as it stays in its fragment. If it, or a node above it, moves to another, it's compared in full, down to any nodes with global keys. Those are skipped wherever they go. The one exception is a subtree that has lost a node to a repeat of its global key, as README.md describes.
+5. A subtree whose version hasn't changed isn't looked into, as long as it stays in its fragment. If it, or a node above it, moves to another, it's compared in full. A node with a global key is skipped wherever it goes, and no move of it, or above it, counts for what's inside.
 6. Only what differs is touched: no property is set to the value that it has, and of the nodes that stay under one parent, no more move than have to. A node that changes parent takes exactly one `place`.
 7. A node keeps its handle for as long as its kind and global key stay on the screen, wherever it goes, if that key isn't repeated. Only nodes with global keys ever change parent.
 8. My host can run every command in order: none puts a node inside itself or its descendants, or destroys a node that still has children.

@@ -29,10 +29,12 @@ You choose the types `Kind`, which can be anything that a Map takes as a key, an
 | Call | What it does |
 |-|-|
 | `node(kind, props, children, key, version)` | Describes a host node. Only `kind` is needed. |
+| `global_node(kind, key, props, children, version)` | Describes a host node with a global key. Only `kind` and `key` are needed. |
 | `fragment(children, key, version)` | Describes a group with no node of its own. `fragment([])` shows nothing. |
 | `Reconciler<Kind, Value>.new()` | Starts with nothing under `root`, the handle of your host's own container. |
 | `update(view)` | Returns the commands that make the host show `view`. |
 | `clear()` | Returns the commands that destroy every node. |
+| `handle_of(key)` | Returns the handle of the node that has this global key now, or none. It changes nothing, and doesn't walk the tree. |
 
 The host has to run every command, in order.
 
@@ -40,7 +42,7 @@ The host has to run every command, in order.
 |-|-|
 | `:create(node, kind)` | Makes a node with no properties, children or parent. |
 | `:set(node, name, value)` | Sets a property, or removes it if `value` is none. |
-| `:place(node, parent, before)` | Inserts or moves the node to just before a sibling, or to the end if `before` is none. A node's parent never changes. |
+| `:place(node, parent, before)` | Inserts or moves the node to just before a sibling, or to the end if `before` is none. If it's in another parent, takes it out of that first. Only nodes with global keys change parent. |
 | `:destroy(node)` | Takes the node out of its parent and frees it. Its children are already gone. |
 
 ## Which nodes are kept
@@ -49,32 +51,63 @@ The host has to run every command, in order.
 - **A fragment's children** are matched within it first, so two lists under one parent can use the same keys. A keyed list or row also keeps its own nodes when it moves through unkeyed fragments. If the items have versions, see below.
 - **An unkeyed node** can only be kept while the keys of the fragments around it, up to its parent node, stay the same. So a keyed fragment takes its unkeyed nodes along when it moves among its siblings, or through unkeyed fragments. They're made anew if its key changes, or if it moves into or out of another keyed fragment, as from "open" to "done". That keeps one row's editor from passing to another row. To keep a node through such a move, give it a key that no other node under that parent has, such as "ann/editor". If every row calls its own "editor", rows that make such a move together may trade them, and a new row inherits a deleted one's.
 
+## Global keys
+A global key names a node across one reconciler's whole screen, and never matches an ordinary key. If two updates in a row show a node with the same kind and global key, it keeps its handle wherever it goes, and what's inside it is compared as usual. If its kind changes, or it's missing for one update, it's made anew.
+
+```stet
+import ui/reconciler { Reconciler, View, fragment, global_node, node }
+
+type Kind = column | card | input
+
+fn column(name: Str, cards: [Str]) -> View<Kind, Text> {
+  node(
+    :column,
+    children: cards.map(id => global_node(:card, id, children: [node(:input)])),
+    key: name,
+  )
+}
+
+fn main() {
+  var screen = Reconciler<Kind, Text>.new()
+  _ = screen.update(fragment([column("todo", ["c1"]), column("done", [])]))
+
+  // This prints "place 3 last in 2", which moves the card, with its input, to the second column.
+  moved = screen.update(fragment([column("todo", []), column("done", ["c1"])]))
+  for command in moved { Console.print("{command}") }
+  if screen.handle_of("c1") is some(card) { Console.print("The card is still node {card}.") }
+}
+```
+
+**The order of commands** is different in an update that has global keys before or after it. Every `create` and `set` comes first, then every `place`, and then every `destroy`, so a node leaves before its old parent is destroyed. A node with a global key is placed before anything is placed inside it, even if it's new. No command puts a node inside itself or its descendants.
+
+**Repeating a key** in one update is a mistake, but a harmless one. All of those nodes are shown, and one that stays under its parent, as do all the nodes above it, keeps its handle. For the rest, the rule is that *only the oldest node with a key can change parent, and it's the one that `handle_of` gives*. Unless it stays, it goes to the first view of its kind that the update reaches with no node for it. Other such views get new nodes. So a card that moves can lose a node to a repeat that's described before it. It gets a new one in its place, even if it's skipped.
+
 ## Versions
 If a view has the same version as the one that it's matched with, it's skipped, with all that's in it. It can still be moved.
 
-A view's *path* is its kind and key, and those of every node and fragment above it. Positions aren't part of it, so two unkeyed fragments side by side have the same path. Versions are safe if you keep this rule, and otherwise the host may be stale:
+A view's *path* is its kind and key, and those of every node and fragment above it. It starts at the nearest node with a global key, itself included, if there is one, so such a node is skipped even as it moves. Positions aren't part of it, so two unkeyed fragments side by side have the same path. Versions are safe if you keep this rule, and otherwise the host may be stale:
 
 > If a view has the same path and version as any view in the previous update, it has the same content: its properties, and all the views inside it, with their keys and versions.
 
 There are two easy ways to keep it.
 - **Take versions from one counter** for the whole screen, and take a new one whenever anything inside changes. Keys then don't matter.
-- **Let each item count its own versions,** as the demo does, and see that its path means that item alone. So give it a key that no sibling has. Do the same for each node and fragment above it that could have a sibling of its kind, or be replaced by one, as one tab's list is by another's. If another item takes over a key, don't let it start at the version that the last one ended on.
+- **Let each item count its own versions,** as the demo does, and see that its path means that item alone. A global key that isn't repeated is enough. Or else give it a key that no sibling has, and do the same for each node and fragment above it that could have a sibling of its kind, or be replaced by one, as one tab's list is by another's. If another item takes over a key, don't let it start at the version that the last one ended on.
 
 For example, a list of users and a list of groups may both have an item with key "1" and version 0, but then the lists need keys too. Without them, when the users go, the groups take their place and the first group is skipped, still showing a user.
 
 Always hand over a view's real content, since it's needed if the view is new, or has moved to another parent or fragment. To save building it, keep the View and pass it again: copies share their children.
 
 ## Size
-Under one parent with 100,000 keyed rows, an update takes about 10 ms if no row comes, goes or moves, and 50 ms if they're reversed. A skipped subtree's size doesn't count, except that a skipped fragment may have to be moved, or searched for its first node. Only the stack limits depth: 50,000 levels work in a native program, and a million panic.
+Under one parent with 100,000 keyed rows, an update takes about 10 ms if no row comes, goes or moves, and 50 ms if they're reversed. Moving 100,000 cards with global keys to another parent takes about 250 ms. The reconciler holds on to the last view of each. A skipped subtree's size doesn't count, however many global keys it holds, except that a skipped fragment may have to be moved, or searched for its first node. If one of those keys is repeated, the global nodes above it are looked at, and so are its siblings if it's replaced. Only the stack limits depth: 50,000 levels work in a native program, and a million panic.
 
 ## What's proved and what's tested
-These are proved of `update` and `clear`, after any history of calls. The claims are in reconciler.stet and proved.stet. They speak of the strict host in core/model.stet, which runs the commands that are returned.
+These are proved of `update` and `clear`, after any history of calls that uses no global key. The claims are in reconciler.stet and proved.stet. They speak of the strict host in core/model.stet, which runs the commands that are returned.
 - **The host can run every command.** No handle is created twice, no node is destroyed twice or used afterward, children are destroyed before their parents, and a node's parent never changes. No property is set to the value that it has.
 - **No node is left behind.** After each call, every live node is somewhere under `root`.
 - **The host ends up like a fresh build,** with just the described nodes, kinds and properties, in order. This supposes that every update so far has kept the rule on versions. The other points don't.
 - **A node keeps its handle** while its parent node, kind and key stay the same, along with its fragments' keys if it has no key. If several nodes are alike in all that, none is destroyed while another is created. A handle never passes to a node that differs in any of those.
 - **An unchanged view is left as it was,** whatever it holds, as long as it and all the views above it stay in their fragments. Among siblings with one kind and key, the nth is matched with the nth.
-- **A call ends,** and as long as there is memory, it can only panic by running out of stack or overflowing a count of nodes. Those two are checked at run time. That claim is on `Tree.show`, which both calls go through.
+- **A call ends,** and as long as there is memory, it can only panic by running out of stack or overflowing a count of nodes. Those two are checked at run time. That claim is on `Tree.show`, which both calls go through, and another says that they then skip the code for global keys.
 
 Where the proofs stop:
 - They're for the types that this project uses: Ints or a plain variant as kinds, and Ints or Text as values. They take a value to equal itself, which a NaN doesn't, so floats are only tested. A program that imports the package doesn't have to prove anything, and test/importer.sh checks that.
@@ -84,6 +117,12 @@ These are only tested:
 - That the fewest nodes move, on random histories against a strict host. Those also try the rules above, both with a version for each different content and with items that count their own.
 - Which of several alike nodes gets which handle, when they move between fragments. The random histories check that each keyed row or list keeps its own.
 - The order of the commands where a host could run them either way, as NOTES.md lists it.
-- Time and depth, including that a skipped subtree isn't walked. test/scale.stet times wide, deep, alternating and skipped trees, and rows that all use one key.
+- Time and depth, including that a skipped subtree isn't walked. test/scale.stet times wide, deep, alternating and skipped trees, rows that all use one key, and cards with global keys.
+
+**With global keys, the commands that your host gets are only tested.** Each global node is kept as a tree of its own, and has an empty seat in the tree above. The claims on `Tree.show` hold of each of those trees by itself, and `global_node` is proved to describe just what it's given. But nothing is proved of the code that fills the seats and joins the trees' commands, in core/globals.stet and core/moving.stet, not even that it ends. That goes for a reconciler's whole life, from its first global key on. Random histories, with and without repeats, test that:
+- The host can run every command, with no node put inside itself, destroyed while it has children, or left behind, even if the rule on versions is broken.
+- If that rule is kept, the host ends up like a fresh build, and a key that isn't repeated keeps its handle.
+- Only a key's oldest node changes parent, with one `place`, and the fewest others move.
+- `handle_of` gives the oldest node, and the commands come in the three groups above.
 
 The lemmas are in core/proofs/, and each file there begins with what it shows. `stet doc core/tree.stet --code` prints a file without its proofs.

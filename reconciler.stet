@@ -37,7 +37,11 @@ pub fn node<Kind: Owned, Value: Owned>(
   views.describe(Identity { kind, key }, version, props, children)
 }
 
-// Describes a host node with a global key, which names it across the reconciler's whole screen.
+// Describes a host node with a global key, which names it across the reconciler's whole screen. It
+// keeps its handle wherever it moves, as long as each update shows it with the same kind. No other
+// node should have that key, though a repeat is harmless.
+//
+// A version works as in `node`, but the paths of this view and of those inside it start here.
 pub fn global_node<Kind: Owned + Copy, Value: Owned>(
   take kind: Kind,
   take key: Text,

@@ -12,7 +12,8 @@ pub type Command<Kind: Owned, Value: Owned> =
   | create(node: Handle, kind: Kind)
   // Give a property a value, or remove it if the value is none.
   | set(node: Handle, name: Text, value: Value?)
-  // Put the node just before a sibling, or last if that's none. If it's already there, move it.
+  // Put the node just before a sibling, or last if that's none. If it's already there, move it. If
+  // it's in another parent, as only a node with a global key can be, take it out of that first.
   | place(node: Handle, parent: Handle, before: Handle?)
   // Take the node out of its parent, and free it. It has no children by now.
   | destroy(node: Handle)

@@ -1,5 +1,6 @@
 // A host, for claims to speak of. It follows the table of commands in README.md, and is strict: it
-// breaks for good at a command that it can't run, and at a needless `set`.
+// breaks for good at a command that it can't run, and at a needless `set`. It runs one Tree's
+// commands, so it knows nothing of global keys, and never lets a node change parent.
 part proofs/hosts
 
 import ./commands { Command, Handle, root }
