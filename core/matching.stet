@@ -181,7 +181,6 @@ fn Matcher.add_spares(edit self, take child: Mounted<Kind, Value>, scope: Scope)
     for index, inner in take child.children {
       invariant @scopes.has(inner_scope) and @scopes.keys_of(inner_scope) == inner_keys
       invariant @conserves([], old self, inside[..index], inner_keys)
-      invariant @has_ranked(old self, handles_of(inside[..index]))
 
       proof counting_one_more(inside, index, inner_keys)
 

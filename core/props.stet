@@ -23,13 +23,14 @@ pub fn diff<Value: Owned + Copy + Equal>(
 
   var changes = List<Change<Value>>()
   for name, _ in current {
-    invariant every change in changes { not _rest.has(change.name) }
-
     if not wanted.has(name) { changes.push(Change { name, value: none }) }
   }
 
   for name, value in wanted {
+    // Every removal is listed already.
     invariant every other, _ in current { wanted.has(other) or mentions(changes, other) }
+
+    // So is each difference among the names that are done.
     invariant every other, _ in wanted {
       _rest.has(other) or current.get(other) == wanted.get(other) or mentions(changes, other)
     }

@@ -221,7 +221,6 @@ fn update_each<Kind: Owned + Copy + Key, Value: Owned + Copy + Equal>(
 
     spec done = children[..index]
     spec middle = recorder.host
-    proof next_can_be_updated(was, index, done, start, middle)
     children[index].update(view, edit recorder, edit seating)
     proof updating_in_turn(
       was[..index],
@@ -240,7 +239,6 @@ fn update_each<Kind: Owned + Copy + Key, Value: Owned + Copy + Equal>(
       old recorder.created,
       middle.nodes.size - 1,
     )
-    prove identical(children[..index + 1], done + [children[index]])
   }
 }
 

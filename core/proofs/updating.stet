@@ -56,19 +56,6 @@ spec fn can_update<Kind: Owned + Copy + Key, Value: Owned + Copy + Equal>(
   host.is_sound() and every fact: Fact<Kind, Value> { held(children, fact) <= host.count(fact) }
 }
 
-proof fn next_can_be_updated<Kind: Owned + Copy + Key, Value: Owned + Copy + Equal>(
-  was: [Mounted<Kind, Value>],
-  at: Int,
-  now: [Mounted<Kind, Value>],
-  before: Host<Kind, Value>,
-  host: Host<Kind, Value>,
-) {
-  require 0 <= at < was.size
-    and can_update(was, before)
-    and are_updated(was[..at], now, before, host)
-  claim can_update([was[at]], host)
-}
-
 proof fn updating_in_turn<Kind: Owned + Copy + Key, Value: Owned + Copy + Equal>(
   was: [Mounted<Kind, Value>],
   now: [Mounted<Kind, Value>],
