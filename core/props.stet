@@ -23,6 +23,9 @@ pub fn diff<Value: Owned + Copy + Equal>(
 
   var changes = List<Change<Value>>()
   for name, _ in current {
+    // Only names that are done are listed, so none is listed twice.
+    invariant every change in changes { not _rest.has(change.name) }
+
     if not wanted.has(name) { changes.push(Change { name, value: none }) }
   }
 
