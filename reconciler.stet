@@ -8,6 +8,7 @@ pub module
 import ./core/commands
 import ./core/globals { Globals }
 import ./core/model { Host }
+import ./core/reports { Reports }
 import ./core/seating { Seating }
 import ./core/tree { Tree }
 import ./core/views { Identity, are_plain, keeps_promises, pictures_of }
@@ -72,6 +73,8 @@ pub unique type Reconciler<Kind: Owned + Copy + Key, Value: Owned + Copy + Equal
   tree: Tree<Kind, Value>,
   // This is none until a global key is used. Till then the tree's commands are the host's.
   globals: Globals<Kind, Value>? = none,
+  // This is none until the first report, so that a program which makes none doesn't pay for it.
+  reports: Reports<Kind, Value>? = none,
 }
 
 // Starts with nothing under `root`.
@@ -126,6 +129,18 @@ pub fn Reconciler.handle_of(self, global_key: Str) -> Handle? {
   (try @globals).handle_of(global_key)
 }
 
+// Reports that the host has changed a property by itself, to `value`, or removed it if that's none.
+// The next update takes that as the value that the node has, even if the node is skipped. A report
+// on the root, or on a handle that no node has now, is ignored.
+pub fn Reconciler.report(edit self, handle: Handle, name: Str, take value: Value?) {
+  if @reports is none { @reports = Reports.new(@host_nodes()) }
+  if edit @reports is some(reports) { reports.add(handle, name, value) }
+}
+
+fn Reconciler.host_nodes(self) -> List<(Handle, Map<Text, Value>)> {
+  if @globals is some(table) { table.host_nodes(@tree) } else { @tree.nodes() }
+}
+
 fn Reconciler.show(edit self, top: [View<Kind, Value>]) -> List<Command<Kind, Value>> {
   // So without global keys, a call ends and doesn't panic just as `Tree.show` claims.
   claim if (old self).is_plain() and are_plain(top) { Globals.update never called }
@@ -134,7 +149,8 @@ fn Reconciler.show(edit self, top: [View<Kind, Value>]) -> List<Command<Kind, Va
   var seating = Seating<Kind, Value> {}
   own = @tree.show(top, edit seating)
   if @globals is none and not seating.visits.is_empty() { @globals = Globals.new(created) }
-  if edit @globals is some(table) { table.update(own, seating.visits) } else { own }
+  joined = if edit @globals is some(table) { table.update(own, seating.visits) } else { own }
+  if edit @reports is some(reports) { reports.correct(joined) } else { joined }
 }
 
 // Whether no global key has been used so far.

@@ -60,6 +60,27 @@ pub fn Globals.new(created: Size) -> Globals<Kind, Value> {
 
 pub fn Globals.handle_of(self, key: Str) -> Handle? { @on_host(top_of(try @oldest(key))) }
 
+// Lists the nodes of every tree by the host's handles, each with a copy of its properties.
+pub fn Globals.host_nodes(self, own: Tree<Kind, Value>) -> List<(Handle, Map<Text, Value>)> {
+  var nodes = @host_nodes_in(outermost, own)
+  for id, global in @nodes { nodes.append(@host_nodes_in(id, global.tree)) }
+  nodes
+}
+
+fn Globals.host_nodes_in(
+  self,
+  id: TreeId,
+  tree: Tree<Kind, Value>,
+) -> List<(Handle, Map<Text, Value>)> {
+  var nodes = List<(Handle, Map<Text, Value>)>()
+  for (handle, props) in take tree.nodes() {
+    local = Local { tree: id, handle }
+    if not @seats.has(local) { nodes.push((@on_host(local), props)) }
+  }
+
+  nodes
+}
+
 fn Globals.oldest(self, key: Str) -> TreeId? {
   var rest = @by_key.iter().at_least((key, 0))
   first = try rest.next()

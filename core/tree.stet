@@ -61,6 +61,20 @@ pub fn Tree.new() -> Tree<Kind, Value> {
 // How many handles it has handed out.
 pub fn Tree.created(self) -> Size { @recorder.created }
 
+// Lists its nodes and seats, each with a copy of its properties.
+pub fn Tree.nodes(self) -> List<(Handle, Map<Text, Value>)> {
+  var nodes = List<(Handle, Map<Text, Value>)>()
+  for child in @top { child.add_nodes(edit nodes) }
+  nodes
+}
+
+fn Mounted.add_nodes(self, edit nodes: List<(Handle, Map<Text, Value>)>) {
+  if @node is some(node) { nodes.push((node.handle, @props)) }
+
+  // allow(deep-input): This goes only as deep as the views that the caller built.
+  for child in @children { child.add_nodes(edit nodes) }
+}
+
 // Returns the commands that make the host show `views` under `root`. Of a node with a global key
 // that's only the seat, and the rest is left to the caller, in `seating`.
 pub fn Tree.show(
