@@ -11,6 +11,10 @@ pub data HostNode {
   children: List<Handle> = [],
 }
 
+fn HostNode.put(edit self, name: Str, value: Int?) {
+  if value is some(given) { @props[name] = given } else { _ = @props.swap_remove(name) }
+}
+
 pub data Host { nodes: Map<Handle, HostNode>, ever_used: Set<Handle> }
 
 pub fn Host.new() -> Host {
@@ -31,8 +35,7 @@ fn Host.run_one(edit self, command: Command<Kind, Int>) {
     }
     :set(node, name, value) => {
       expect node != root and @nodes[node].props.get(name) != value
-      edit props = @nodes[node].props
-      if value is some(given) { props[name] = given } else { _ = props.swap_remove(name) }
+      @nodes[node].put(name, value)
     }
     :place(node, parent, before) => {
       expect node != root and not @is_within(parent, node)
@@ -85,6 +88,12 @@ pub fn Screen.clear(edit self) -> ignorable Commands {
   commands = @reconciler.clear()
   @host.run(commands)
   commands
+}
+
+// Has the host change a property by itself, if it has that node, and reports it either way.
+pub fn Screen.report(edit self, node: Handle, name: Str, value: Int?) {
+  if node != root and edit @host.nodes.get(node) is some(shown) { shown.put(name, value) }
+  @reconciler.report(node, name, value)
 }
 
 pub fn Screen.handle_of(self, key: Str) -> Handle? { @reconciler.handle_of(key) }

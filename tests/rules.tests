@@ -1,6 +1,6 @@
 // Checks the rules in NOTES.md on random histories, by looking only at the host.
 import random { Rng }
-import reconciler { Handle, View, root }
+import reconciler { Command, Handle, View, root }
 import ./host { Commands, Host, Kind, Screen }
 import ./sketch { Sketch }
 
@@ -168,7 +168,7 @@ fn Watched.new() -> Watched {
   Watched { screen: Screen.new(), unskipped: Screen.new(), last: Frame { host: Host.new() } }
 }
 
-fn Watched.show(edit self, sketch: Sketch, view: View<Kind, Int>) {
+fn Watched.show(edit self, sketch: Sketch, view: View<Kind, Int>) -> ignorable Commands {
   commands = @screen.show(view)
   var frame = Frame { host: @screen.host }
   expect_shown(frame.host, root, [sketch], edit frame.names)
@@ -194,6 +194,7 @@ fn Watched.show(edit self, sketch: Sketch, view: View<Kind, Int>) {
   expect @has_repeated or frame.host == @unskipped.host
 
   @last = frame
+  commands
 }
 
 fn Watched.clear(edit self) {
@@ -294,4 +295,82 @@ test "whatever the versions are, the host can run every command, and asking give
   screen.clear()
   expect screen.host.nodes.keys() == [root]
   expect keys.all(key => screen.handle_of(key) is none)
+}
+
+// Changes and reports a few properties. Some reports are on the root, or on a handle that's gone or
+// still to come. Returns the properties that were reported.
+fn meddle(edit screen: Screen, edit rng: Rng) -> Set<(Handle, Text)> {
+  var reported = Set<(Handle, Text)>()
+  live = screen.host.nodes.keys()
+  for _ in 0..rng.below(2) * rng.below(20) {
+    any_handle = Handle(rng.below(screen.host.ever_used.size + 5))
+    node = if rng.chance(0.8) { live[rng.below(live.size)] } else { any_handle }
+    name = "p{rng.below(4)}"
+    screen.report(node, name, if rng.chance(0.3) { none } else { rng.below(3) })
+    reported.add((node, name))
+  }
+
+  reported
+}
+
+// The commands differ from those that there would be with no reports only by one `set`, at most,
+// for each property that was just reported.
+fn expect_only_reported_differ(
+  commands: Commands,
+  unreported: Commands,
+  reported: Set<(Handle, Text)>,
+) {
+  expect commands.filter(command => not sets_any(command, reported))
+    == unreported.filter(command => not sets_any(command, reported))
+  for property in reported {
+    expect commands.count(command => sets_any(command, Set.of([property]))) <= 1
+  }
+}
+
+fn sets_any(command: Command<Kind, Int>, properties: Set<(Handle, Text)>) -> Bool {
+  command is :set(node, name, _) and properties.has((node, name))
+}
+
+fn expect_removals_first(commands: Commands) {
+  var given = Set<Handle>()
+  for command in commands {
+    if command is :set(node, _, some(_)) { given.add(node) }
+    if command is :set(node, _, none) { expect not given.has(node) }
+  }
+}
+
+test "the rules hold if the host changes properties by itself" (seed: u64) {
+  set_time_limit(120s)
+  mix = any_mix()
+  var rng = random.new(seed), clipboard = List<Sketch>(), versions = Map<Text, Int>()
+  var sketch = Sketch.draw(edit rng, 3), watched = Watched.new(), unreported = Screen.new()
+
+  // The first global key may come before the first report, after it, or never.
+  plain_count = rng.below(12)
+  for index in 0..10 {
+    if index >= plain_count { mix.stir(edit sketch, edit rng, edit clipboard) }
+    for _ in 0..rng.below(4) { sketch.change(edit rng, edit clipboard) }
+    reported = meddle(edit watched.screen, edit rng)
+    view = sketch.view(edit versions)
+    commands = watched.show(sketch, view)
+    expect_only_reported_differ(commands, unreported.show(view), reported)
+    expect_removals_first(commands)
+  }
+
+  _ = meddle(edit watched.screen, edit rng)
+  expect watched.screen.clear() == unreported.clear()
+}
+
+test "whatever the versions are, the host ends up as it would have with no reports" (seed: u64) {
+  set_time_limit(120s)
+  mix = any_mix()
+  var rng = random.new(seed), clipboard = List<Sketch>()
+  var sketch = Sketch.draw(edit rng, 3), screen = Screen.new(), unreported = Screen.new()
+  for _ in 0..12 {
+    mix.stir(edit sketch, edit rng, edit clipboard)
+    reported = meddle(edit screen, edit rng)
+    view = sketch.careless_view(edit rng)
+    expect_only_reported_differ(screen.show(view), unreported.show(view), reported)
+    expect screen.host == unreported.host
+  }
 }
