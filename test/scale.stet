@@ -1,5 +1,5 @@
 // Times updates of large trees, and panics if one takes the wrong number of commands, or too long.
-import reconciler { Reconciler, View, fragment, global_node, node }
+import reconciler { Handle, Reconciler, View, fragment, global_node, node }
 
 type Kind = list | row
 type Screen = Reconciler<Kind, Int>
@@ -171,6 +171,42 @@ fn measure_skipping_cards(size: Size) {
   Console.print("10,000 updates that move it in {Clock.monotonic() - start}")
 }
 
+// Each keystroke is a report, and then an update that skips the whole screen and undoes it. The
+// time includes the first report, which looks at every node.
+fn measure_typing(name: Str, content: View<Kind, Int>) {
+  view = fragment([content], version: 1)
+  var screen = Screen.new()
+  rows = screen.update(view).filter_map(command => {
+    if command is :set(handle, _, _) { handle } else { none }
+  })
+
+  start = Clock.monotonic()
+  for stroke in 0..1_000 {
+    screen.report(rows[stroke * rows.size / 1_000], "id", -1)
+    if screen.update(view).size != 1 { panic("an update took the wrong number of commands") }
+  }
+
+  elapsed = Clock.monotonic() - start
+  Console.print("1,000 keystrokes in {name} in {elapsed}")
+  if elapsed > 1s { panic("typing took too long") }
+}
+
+fn measure_reports(size: Size, depth: Size) {
+  rows = fragment(List.filled_by(size, row))
+  measure_typing("rows", rows)
+  measure_typing("cards", fragment(List.filled_by(size, id => card("{id}", [row(id)]))))
+  var deep = row(0)
+  for _ in 0..depth { deep = node(:list, children: [deep]) }
+  measure_typing("a deep tree", deep)
+
+  var screen = Screen.new()
+  screen.report(Handle(1), "id", 0)
+  measure(edit screen, "build after a report", rows, 3 * size)
+  for id in 1..=size { screen.report(Handle(id), "id", -1) }
+  measure(edit screen, "undo a change in each", rows, size)
+  measure(edit screen, "remove all", fragment([]), size)
+}
+
 fn main() {
   measure_wide(100_000)
   measure_deep(50_000)
@@ -182,4 +218,5 @@ fn main() {
   measure_repeats(100_000)
   measure_deep_cards(50_000)
   measure_skipping_cards(100_000)
+  measure_reports(100_000, 50_000)
 }
