@@ -88,8 +88,8 @@ pub fn Reconciler.new() -> Reconciler<Kind, Value> {
 // Returns the commands that make the host show `view` under `root`. The host has to run them all,
 // in order, before those of the next call.
 pub fn Reconciler.update(edit self, view: View<Kind, Value>) -> List<Command<Kind, Value>> {
-  // Until a global key is used, `host()` is the caller's host. After that the other claims only
-  // speak of the outermost tree, before its commands are translated.
+  // Until a global key is used or a report is made, `host()` is the caller's host. After that the
+  // other claims only speak of the outermost tree, before its commands are translated or corrected.
   claim if (old self).is_plain() and are_plain([view]) {
     @is_plain() and identical(@host(), (old self).host().run_all(result))
   }
@@ -142,8 +142,10 @@ fn Reconciler.host_nodes(self) -> List<(Handle, Map<Text, Value>)> {
 }
 
 fn Reconciler.show(edit self, top: [View<Kind, Value>]) -> List<Command<Kind, Value>> {
-  // So without global keys, a call ends and doesn't panic just as `Tree.show` claims.
-  claim if (old self).is_plain() and are_plain(top) { Globals.update never called }
+  // So without global keys or reports, a call ends and doesn't panic just as `Tree.show` claims.
+  claim if (old self).is_plain() and are_plain(top) {
+    Globals.update never called and Reports.correct never called
+  }
 
   created = @tree.created()
   var seating = Seating<Kind, Value> {}
@@ -153,8 +155,8 @@ fn Reconciler.show(edit self, top: [View<Kind, Value>]) -> List<Command<Kind, Va
   if edit @reports is some(reports) { reports.correct(joined) } else { joined }
 }
 
-// Whether no global key has been used so far.
-internal spec fn Reconciler.is_plain(self) -> Bool { @globals is none }
+// Whether no global key has been used so far, and no report made.
+internal spec fn Reconciler.is_plain(self) -> Bool { @globals is none and @reports is none }
 
 // A strict host that has run all the commands so far, if it's plain.
 internal spec fn Reconciler.host(self) -> Host<Kind, Value> { @tree.host() }
