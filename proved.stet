@@ -1,7 +1,8 @@
 // This file is only here for its proofs, which are about whole histories of calls.
 import ./core/model { Host }
+import ./core/reports { without_sets }
 import ./core/views { are_plain, keeps_promises, pictures_of }
-import ./reconciler { Command, Reconciler, View, root }
+import ./reconciler { Command, Handle, Reconciler, View, root }
 
 // What a caller does: show a view, or clear the screen if it's none.
 pub type Frame = View<Int, Text>?
@@ -49,4 +50,51 @@ pub fn replay(frames: [Frame]) -> List<Command<Int, Text>> {
   }
 
   commands
+}
+
+pub data Report { handle: Handle, name: Text, value: Text? }
+
+// A frame, and the reports that come just before it.
+pub data Turn { reports: List<Report>, frame: Frame }
+
+// A turn's commands, and those that it would have if no report were ever made.
+pub data Outcome { actual: List<Command<Int, Text>>, unreported: List<Command<Int, Text>> }
+
+// Shows the frames with two new reconcilers, and gives the reports to only one.
+pub fn replay_twice(turns: [Turn]) -> List<Outcome> {
+  claim result.size == turns.size
+
+  // A report never makes a node be created, placed or destroyed.
+  claim every outcome in result {
+    without_sets(outcome.actual) == without_sets(outcome.unreported)
+  }
+
+  // It's used up by the next update.
+  claim every i, outcome in result {
+    if turns[i].reports.is_empty() { outcome.actual == outcome.unreported }
+  }
+
+  var screen = Reconciler<Int, Text>.new(), twin = Reconciler<Int, Text>.new()
+  var outcomes = List<Outcome>()
+  for index, turn in turns {
+    invariant screen.has_trees_of(twin) and screen.has_no_reports() and twin.has_no_reports()
+    invariant outcomes.size == index
+
+    for report in turn.reports {
+      invariant screen.has_trees_of(twin)
+      invariant if turn.reports.is_empty() { screen.has_no_reports() }
+
+      screen.report(report.handle, report.name, report.value)
+    }
+
+    outcomes.push(
+      if turn.frame is some(view) {
+        Outcome { actual: screen.update(view), unreported: twin.update(view) }
+      } else {
+        Outcome { actual: screen.clear(), unreported: twin.clear() }
+      }
+    )
+  }
+
+  outcomes
 }

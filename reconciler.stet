@@ -165,3 +165,13 @@ internal spec fn Reconciler.host(self) -> Host<Kind, Value> { @tree.host() }
 internal spec fn Reconciler.is_showing(self, top: [View<Kind, Value>]) -> Bool {
   @tree.remembers(top) and @host().shows(@host().node(root).children, pictures_of(top))
 }
+
+// Whether no report is waiting for an update.
+internal spec fn Reconciler.has_no_reports(self) -> Bool {
+  if @reports is some(reports) { reports.are_used() } else { true }
+}
+
+// Whether they're the same, apart from reports.
+internal spec fn Reconciler.has_trees_of(self, other: Reconciler<Kind, Value>) -> Bool {
+  identical(@tree, other.tree) and identical(@globals, other.globals)
+}

@@ -30,12 +30,18 @@ pub fn Reports.correct(
   edit self,
   take commands: List<Command<Kind, Value>>,
 ) -> List<Command<Kind, Value>> {
+  claim identical(without_sets(result), without_sets(old commands))
+  claim if (old self).are_used() { identical(result, old commands) }
+  claim @are_used()
+
   for command in commands { @follow(command) }
   if @pending.is_empty() { return commands }
 
   // Where the description has changed too, its `set` stands unless the host has that value already.
   var pending = replace(edit @pending, Map()), kept = List<Command<Kind, Value>>()
-  for command in take commands {
+  for index, command in take commands {
+    invariant identical(without_sets(kept), without_sets((old commands)[..index]))
+
     if command is :set(node, name, value)
         and pending.swap_remove(Property { node, name }) is some(actual)
         and actual == value {
@@ -48,6 +54,8 @@ pub fn Reports.correct(
   // Where it hasn't, the host's change is undone.
   var removals = List<Command<Kind, Value>>(), sets = List<Command<Kind, Value>>()
   for property, actual in pending {
+    invariant without_sets(removals).is_empty() and without_sets(sets).is_empty()
+
     props = @described.get(property.node) else continue
     wanted = props.get(property.name)
     if wanted == actual { continue }
@@ -70,4 +78,14 @@ fn Reports.follow(edit self, command: Command<Kind, Value>) {
     :place(_, _, _) => {}
     :destroy(node) => _ = @described.swap_remove(node)
   }
+}
+
+// Whether no report is waiting for an update.
+pub spec fn Reports.are_used(self) -> Bool { @pending.is_empty() }
+
+// The commands that create, place and destroy.
+pub spec fn without_sets<Kind: Owned, Value: Owned>(
+  commands: [Command<Kind, Value>],
+) -> [Command<Kind, Value>] {
+  commands.filter(command => command is not :set(_, _, _))
 }
