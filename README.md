@@ -35,6 +35,7 @@ You choose the types `Kind`, which can be anything that a Map takes as a key, an
 | `update(view)` | Returns the commands that make the host show `view`. |
 | `clear()` | Returns the commands that destroy every node. |
 | `handle_of(key)` | Returns the handle of the node that has this global key now, or none. It changes nothing, and doesn't walk the tree. |
+| `report(handle, name, value)` | Says that your host has changed a property by itself, to `value`, or removed it if that's none. It returns no commands. |
 
 The host has to run every command, in order.
 
@@ -82,6 +83,35 @@ fn main() {
 
 **Repeating a key** in one update is a mistake, but a harmless one. All of those nodes are shown, and one that stays under its parent, as do all the nodes above it, keeps its handle. For the rest, the rule is that *only the oldest node with a key can change parent, and it's the one that `handle_of` gives*. Unless it stays, it goes to the first view of its kind that the update reaches with no node for it. Other such views get new nodes. So a card that moves can lose a node to a repeat that's described before it. It gets a new one in its place, even if it's skipped.
 
+## Reports
+If your host changes a property by itself, as an input does when the user types, report it between updates. At the next update, the reported value counts as the one that the node has. If you describe that value, there's no command. If you describe another, there's one `set`, and if you don't name the property, it's removed, unless you reported it as removed.
+
+```stet
+import ui/reconciler { Handle, Reconciler, View, node }
+
+type Kind = input
+
+fn digits_input(digits: Str) -> View<Kind, Text> { node(:input, [("text", digits)]) }
+
+fn main() {
+  var screen = Reconciler<Kind, Text>.new(), digits = "12"
+  _ = screen.update(digits_input(digits))
+  input = Handle(1)  // A real host's event says which node it's from.
+
+  // The letter prints "set text of 1 to 12". The digit prints nothing, so the caret stays put.
+  for typed in ["12a", "123"] {
+    screen.report(input, "text", typed)
+    if typed.bytes.all(byte => byte.is_digit()) { digits = typed }
+    for command in screen.update(digits_input(digits)) { Console.print("{command}") }
+  }
+}
+```
+
+- **Report the value that the host has now,** and not one that a command has replaced since. Of several reports on one property, the last counts.
+- **A report is used once,** by the next `update` or `clear`. It never makes a node be created, placed or destroyed.
+- **A late report is ignored** if its node has been destroyed. So is one on `root`, or on a handle that hasn't been given out.
+- **A skipped node is put right too,** so refusing a change doesn't take a new version. Accepting one does, as any new content does, or the property goes back to what was described before.
+
 ## Versions
 If a view has the same version as the one that it's matched with, it's skipped, with all that's in it. It can still be moved.
 
@@ -100,14 +130,16 @@ Always hand over a view's real content, since it's needed if the view is new, or
 ## Size
 Under one parent with 100,000 keyed rows, an update takes about 10 ms if no row comes, goes or moves, and 50 ms if they're reversed. Moving 100,000 cards with global keys to another parent takes about 250 ms. The reconciler holds on to the last view of each. A skipped subtree's size doesn't count, however many global keys it holds, except that a skipped fragment may have to be moved, or searched for its first node. If one of those keys is repeated, the global nodes above it are looked at, and so are its siblings if it's replaced. Only the stack limits depth: 50,000 levels work in a native program, and a million panic.
 
+The first report copies every node's properties into a table, which later updates keep in step. That takes about 20 ms for 100,000 rows, or 100 ms for as many cards with global keys. After that, a report's cost doesn't depend on the screen's size, and it doesn't stop anything from being skipped. A reconciler that gets no reports has no such table.
+
 ## What's proved and what's tested
-These are proved of `update` and `clear`, after any history of calls that uses no global key. The claims are in reconciler.stet and proved.stet. They speak of the strict host in core/model.stet, which runs the commands that are returned.
+These are proved of `update` and `clear`, after any history of calls that uses no global key and makes no report. The claims are in reconciler.stet and proved.stet. They speak of the strict host in core/model.stet, which runs the commands that are returned.
 - **The host can run every command.** No handle is created twice, no node is destroyed twice or used afterward, children are destroyed before their parents, and a node's parent never changes. No property is set to the value that it has.
 - **No node is left behind.** After each call, every live node is somewhere under `root`.
 - **The host ends up like a fresh build,** with just the described nodes, kinds and properties, in order. This supposes that every update so far has kept the rule on versions. The other points don't.
 - **A node keeps its handle** while its parent node, kind and key stay the same, along with its fragments' keys if it has no key. If several nodes are alike in all that, none is destroyed while another is created. A handle never passes to a node that differs in any of those.
 - **An unchanged view is left as it was,** whatever it holds, as long as it and all the views above it stay in their fragments. Among siblings with one kind and key, the nth is matched with the nth.
-- **A call ends,** and as long as there is memory, it can only panic by running out of stack or overflowing a count of nodes. Those two are checked at run time. That claim is on `Tree.show`, which both calls go through, and another says that they then skip the code for global keys.
+- **A call ends,** and as long as there is memory, it can only panic by running out of stack or overflowing a count of nodes. Those two are checked at run time. That claim is on `Tree.show`, which both calls go through, and another says that they then skip the code for global keys and reports.
 
 Where the proofs stop:
 - They're for the types that this project uses: Ints or a plain variant as kinds, and Ints or Text as values. They take a value to equal itself, which a NaN doesn't, so floats are only tested. A program that imports the package doesn't have to prove anything, and test/importer.sh checks that.
@@ -117,12 +149,22 @@ These are only tested:
 - That the fewest nodes move, on random histories against a strict host. Those also try the rules above, both with a version for each different content and with items that count their own.
 - Which of several alike nodes gets which handle, when they move between fragments. The random histories check that each keyed row or list keeps its own.
 - The order of the commands where a host could run them either way, as NOTES.md lists it.
-- Time and depth, including that a skipped subtree isn't walked. test/scale.stet times wide, deep, alternating and skipped trees, rows that all use one key, and cards with global keys.
+- Time and depth, including that a skipped subtree isn't walked. test/scale.stet times wide, deep, alternating and skipped trees, rows that all use one key, cards with global keys, and a thousand keystrokes.
 
 **With global keys, the commands that your host gets are only tested.** Each global node is kept as a tree of its own, and has an empty seat in the tree above. The claims on `Tree.show` hold of each of those trees by itself, and `global_node` is proved to describe just what it's given. But nothing is proved of the code that fills the seats and joins the trees' commands, in core/globals.stet and core/moving.stet, not even that it ends. That goes for a reconciler's whole life, from its first global key on. Random histories, with and without repeats, test that:
 - The host can run every command, with no node put inside itself, destroyed while it has children, or left behind, even if the rule on versions is broken.
 - If that rule is kept, the host ends up like a fresh build, and a key that isn't repeated keeps its handle.
 - Only a key's oldest node changes parent, with one `place`, and the fewest others move.
 - `handle_of` gives the oldest node, and the commands come in the three groups above.
+
+**With reports, two things are proved,** of any history, even one with global keys or wrong versions. They compare it with the same history without its reports, and cover the calls that return. The claims are on `replay_twice` in proved.stet, for Ints as kinds and Text as values.
+- **A report never makes a node be created, placed or destroyed.** Each update has the same `create`, `place` and `destroy` commands, in the same order.
+- **A report is used up by the next update.** An update with no report since the one before it has exactly the commands that it would have if none had ever been made.
+
+**Which `set` commands an update gives after a report is only tested.** So is that `report`, and the code that corrects the commands from then on, end and don't panic. Random histories, with and without global keys, have a strict host change its own properties, and test that:
+- The host can run every command, and no property is set to the value that it has.
+- It ends up like a fresh build, skipped nodes included. If the rule on versions is broken, it ends up as it would have with no reports.
+- Only the properties that were just reported get different commands, and at most one each. So an earlier report has no effect, even on an update that has reports of its own.
+- A report on `root`, on a destroyed node or on a handle that's still to come is ignored.
 
 The lemmas are in core/proofs/, and each file there begins with what it shows. `stet doc core/tree.stet --code` prints a file without its proofs.
