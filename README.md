@@ -133,38 +133,46 @@ Under one parent with 100,000 keyed rows, an update takes about 10 ms if no row 
 The first report copies every node's properties into a table, which later updates keep in step. That takes about 20 ms for 100,000 rows, or 100 ms for as many cards with global keys. After that, a report's cost doesn't depend on the screen's size, and it doesn't stop anything from being skipped. A reconciler that gets no reports has no such table.
 
 ## What's proved and what's tested
-These are proved of `update` and `clear`, after any history of calls that uses no global key and makes no report. The claims are in reconciler.stet and proved.stet. They speak of the strict host in core/model.stet, which runs the commands that are returned.
+What's proved depends on whether a reconciler has ever been given a global key or a report. The first of either, even a report that's ignored, counts for the rest of its life.
+
+### With no global keys or reports
+These are proved of `update` and `clear`, after any history of calls.
 - **The host can run every command.** No handle is created twice, no node is destroyed twice or used afterward, children are destroyed before their parents, and a node's parent never changes. No property is set to the value that it has.
 - **No node is left behind.** After each call, every live node is somewhere under `root`.
-- **The host ends up like a fresh build,** with just the described nodes, kinds and properties, in order. This supposes that every update so far has kept the rule on versions. The other points don't.
+- **The host ends up like a fresh build,** with just the described nodes, kinds and properties, in order. This point alone needs every update so far to have kept the rule on versions.
 - **A node keeps its handle** while its parent node, kind and key stay the same, along with its fragments' keys if it has no key. If several nodes are alike in all that, none is destroyed while another is created. A handle never passes to a node that differs in any of those.
-- **An unchanged view is left as it was,** whatever it holds, as long as it and all the views above it stay in their fragments. Among siblings with one kind and key, the nth is matched with the nth.
-- **A call ends,** and as long as there is memory, it can only panic by running out of stack or overflowing a count of nodes. Those two are checked at run time. That claim is on `Tree.show`, which both calls go through, and another says that they then skip the code for global keys and reports.
-
-Where the proofs stop:
-- They're for the types that this project uses: Ints or a plain variant as kinds, and Ints or Text as values. They take a value to equal itself, which a NaN doesn't, so floats are only tested. A program that imports the package doesn't have to prove anything, and test/importer.sh checks that.
-- They say nothing of your own host, or of whether your versions keep the rule. Nothing checks those at run time.
+- **A view whose version hasn't changed is left as it was,** whatever it holds, as long as it and all the views above it stay in their fragments. Among siblings with one kind and key, the first is matched with the first, and so on.
+- **A call ends.** Unless memory runs out, it can only panic on a tree that's too deep for the stack, or by overflowing a count of nodes.
 
 These are only tested:
-- That the fewest nodes move, on random histories against a strict host. Those also try the rules above, both with a version for each different content and with items that count their own.
-- Which of several alike nodes gets which handle, when they move between fragments. The random histories check that each keyed row or list keeps its own.
-- The order of the commands where a host could run them either way, as NOTES.md lists it.
-- Time and depth, including that a skipped subtree isn't walked. test/scale.stet times wide, deep, alternating and skipped trees, rows that all use one key, cards with global keys, and a thousand keystrokes.
+- That the fewest nodes move.
+- That each keyed row or list keeps its own nodes, when several alike ones move between fragments.
+- The order of the commands, where a host could run them either way. NOTES.md lists it.
+- Time and depth, including that a skipped subtree isn't walked. test/scale.stet measures them, with a plain variant as kinds and Ints as values.
 
-**With global keys, the commands that your host gets are only tested.** Each global node is kept as a tree of its own, and has an empty seat in the tree above. The claims on `Tree.show` hold of each of those trees by itself, and `global_node` is proved to describe just what it's given. But nothing is proved of the code that fills the seats and joins the trees' commands, in core/globals.stet and core/moving.stet, not even that it ends. That goes for a reconciler's whole life, from its first global key on. Random histories, with and without repeats, test that:
-- The host can run every command, with no node put inside itself, destroyed while it has children, or left behind, even if the rule on versions is broken.
+### With global keys
+**None of the rules above is proved,** even for the parts of the screen that have no global keys, and not even that a call ends. Random histories, with and without repeated keys, test that:
+- The host can run every command, and no node is put inside itself, destroyed while it has children, or left behind, even if the rule on versions is broken.
 - If that rule is kept, the host ends up like a fresh build, and a key that isn't repeated keeps its handle.
 - Only a key's oldest node changes parent, with one `place`, and the fewest others move.
-- `handle_of` gives the oldest node, and the commands come in the three groups above.
+- `handle_of` gives the oldest node.
+- Every `create` and `set` comes first, then every `place`, and then every `destroy`.
 
-**With reports, two things are proved,** of any history, even one with global keys or wrong versions. They compare it with the same history without its reports, and cover the calls that return. The claims are on `replay_twice` in proved.stet, for Ints as kinds and Text as values.
+### With reports
+Two things are proved, even with global keys or wrong versions. Each compares a history of calls that return with the same history without its reports.
 - **A report never makes a node be created, placed or destroyed.** Each update has the same `create`, `place` and `destroy` commands, in the same order.
-- **A report is used up by the next update.** An update with no report since the one before it has exactly the commands that it would have if none had ever been made.
+- **A report has no effect on updates after the next.** That's proved for an update with no new reports, which has exactly the commands that it would have if none had ever been made. For one that has new reports, it's only tested.
 
-**Which `set` commands an update gives after a report is only tested.** So is that `report`, and the code that corrects the commands from then on, end and don't panic. Random histories, with and without global keys, have a strict host change its own properties, and test that:
+**That the next update puts a reported property right is only tested,** and so is that calls end and don't panic. Random histories, with and without global keys, have the host change its own properties, and test that:
 - The host can run every command, and no property is set to the value that it has.
 - It ends up like a fresh build, skipped nodes included. If the rule on versions is broken, it ends up as it would have with no reports.
-- Only the properties that were just reported get different commands, and at most one each. So an earlier report has no effect, even on an update that has reports of its own.
+- Only the properties that were just reported get different commands, and at most one each.
 - A report on `root`, on a destroyed node or on a handle that's still to come is ignored.
 
-The lemmas are in core/proofs/, and each file there begins with what it shows. `stet doc core/tree.stet --code` prints a file without its proofs.
+### Where all the proofs stop
+- **They cover only the types that this project uses:** Ints or a plain variant as kinds, and Ints or Text as values. The two on reports are for Ints as kinds and Text as values. Other types, such as Text for kinds, run the same code unproved. Floats are only tested, since a NaN doesn't equal itself.
+- **They say nothing of your own code:** whether your host runs the commands correctly, your versions keep the rule, or your reports are up to date. Nothing checks those at run time.
+
+A program that imports the package doesn't have to prove anything, and test/importer.sh checks that.
+
+The claims are in reconciler.stet and proved.stet, and the one that a call ends is on `Tree.show` in core/tree.stet. Their "host" is the strict model in core/model.stet. The lemmas are in core/proofs/, and each file there begins with what it shows. `stet doc core/tree.stet --code` prints a file without its proofs.
