@@ -38,3 +38,21 @@ Three more gaps behave as documented, and the owner has already settled them: ro
 - Reports before any update, on extreme handles, with empty and odd names, with NaN and -0.0, and on a node that its neighbor takes over. Optional types as kinds and values.
 - 50,000 nested cards that were flattened, nested again, repeated, or lost a node at every level. 100,000 cards that were each lost to a repeat, and 200,000 reports on one node. No update took a second.
 - A million updates that each made and destroyed cards, with reports. Neither time per update nor memory grew.
+
+## 2027-01-06, a second review, of fdf3c51
+I found no new bug. The code hasn't changed since the review above, so its two bugs are still open.
+
+### For the owner to decide
+README.md or NOTES.md allows each of these, so none is a bug, but each could hurt a user.
+- **Wrapping one of two unkeyed inputs in an unkeyed fragment makes them trade nodes.** Describe `[user, password]`, which get handles 1 and 2, and then `[fragment([user]), password]`. The screen is the same, but the commands are `set name of 2 to "user"`, `set name of 1 to "password"` and `place 1 last in 0`. So the user field now has the password's node, with its focus and any typed text that wasn't reported. Unwrapping trades them back, and it happens inside a keyed row too. NOTES.md says that such nodes "may trade handles", but README.md says that they're "matched in order", and SPEC.md that identity is kept through fragments.
+- **A refused change is undone after the node's other sets, whatever order they're described in.** Describe an input with the text "12" and then the caret 2. Report the text "a12", and describe "12" with the caret 0. The commands set the caret and then the text. Had "a12" been described and not reported, they'd set the text first. A host that moves the caret when the text is set would lose the caret that was asked for. NOTES.md gives this order.
+- **A versioned subtree that changes fragment isn't skipped,** though SPEC.md says "skipped entirely". Wrapping a keyed, versioned list of 100,000 rows in an unkeyed fragment gives no commands, but takes 110 ms, where a skip takes microseconds. So does putting `fragment([])` before an unkeyed, versioned fragment of them. A caller who trusts the version and passes an empty stand-in has the list's rows destroyed. README.md warns against stand-ins.
+- **A drag preview that reuses a card's global key can take the card's node.** In one update, card c goes from todo to done, and a preview of it is described before the columns. The preview gets the card's node, and the card is made anew. When the preview goes, the original and its children are destroyed. That's README.md's rule on repeats.
+
+### What I tried
+- Every pair of small trees, there and back, with versions and the project's own checks. That's 3 million pairs: up to 4 nodes with three global keys, and up to 3 views that mix global nodes of two kinds, plain nodes and fragments.
+- Whether what's skipped is really ignored, with global keys and reports. In 4,000 random histories, I put rubbish in unchanged global nodes, and in the unchanged children of changed ones. The commands were the same as with the real content.
+- The tickets' promise to older programs. On 100,000 random updates, the commands are the same as before global keys (62ba9b1), and with global keys, the same as before reports (30019fc). Updates of 100,000 rows are as fast.
+- The tests as JavaScript and as Wasm, where all 86 pass. Far fewer levels fit there: about 2,700 nested nodes or 2,100 nested cards as JavaScript, and 880 of either as Wasm. A quarter more panics. README.md only gives the native depth.
+- An importer: README.md's three samples, a release under `must only panic explicitly` with Text kinds and floats, values that hold Maps, and `stet prove deps`. Global keys that are empty, hold a NUL, or differ only in case or in how an accent is written.
+- A million nodes in 1,000 cards, 100,000 properties on one node, 100,000 shuffled cards, and a skipped fragment of 100,000 hidden rows. No update took a second, except that building 100,000 cards with keys of 2,000 bytes took 2 s.
