@@ -138,3 +138,25 @@ test "a reported value that's none isn't mistaken for a removal" {
   form.report(first, "number", none)
   expect form.update(blank) is [:set(_, "number", some(none))]
 }
+
+// The host moves the caret whenever the text is set, so the text is described first.
+fn input_with_caret(text: Text, caret: Text, version: Int? = none) -> View<Kind, Text> {
+  node(:input, [("text", text), ("caret", caret)], version: version)
+}
+
+test "a refused change is undone before a property that's described after it" {
+  var form = form_showing(input_with_caret("12", "2"))
+  form.report(first, "text", "a12")
+  expect form.update(input_with_caret("12", "0"))
+    == [set_text(first, "12"), :set(first, "caret", "0")]
+}
+
+test "a skipped node is put right in the order that it had when it was last compared" {
+  var form = form_showing(node(:input, [("caret", "0")], version: 1))
+  if each(false, true) { form.report(first, "caret", "0") }
+  _ = form.update(input_with_caret("12", "0", 2))
+  form.report(first, "caret", "1")
+  form.report(first, "text", "a12")
+  expect form.update(input_with_caret("12", "0", 2))
+    == [set_text(first, "12"), :set(first, "caret", "0")]
+}
