@@ -30,24 +30,27 @@ fn flatten(sketches: [Sketch], fragment_keys: List<Text> = []) -> List<Expected>
   nodes
 }
 
-// Expects the host to have exactly what's described, and notes which name each handle has.
-fn expect_shown(host: Host, parent: Handle, sketches: [Sketch], edit names: Map<Handle, Name>) {
-  nodes = flatten(sketches)
-  expect host.nodes[parent].children.size == nodes.size
-  for index, handle in host.nodes[parent].children {
-    wanted = nodes[index]
-    expect host.nodes[handle].kind == wanted.name.kind
-    expect host.nodes[handle].props == wanted.sketch.props
-    names[handle] = wanted.name
-    expect_shown(host, handle, wanted.sketch.children, edit names)
-  }
-}
-
 data Frame {
   host: Host,
   names: Map<Handle, Name> = Map(),
+  // Each node's properties, in the order that they're described.
+  props: Map<Handle, Map<Text, Int>> = Map(),
   // The nodes that have each global key.
   globals: Map<Text, List<Handle>> = Map(),
+}
+
+// Expects the host to have exactly what's described, and notes how each handle is described.
+fn Frame.expect_shown(edit self, parent: Handle, sketches: [Sketch]) {
+  nodes = flatten(sketches)
+  expect @host.nodes[parent].children.size == nodes.size
+  for index, wanted in nodes {
+    handle = @host.nodes[parent].children[index]
+    expect @host.nodes[handle].kind == wanted.name.kind
+    expect @host.nodes[handle].props == wanted.sketch.props
+    @names[handle] = wanted.name
+    @props[handle] = wanted.sketch.props
+    @expect_shown(handle, wanted.sketch.children)
+  }
 }
 
 fn Frame.has_repeats(self) -> Bool { @globals.any((_, handles) => handles.size > 1) }
@@ -133,6 +136,17 @@ fn expect_in_phases(commands: Commands) {
   expect phases.is_sorted()
 }
 
+// Each node's removals come first, and then its other sets in the order that they're described.
+fn expect_sets_in_order(frame: Frame, commands: Commands) {
+  var positions = Map<Handle, List<Int>>()
+  for command in commands {
+    :set(node, name, _) = command else continue
+    positions.get_or_insert(node, []).push(frame.props[node].position(name) else -1)
+  }
+
+  expect positions.all((_, order) => order.is_sorted())
+}
+
 // Every child has to be placed, apart from the most that were in the same order before.
 fn expect_fewest_placed(before: Host, after: Host, commands: Commands) {
   var needed = 0
@@ -171,7 +185,13 @@ fn Watched.new() -> Watched {
 fn Watched.show(edit self, sketch: Sketch, view: View<Kind, Int>) -> ignorable Commands {
   commands = @screen.show(view)
   var frame = Frame { host: @screen.host }
-  expect_shown(frame.host, root, [sketch], edit frame.names)
+  frame.expect_shown(root, [sketch])
+
+  // If a description changes nothing but the order, the earlier order stands.
+  for handle, props in @last.props {
+    if frame.props.get(handle) == props { frame.props[handle] = props }
+  }
+
   for handle, name in frame.names {
     if name.is_global and name.key is some(key) {
       frame.globals.get_or_insert(key, []).push(handle)
@@ -182,6 +202,7 @@ fn Watched.show(edit self, sketch: Sketch, view: View<Kind, Int>) -> ignorable C
   expect_globals_kept(@last, frame)
   expect_fragments_keep_their_own(@last, frame)
   expect_fewest_placed(@last.host, frame.host, commands)
+  expect_sets_in_order(frame, commands)
   if not @last.globals.is_empty() or not frame.globals.is_empty() { expect_in_phases(commands) }
 
   for key in @last.globals.keys() + frame.globals.keys() {
@@ -331,14 +352,6 @@ fn sets_any(command: Command<Kind, Int>, properties: Set<(Handle, Text)>) -> Boo
   command is :set(node, name, _) and properties.has((node, name))
 }
 
-fn expect_removals_first(commands: Commands) {
-  var given = Set<Handle>()
-  for command in commands {
-    if command is :set(node, _, some(_)) { given.add(node) }
-    if command is :set(node, _, none) { expect not given.has(node) }
-  }
-}
-
 test "the rules hold if the host changes properties by itself" (seed: u64) {
   set_time_limit(120s)
   mix = any_mix()
@@ -354,7 +367,6 @@ test "the rules hold if the host changes properties by itself" (seed: u64) {
     view = sketch.view(edit versions)
     commands = watched.show(sketch, view)
     expect_only_reported_differ(commands, unreported.show(view), reported)
-    expect_removals_first(commands)
   }
 
   _ = meddle(edit watched.screen, edit rng)
