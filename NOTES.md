@@ -11,16 +11,17 @@
 8. My host can run every command in order: none puts a node inside itself or its descendants, or destroys a node that still has children.
 9. A report never makes a node be created, placed or destroyed.
 10. A report is used once: it has no effect on updates after the next.
+11. A node's properties are set in the order that I described, after its removals, with or without reports. For a skipped node, that's the order when it was last compared.
 
 ## Other rules
 - If one keyed fragment replaces another, and both hold a node of the same kind and key, the new fragment inherits that node. If there are several to inherit, they're handed out in order.
 - In an update with no global keys before or after it, a new node gets its properties and children before it's placed. Among one parent's children, those that are gone are destroyed before any is created.
 - In any other update, every `create` and `set` comes first, then every `place`, and then every `destroy`. A node with a global key is placed before anything is placed inside it. Any other new node still gets its children before it's placed.
-- A node's removed properties come before its other changes. A new order of properties isn't a change.
+- A new order of properties takes no command.
 - At the next update, a reported value counts as the one that the node has. Of several reports on one property, the last counts.
 - A report on a skipped node is used too. The view isn't looked into, so the property goes back to what it was when the node was last compared.
 - A report is ignored if it's on the root, or on a handle that no node has when it's made. A node that the next update destroys gets no `set` for its reports, and `clear` counts as an update.
-- A report doesn't change the order of the other commands. If it adds a removal, that comes first in the update. Any other `set` that it adds comes straight after the update's other sets, or first if there are none.
+- A report doesn't change the order of the other commands. If it adds a removal, that comes first in the update. Any other `set` that it adds comes just before the node's next set in the order described. If the update has no such set, it comes straight after the update's other sets, or first if there are none.
 - If a view names a property twice, the last value counts.
 - Values are compared with `==`, so a NaN is set again each time, and a change from 0.0 to -0.0 isn't sent.
 - A view with no version is always compared, and its earlier version is forgotten.

@@ -109,6 +109,7 @@ fn main() {
 
 - **Report the value that the host has now,** and not one that a command has replaced since. Of several reports on one property, the last counts.
 - **A report is used once,** by the next `update` or `clear`. It never makes a node be created, placed or destroyed.
+- **A node's sets come in the order that you described,** after its removals, whatever you reported. So if your host moves the caret when the text is set, describe the text first. A skipped node has the order from when it was last compared.
 - **A late report is ignored** if its node has been destroyed. So is one on `root`, or on a handle that hasn't been given out.
 - **A skipped node is put right too,** so refusing a change doesn't take a new version. Accepting one does, as any new content does, or the property goes back to what was described before.
 
@@ -167,6 +168,7 @@ Two things are proved, even with global keys or wrong versions. Each compares a 
 - The host can run every command, and no property is set to the value that it has.
 - It ends up like a fresh build, skipped nodes included. If the rule on versions is broken, it ends up as it would have with no reports.
 - Only the properties that were just reported get different commands, and at most one each.
+- A node's removals come first, and then its other sets in the order described.
 - A report on `root`, on a destroyed node or on a handle that's still to come is ignored.
 
 ### Where all the proofs stop

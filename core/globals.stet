@@ -6,7 +6,7 @@ part moving
 
 import sorted { SortedSet }
 import ./commands { Command, Handle, root }
-import ./seating { Seating, Visit }
+import ./seating { PropOrder, Seating, Visit }
 import ./tree { Tree }
 import ./views { GlobalView }
 
@@ -140,6 +140,10 @@ fn Globals.translate(
       }
     }
   }
+}
+
+fn Globals.translate_orders(self, tree: TreeId, edit orders: [PropOrder]) {
+  for edit order in orders { order.node = @on_host(Local { tree, handle: order.node }) }
 }
 
 // Destroys a global node, with all that's still in it.

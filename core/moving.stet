@@ -13,6 +13,8 @@ type Update<Kind: Owned, Value: Owned> {
   output: List<Command<Kind, Value>> = [],
   places: List<(TreeId, Command<Kind, Value>)> = [],
   destroys: List<Local> = [],
+  // The global nodes' trees give these, and they're kept by the host's handles.
+  orders: List<PropOrder> = [],
   // The nodes that are known to be free to go, and some that are known not to be.
   free: Set<TreeId> = Set(),
   settled: Set<TreeId> = Set(),
@@ -22,13 +24,16 @@ type Update<Kind: Owned, Value: Owned> {
   lost: Map<Local, TreeId> = Map(),
 }
 
-// Takes what the outermost tree did in an update, and returns the commands for the host.
+// Takes what the outermost tree did in an update, and returns the commands for the host. Its
+// `orders` become those of every tree, by the host's handles.
 pub fn Globals.update(
   edit self,
   take commands: List<Command<Kind, Value>>,
   visits: [Visit<Kind, Value>],
+  edit orders: List<PropOrder>,
 ) -> List<Command<Kind, Value>> {
   var update = Update<Kind, Value> {}
+  @translate_orders(outermost, edit orders)
 
   // With no global keys before or after, the commands keep their order.
   if @nodes.is_empty() and visits.is_empty() {
@@ -55,6 +60,7 @@ pub fn Globals.update(
     @translate(local.tree, :destroy(local.handle), edit update.output)
   }
 
+  orders.append(take update.orders)
   update.output
 }
 
@@ -147,6 +153,8 @@ fn Globals.show(
   }
 
   commands = @nodes[id].tree.show(view.top, edit seating)
+  @translate_orders(id, edit seating.orders)
+  update.orders.append(take seating.orders)
   @follow(id, commands, seating.visits, edit update, edit empty)
 }
 

@@ -46,6 +46,15 @@ pub fn diff<Value: Owned + Copy + Equal>(
   changes
 }
 
+// Whether they have the same names in the same order, until one of them ends.
+pub fn start_alike<Value: Owned>(current: Map<Text, Value>, wanted: Map<Text, Value>) -> Bool {
+  for at in 0..min(current.size, wanted.size) {
+    if current.key_at(at) != wanted.key_at(at) { return false }
+  }
+
+  true
+}
+
 spec fn mentions<Value: Owned>(changes: [Change<Value>], name: Text) -> Bool {
   any change in changes { change.name == name }
 }

@@ -3,12 +3,13 @@
 // The trees never hear of a report. They go on comparing one description with the next, so a report
 // can't change what's matched or skipped, and it works alike with and without global keys.
 import ./commands { Command, Handle }
+import ./seating { PropOrder }
 
 data Property { node: Handle, name: Text }
 
 pub type Reports<Kind: Owned + Copy, Value: Owned + Copy + Equal> {
-  // The properties that each live node was last described with. The trees have these too, but can't
-  // find them by handle without a walk.
+  // The properties that each live node was last described with, in order. The trees have these too,
+  // but can't find them by handle without a walk.
   described: Map<Handle, Map<Text, Value>>,
   // What the host has instead, by the reports since the last update.
   pending: Map<Property, Value?> = Map(),
@@ -29,12 +30,18 @@ pub fn Reports.add(edit self, node: Handle, name: Str, take value: Value?) {
 pub fn Reports.correct(
   edit self,
   take commands: List<Command<Kind, Value>>,
+  orders: [PropOrder],
 ) -> List<Command<Kind, Value>> {
   claim identical(without_sets(result), without_sets(old commands))
   claim if (old self).are_used() { identical(result, old commands) }
   claim @are_used()
 
   for command in commands { @follow(command) }
+  for order in orders {
+    edit props = @described[order.node]
+    props = Map.of(order.names, name => (name, props[name]))
+  }
+
   if @pending.is_empty() { return commands }
 
   // Where the description has changed too, its `set` stands unless the host has that value already.
@@ -52,22 +59,71 @@ pub fn Reports.correct(
   }
 
   // Where it hasn't, the host's change is undone.
-  var removals = List<Command<Kind, Value>>(), sets = List<Command<Kind, Value>>()
+  var removals = List<Command<Kind, Value>>(), refused = Map<Handle, List<Int>>()
   for property, actual in pending {
-    invariant without_sets(removals).is_empty() and without_sets(sets).is_empty()
+    invariant without_sets(removals).is_empty()
 
     props = @described.get(property.node) else continue
-    wanted = props.get(property.name)
-    if wanted == actual { continue }
-    edit undoing = if wanted is none { removals } else { sets }
-    undoing.push(:set(property.node, property.name, wanted))
+    if props.get(property.name) == actual { continue }
+    if props.position(property.name) is some(position) {
+      refused.get_or_insert(property.node, []).push(position)
+    } else {
+      removals.push(:set(property.node, property.name, none))
+    }
   }
 
-  // A node's removals have to come before its other changes, and with global keys, every `set` has
-  // to come before the first `place`.
-  last_set = kept.find_last_where(command => command is :set(_, _, _))
-  rest = kept.split_off(if last_set is some(at) { at + 1 } else { 0 })
-  removals + kept + sets + rest
+  // A node's removals have to come before its other changes.
+  removals + @with_restored(kept, refused)
+}
+
+// Adds a `set` for each refused change, so that a node's sets are in the order of its description.
+// `refused` has the positions of those properties in each node's description.
+fn Reports.with_restored(
+  self,
+  take commands: List<Command<Kind, Value>>,
+  take refused: Map<Handle, List<Int>>,
+) -> List<Command<Kind, Value>> {
+  claim identical(without_sets(result), without_sets(old commands))
+
+  for _, edit positions in refused { positions.sort_by(position => -position) }
+  var merged = List<Command<Kind, Value>>()
+  for index, command in take commands {
+    invariant identical(without_sets(merged), without_sets((old commands)[..index]))
+
+    if command is :set(node, name, _)
+        and edit refused.get(node) is some(positions)
+        and @described[node].position(name) is some(own) {
+      while positions.last() is some(position) and position < own {
+        invariant identical(without_sets(merged), without_sets((old commands)[..index]))
+
+        merged.push(@restoring(node, position))
+        _ = positions.pop()
+      }
+    }
+
+    merged.push(command)
+  }
+
+  var sets = List<Command<Kind, Value>>()
+  for node, positions in refused {
+    invariant without_sets(sets).is_empty()
+
+    for position in reverse positions {
+      invariant without_sets(sets).is_empty()
+
+      sets.push(@restoring(node, position))
+    }
+  }
+
+  // With global keys, every `set` has to come before the first `place`.
+  last_set = merged.find_last_where(command => command is :set(_, _, _))
+  rest = merged.split_off(if last_set is some(at) { at + 1 } else { 0 })
+  merged + sets + rest
+}
+
+fn Reports.restoring(self, node: Handle, position: Int) -> Command<Kind, Value> {
+  props = @described[node]
+  :set(node, props.key_at(position), some(props.value_at(position)))
 }
 
 fn Reports.follow(edit self, command: Command<Kind, Value>) {

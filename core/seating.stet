@@ -1,4 +1,4 @@
-// What passes between a tree and the code that fills its seats.
+// What passes between a tree and the code that fills its seats, or corrects its commands.
 //
 // A seat stands in for a node with a global key. The tree creates, places and destroys it like any
 // other node, and never sees what's inside.
@@ -8,9 +8,14 @@ import ./views { GlobalView }
 // A seat that wasn't skipped, and what it has to show.
 pub data Visit<Kind: Owned, Value: Owned> { seat: Handle, view: Frozen<GlobalView<Kind, Value>> }
 
+// The names of a node's properties, as they're now described.
+pub data PropOrder { node: Handle, names: List<Text> }
+
 pub data Seating<Kind: Owned, Value: Owned> {
   // The seats whose nodes have left since the tree's last update, by their parents.
   vacated: Map<Handle, Set<Handle>> = Map(),
   // The tree adds these, in the order in which they're described.
   visits: List<Visit<Kind, Value>> = [],
+  // It adds one for each node whose names have changed, unless some only came or went at the end.
+  orders: List<PropOrder> = [],
 }

@@ -22,7 +22,7 @@ import ./model { Detail, Fact, Host, HostNode }
 import ./ordering { Run }
 import ./pairing
 import ./props
-import ./seating { Seating, Visit }
+import ./seating { PropOrder, Seating, Visit }
 import ./views { Identity, Picture, View, are_plain, keeps_promises, pictures_of }
 
 // A node or a fragment, as the host has it.
@@ -295,7 +295,7 @@ fn Mounted.update(
       seating.visits.push(Visit { seat: node.handle, view: global })
     }
 
-    update_props(edit @props, view.props, node, edit recorder)
+    update_props(edit @props, view.props, node, edit recorder, edit seating.orders)
     spec prepared = recorder.host
     proof entering_a_node(old self, node.handle, start, prepared)
     update_children(edit @children, view.children, node.handle, edit recorder, edit seating)
@@ -325,6 +325,7 @@ fn update_props<Kind: Owned + Copy + Key, Value: Owned + Copy + Equal>(
   wanted: Map<Text, Value>,
   node: LiveNode,
   edit recorder: Recorder<Kind, Value>,
+  edit orders: List<PropOrder>,
 ) {
   spec start = old recorder.host
 
@@ -340,7 +341,12 @@ fn update_props<Kind: Owned + Copy + Key, Value: Owned + Copy + Equal>(
   }
 
   changes = props.diff(current, wanted)
-  if not changes.is_empty() { current = wanted }
+  is_reordered = not props.start_alike(current, wanted)
+  if is_reordered {
+    orders.push(PropOrder { node: node.handle, names: wanted.keys() })
+  }
+
+  if is_reordered or not changes.is_empty() { current = wanted }
   spec all = changes
   for index, change in take changes {
     invariant recorder.host.only_prepares(start, node.handle)

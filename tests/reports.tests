@@ -115,18 +115,22 @@ test "a change is undone to what was described last, even if that took no comman
   expect form.update(input("123", 2)) == [set_text(first, "123")]
 }
 
-test "a removal that's added comes first, and another set comes after the update's own" {
-  var form = form_showing(node(:input, [("text", "12"), ("size", "2"), ("hint", "age")]))
+test "a removal that's added comes first, and another set comes where it's described" {
+  var form =
+    form_showing(node(:input, [("text", "12"), ("size", "2"), ("hint", "age"), ("caret", "0")]))
+  form.report(first, "caret", "3")
   form.report(first, "text", "12a")
   form.report(first, "style", "red")
-  expect form.update(node(:input, [("text", "12"), ("size", "3")], [node(:label)])) == [
-    :set(first, "style", none),
-    :set(first, "hint", none),
-    :set(first, "size", "3"),
-    set_text(first, "12"),
-    :create(Handle(2), :label),
-    :place(Handle(2), first, none),
-  ]
+  expect form.update(node(:input, [("text", "12"), ("size", "3"), ("caret", "0")], [node(:label)]))
+    == [
+      :set(first, "style", none),
+      :set(first, "hint", none),
+      set_text(first, "12"),
+      :set(first, "size", "3"),
+      :set(first, "caret", "0"),
+      :create(Handle(2), :label),
+      :place(Handle(2), first, none),
+    ]
 }
 
 test "a reported value that's none isn't mistaken for a removal" {
@@ -159,4 +163,19 @@ test "a skipped node is put right in the order that it had when it was last comp
   form.report(first, "text", "a12")
   expect form.update(input_with_caret("12", "0", 2))
     == [set_text(first, "12"), :set(first, "caret", "0")]
+}
+
+test "a new order counts though no value changes, in a global node or once that's gone" {
+  is_in_card = each(false, true)
+  before: View<Kind, Text> = node(:input, [("caret", "0"), ("text", "12")])
+  views = [before, input_with_caret("12", "0")].map(view => {
+    if is_in_card { global_node(:card, "c1", children: [view]) } else { view }
+  })
+
+  var form = form_showing(global_node(:card, "c1", children: [node(:label)]))
+  _ = form.update(views[0])
+  field = Handle(3)
+  form.report(field, "caret", "1")
+  form.report(field, "text", "a12")
+  expect form.update(views[1]) == [set_text(field, "12"), :set(field, "caret", "0")]
 }

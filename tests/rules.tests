@@ -186,12 +186,6 @@ fn Watched.show(edit self, sketch: Sketch, view: View<Kind, Int>) -> ignorable C
   commands = @screen.show(view)
   var frame = Frame { host: @screen.host }
   frame.expect_shown(root, [sketch])
-
-  // If a description changes nothing but the order, the earlier order stands.
-  for handle, props in @last.props {
-    if frame.props.get(handle) == props { frame.props[handle] = props }
-  }
-
   for handle, name in frame.names {
     if name.is_global and name.key is some(key) {
       frame.globals.get_or_insert(key, []).push(handle)
