@@ -214,3 +214,28 @@ test "no node moves to make way for one that's replaced" {
   // Those are for a, b and the new b.
   expect commands.count(command => command is :place(_, _, _)) == 3
 }
+
+test "a card is placed before the node that replaces one which it has lost" {
+  a = card("a", [card("b")], each(none, 1))
+  var screen = Screen.new()
+  screen.show(board([a], []))
+  expect screen.show(board([], [card("b"), a])) == [
+    :create(Handle(5), :box),
+    :place(Handle(4), Handle(2), none),
+    :place(Handle(3), Handle(2), none),
+    :place(Handle(5), Handle(3), none),
+  ]
+}
+
+test "so is a card that moves into the node which it has lost" {
+  a = card("a", [card("b"), text()], each(none, 1))
+  var screen = Screen.new()
+  screen.show(a)
+  expect screen.host.outline() == "box1(box3 text2)"
+  expect screen.show(card("b", [a])) == [
+    :create(Handle(4), :box),
+    :place(Handle(3), root, none),
+    :place(Handle(1), Handle(3), none),
+    :place(Handle(4), Handle(1), Handle(2)),
+  ]
+}
