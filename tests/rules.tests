@@ -136,6 +136,17 @@ fn expect_in_phases(commands: Commands) {
   expect phases.is_sorted()
 }
 
+// No node with a global key is placed after something has been placed inside it, at any depth.
+fn expect_globals_placed_first(frame: Frame, commands: Commands) {
+  var entered = Set<Handle>()
+  for command in commands {
+    :place(node, parent, _) = command else continue
+    expect not (frame.names[node].is_global and entered.has(node))
+    var above: Handle? = parent
+    while above is some(outer) and entered.add(outer) { above = frame.host.nodes[outer].parent }
+  }
+}
+
 // Each node's removals come first, and then its other sets in the order that they're described.
 fn expect_sets_in_order(frame: Frame, commands: Commands) {
   var positions = Map<Handle, List<Int>>()
@@ -197,6 +208,7 @@ fn Watched.show(edit self, sketch: Sketch, view: View<Kind, Int>) -> ignorable C
   expect_fragments_keep_their_own(@last, frame)
   expect_fewest_placed(@last.host, frame.host, commands)
   expect_sets_in_order(frame, commands)
+  expect_globals_placed_first(frame, commands)
   if not @last.globals.is_empty() or not frame.globals.is_empty() { expect_in_phases(commands) }
 
   for key in @last.globals.keys() + frame.globals.keys() {
@@ -289,6 +301,35 @@ test "the rules hold with global keys if each item counts its own versions" (see
   }
 
   watched.clear()
+}
+
+// In the histories above, it's rare for a moving node to lose several neighbors at once.
+test "the rules hold if a moving card loses many of its nodes to repeats" (seed: u64) {
+  set_time_limit(120s)
+  var rng = random.new(seed), clipboard = List<Sketch>(), versions = Map<Text, Int>()
+  for _ in 0..10 {
+    var card = Sketch { ..Sketch.draw(edit rng, 2), kind: :box, global_key: "card" }
+    card.add_global_keys(edit rng, 1_000_000)
+    var watched = Watched.new()
+    watched.show(card, card.view(edit versions))
+
+    var column = Sketch { ..Sketch.draw(edit rng, 0), kind: :box }
+    for inner in card.globals()[1..] {
+      if rng.chance(0.7) { column.children.push(Sketch { ..inner, children: [] }) }
+    }
+
+    rng.shuffle(edit column.children)
+    for _ in 0..rng.below(4) { card.change(edit rng, edit clipboard) }
+    if rng.chance(0.3) { rng.shuffle(edit card.children) }
+    if not column.children.is_empty() and rng.chance(0.3) {
+      column.children[rng.below(column.children.size)].children.push(card)
+    } else {
+      column.children.push(card)
+    }
+
+    watched.show(column, column.view(edit versions))
+    watched.clear()
+  }
 }
 
 test "whatever the versions are, the host can run every command, and asking gives a live node" (
