@@ -12,11 +12,12 @@
 9. A report never makes a node be created, placed or destroyed.
 10. A report is used once: it has no effect on updates after the next.
 11. A node's properties are set in the order that I described, after its removals, with or without reports. For a skipped node, that's the order when it was last compared.
+12. A node with a global key is placed before anything is placed inside it, even if keys repeat.
 
 ## Other rules
 - If one keyed fragment replaces another, and both hold a node of the same kind and key, the new fragment inherits that node. If there are several to inherit, they're handed out in order.
 - In an update with no global keys before or after it, a new node gets its properties and children before it's placed. Among one parent's children, those that are gone are destroyed before any is created.
-- In any other update, every `create` and `set` comes first, then every `place`, and then every `destroy`. A node with a global key is placed before anything is placed inside it. Any other new node still gets its children before it's placed.
+- In any other update, every `create` and `set` comes first, then every `place`, and then every `destroy`. A new node with no global key still gets its children before it's placed.
 - A new order of properties takes no command.
 - At the next update, a reported value counts as the one that the node has. Of several reports on one property, the last counts.
 - A report on a skipped node is used too. The view isn't looked into, so the property goes back to what it was when the node was last compared.

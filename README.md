@@ -79,7 +79,7 @@ fn main() {
 }
 ```
 
-**The order of commands** is different in an update that has global keys before or after it. Every `create` and `set` comes first, then every `place`, and then every `destroy`, so a node leaves before its old parent is destroyed. A node with a global key is placed before anything is placed inside it, even if it's new. No command puts a node inside itself or its descendants.
+**The order of commands** is different in an update that has global keys before or after it. Every `create` and `set` comes first, then every `place`, and then every `destroy`, so a node leaves before its old parent is destroyed. A node with a global key is placed before anything is placed inside it, even if it's new or keys repeat. No command puts a node inside itself or its descendants.
 
 **Repeating a key** in one update is a mistake, but a harmless one. All of those nodes are shown, and one that stays under its parent, as do all the nodes above it, keeps its handle. For the rest, the rule is that *only the oldest node with a key can change parent, and it's the one that `handle_of` gives*. Unless it stays, it goes to the first view of its kind that the update reaches with no node for it. Other such views get new nodes. So a card that moves can lose a node to a repeat that's described before it. It gets a new one in its place, even if it's skipped.
 
@@ -129,7 +129,7 @@ For example, a list of users and a list of groups may both have an item with key
 Always hand over a view's real content, since it's needed if the view is new, or has moved to another parent or fragment. To save building it, keep the View and pass it again: copies share their children.
 
 ## Size
-Under one parent with 100,000 keyed rows, an update takes about 10 ms if no row comes, goes or moves, and 50 ms if they're reversed. Moving 100,000 cards with global keys to another parent takes about 250 ms. The reconciler holds on to the last view of each. A skipped subtree's size doesn't count, however many global keys it holds, except that a skipped fragment may have to be moved, or searched for its first node. If one of those keys is repeated, the global nodes above it are looked at, and so are its siblings if it's replaced. Only the stack limits depth: 50,000 levels work in a native program, and a million panic.
+Under one parent with 100,000 keyed rows, an update takes about 10 ms if no row comes, goes or moves, and 50 ms if they're reversed. Moving 100,000 cards with global keys to another parent takes about 250 ms. The reconciler holds on to the last view of each. A skipped subtree's size doesn't count, however many global keys it holds, except that a skipped fragment may have to be moved, or searched for its first node, or inside a global node for its last. If one of those keys is repeated, the global nodes above it are looked at, and so are its siblings if it's replaced. Only the stack limits depth: 50,000 levels work in a native program, and a million panic.
 
 The first report copies every node's properties into a table, which later updates keep in step. That takes about 20 ms for 100,000 rows, or 100 ms for as many cards with global keys. After that, a report's cost doesn't depend on the screen's size, and it doesn't stop anything from being skipped. A reconciler that gets no reports has no such table.
 
@@ -158,6 +158,7 @@ These are only tested:
 - Only a key's oldest node changes parent, with one `place`, and the fewest others move.
 - `handle_of` gives the oldest node.
 - Every `create` and `set` comes first, then every `place`, and then every `destroy`.
+- A node with a global key is placed before anything is placed inside it.
 
 ### With reports
 Two things are proved, even with global keys or wrong versions. Each compares a history of calls that return with the same history without its reports.

@@ -36,6 +36,8 @@ type Seat<Kind: Owned, Value: Owned> {
   occupant: TreeId? = none,
   // The node that its tree has placed it in.
   parent: Handle = root,
+  // The sibling after it, unless it's in the outermost tree.
+  next: Handle? = none,
   // Whether its tree has destroyed it, in the update that's under way.
   is_gone: Bool = false,
 }

@@ -20,8 +20,6 @@ type Update<Kind: Owned, Value: Owned> {
   settled: Set<TreeId> = Set(),
   // The seats of each free tree that have lost their nodes, or that lead to one that has.
   losses: Map<TreeId, List<Handle>> = Map(),
-  // The node that each such seat has lost, unless its tree has placed the seat since.
-  lost: Map<Local, TreeId> = Map(),
 }
 
 // Takes what the outermost tree did in an update, and returns the commands for the host. Its
@@ -42,16 +40,9 @@ pub fn Globals.update(
   }
 
   var empty = List<Local>()
+  @add_seats(outermost, visits)
   @follow(outermost, commands, visits, edit update, edit empty)
   for seat in empty { @fill(seat, edit update) }
-
-  // A node that replaces a lost one goes next to it, before that leaves.
-  for local, id in update.lost {
-    seat = @seats[local]
-    if seat.occupant is none { continue }
-    parent = @on_host(Local { ..local, handle: seat.parent })
-    update.output.push(:place(@on_host(local), parent, @on_host(top_of(id))))
-  }
 
   // A tree's commands come before those of the trees that it seats. So a parent has only its final
   // ancestors by the time that it's given a child, and that child isn't one of them.
@@ -64,6 +55,14 @@ pub fn Globals.update(
   update.output
 }
 
+// Notes what each seat is to show, and adds those that are new.
+fn Globals.add_seats(edit self, tree: TreeId, visits: [Visit<Kind, Value>]) {
+  for visit in visits {
+    local = Local { tree, handle: visit.seat }
+    @seats.get_or_insert(local, Seat { view: visit.view }).view = visit.view
+  }
+}
+
 // Takes in a tree's commands, and updates the global nodes that stay in its seats, and in theirs.
 // The seats that need nodes are added to `empty`.
 fn Globals.follow(
@@ -74,18 +73,12 @@ fn Globals.follow(
   edit update: Update<Kind, Value>,
   edit empty: List<Local>,
 ) {
-  for visit in visits {
-    local = Local { tree, handle: visit.seat }
-    @seats.get_or_insert(local, Seat { view: visit.view }).view = visit.view
-  }
-
   for command in take commands {
     match command {
       :create(_, _) | :set(_, _, _) => @translate(tree, command, edit update.output)
       :place(handle, parent, _) => {
         local = Local { tree, handle }
         update.places.push((tree, command))
-        update.lost.swap_remove(local)
         if edit @seats.get(local) is some(seat) { seat.parent = parent }
       }
       :destroy(handle) => {
@@ -125,6 +118,7 @@ fn Globals.follow_losses(
     if seat.is_gone { continue }
     if seat.occupant is some(id) {
       update.free.swap_remove(id)
+      @place_replacements(id, [], edit update)
 
       // allow(may-not-terminate): Each call takes a tree out of `losses`.
       @follow_losses(id, edit update, edit empty)
@@ -142,7 +136,7 @@ fn Globals.show(
   edit empty: List<Local>,
 ) {
   update.free.swap_remove(id)
-  var seating = Seating<Kind, Value> {}
+  var seating = Seating<Kind, Value> { neighbors: some([]) }
   if update.losses.get(id) is some(losses) {
     for handle in losses {
       seat = @seats[Local { tree: id, handle }]
@@ -155,7 +149,50 @@ fn Globals.show(
   commands = @nodes[id].tree.show(view.top, edit seating)
   @translate_orders(id, edit seating.orders)
   update.orders.append(take seating.orders)
+  @add_seats(id, seating.visits)
+  if seating.neighbors is some(neighbors) {
+    for neighbor in neighbors {
+      @seats[Local { tree: id, handle: neighbor.seat }].next = neighbor.next
+    }
+  }
+
+  @place_replacements(id, commands, edit update)
   @follow(id, commands, seating.visits, edit update, edit empty)
+}
+
+// Places the new node of each seat that has lost its own, unless the tree's commands place or
+// destroy that seat. Those may put other nodes before it, so it goes first, before the next sibling
+// that's already where it belongs.
+fn Globals.place_replacements(
+  self,
+  tree: TreeId,
+  commands: [Command<Kind, Value>],
+  edit update: Update<Kind, Value>,
+) {
+  losses = update.losses.get(tree) else return
+  var unplaced = Set.of(losses.filter(handle => @seats[Local { tree, handle }].occupant is none))
+
+  // A tree places a node before the next sibling that it leaves alone.
+  var anchors = Map<Handle, Handle?>()
+  for command in commands {
+    if command is :place(handle, _, _) | :destroy(handle) { unplaced.swap_remove(handle) }
+    if command is :place(handle, _, before) { anchors[handle] = before }
+  }
+
+  for first in losses {
+    var run = List<(Handle, Handle)>(), before: Handle? = first
+    while before is some(handle) and unplaced.has(handle) {
+      decreases unplaced.size
+
+      unplaced.swap_remove(handle)
+      seat = @seats[Local { tree, handle }]
+      run.push((handle, seat.parent))
+      before = seat.next
+      if before is some(next) and anchors.get(next) is some(anchor) { before = anchor }
+    }
+
+    for (handle, parent) in run { update.places.push((tree, :place(handle, parent, before))) }
+  }
 }
 
 // Gives a seat a node, and then does so for the empty seats inside that.
@@ -186,7 +223,6 @@ fn Globals.move_oldest(
 
   left = replace(edit @nodes[id].seat, to)
   @seats[left].occupant = none
-  if not @seats[left].is_gone { update.lost[left] = id }
   id
 }
 

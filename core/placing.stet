@@ -107,6 +107,22 @@ fn place_pieces<Kind: Owned + Copy + Key, Value: Owned + Copy + Equal>(
   }
 }
 
+// Notes what follows each seat. In a skipped fragment, that can only have changed for the last.
+fn add_neighbors<Kind: Owned + Copy + Key, Value: Owned + Copy + Equal>(
+  children: [Mounted<Kind, Value>],
+  edit neighbors: List<Neighbor>,
+) {
+  proved require are_built(children)
+
+  var pieces = List<read Mounted<Kind, Value>>()
+  add_pieces(children, edit pieces)
+  proof pieces_have_every_node(children)
+  for index, piece in pieces {
+    seat = piece.last_seat() else continue
+    neighbors.push(Neighbor { seat, next: pieces.get(index + 1).map(next => next.first_handle()) })
+  }
+}
+
 // Lists the things that stay or move as a whole: nodes, and skipped fragments that aren't empty.
 fn add_pieces<Kind: Owned + Copy + Key, Value: Owned + Copy + Equal>(
   children: [Mounted<Kind, Value>],
@@ -152,4 +168,14 @@ fn Mounted.first_handle(self) -> Handle {
   if @node is some(node) { return node.handle }
   first = @children.first_where(child => child.width > 0) else panic("a piece has a node")
   first.first_handle()
+}
+
+// The last of the nodes that it puts in its host parent, if that's a seat.
+fn Mounted.last_seat(self) -> Handle? {
+  if @node is some(node) {
+    return if @identity.is_global { node.handle } else { none }
+  }
+
+  last = try @children.last_where(child => child.width > 0)
+  last.last_seat()
 }

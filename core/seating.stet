@@ -8,6 +8,9 @@ import ./views { GlobalView }
 // A seat that wasn't skipped, and what it has to show.
 pub data Visit<Kind: Owned, Value: Owned> { seat: Handle, view: Frozen<GlobalView<Kind, Value>> }
 
+// A seat, and the sibling that comes after it.
+pub data Neighbor { seat: Handle, next: Handle? }
+
 // The names of a node's properties, as they're now described.
 pub data PropOrder { node: Handle, names: List<Text> }
 
@@ -18,4 +21,7 @@ pub data Seating<Kind: Owned, Value: Owned> {
   visits: List<Visit<Kind, Value>> = [],
   // It adds one for each node whose names have changed, unless some only came or went at the end.
   orders: List<PropOrder> = [],
+  // It adds one for each seat that may have a new neighbor. This is none for the outermost tree,
+  // whose seats never lose their nodes.
+  neighbors: List<Neighbor>? = none,
 }

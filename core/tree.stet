@@ -22,7 +22,7 @@ import ./model { Detail, Fact, Host, HostNode }
 import ./ordering { Run }
 import ./pairing
 import ./props
-import ./seating { PropOrder, Seating, Visit }
+import ./seating { Neighbor, PropOrder, Seating, Visit }
 import ./views { Identity, Picture, View, are_plain, keeps_promises, pictures_of }
 
 // A node or a fragment, as the host has it.
@@ -187,6 +187,7 @@ fn update_children<Kind: Owned + Copy + Key, Value: Owned + Copy + Equal>(
   proof ready_to_place(kept, children, runs, start, cleared, updated, parent)
 
   place_children(children, rank_count, seating.vacated.get(parent), parent, edit recorder)
+  if edit seating.neighbors is some(neighbors) { add_neighbors(children, edit neighbors) }
   proof after_placing(
     old children,
     kept,

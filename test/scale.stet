@@ -137,6 +137,15 @@ fn measure_repeats(size: Size) {
   measure(edit screen, "move every repeat", board([], cards), 3 * size - 2)
 }
 
+// A deck moves, and loses every card to a repeat that's described before it.
+fn measure_losses(size: Size, version: Int?) {
+  var screen = Screen.new()
+  cards = List.filled_by(size, id => card("{id}"))
+  deck = card("deck", cards, version)
+  measure(edit screen, "build a deck", board([deck], []), 2 * size + 6)
+  measure(edit screen, "replace every card", board([], cards + [deck]), 3 * size + 1)
+}
+
 // Each card holds the one before it.
 fn nested(ids: [Int]) -> View<Kind, Int> {
   var view = fragment<Kind, Int>([])
@@ -216,6 +225,8 @@ fn main() {
   measure_skipping(100_000)
   measure_moving(100_000)
   measure_repeats(100_000)
+  measure_losses(100_000, none)
+  measure_losses(100_000, 1)
   measure_deep_cards(50_000)
   measure_skipping_cards(100_000)
   measure_reports(100_000, 50_000)
