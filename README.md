@@ -129,9 +129,20 @@ For example, a list of users and a list of groups may both have an item with key
 Always hand over a view's real content, since it's needed if the view is new, or has moved to another parent or fragment. To save building it, keep the View and pass it again: copies share their children.
 
 ## Size
-Under one parent with 100,000 keyed rows, an update takes about 10 ms if no row comes, goes or moves, and 50 ms if they're reversed. Moving 100,000 cards with global keys to another parent takes about 250 ms. The reconciler holds on to the last view of each. A skipped subtree's size doesn't count, however many global keys it holds, except that a skipped fragment may have to be moved, or searched for its first node, or inside a global node for its last. If one of those keys is repeated, the global nodes above it are looked at, and so are its siblings if it's replaced. Only the stack limits depth: 50,000 levels work in a native program, and a million panic.
+Under one parent with 100,000 keyed rows, an update takes about 10 ms if no row comes, goes or moves, and 50 ms if they're reversed. Moving 100,000 cards with global keys to another parent takes about 250 ms. The reconciler holds on to the last view of each. A skipped subtree's size doesn't count, however many global keys it holds, except that a skipped fragment may have to be moved, or searched for its first node, or inside a global node for its last. If one of those keys is repeated, the global nodes above it are looked at, and so are its siblings if it's replaced.
 
 The first report copies every node's properties into a table, which later updates keep in step. That takes about 20 ms for 100,000 rows, or 100 ms for as many cards with global keys. After that, a report's cost doesn't depend on the screen's size, and it doesn't stop anything from being skipped. A reconciler that gets no reports has no such table.
+
+Only the stack limits depth, and a tree that's too deep panics. Each node and each fragment is a level. These depths are safe with ordinary types for kinds and values, such as numbers, text and variants of those.
+
+| Target | Safe depth | The worst shape that was measured stops near |
+|-|-:|-:|
+| A native program, with its default stack | 30,000 | 70,000 |
+| JavaScript | 1,000 | 1,400 |
+| Wasm, with or without WASI | 500 | 750 |
+| A native library, called with 1 MiB of stack | 500 | 1,100 |
+
+They were measured on x86-64 Linux and in Node 22. Another engine may have less stack, and so does a call from deep in your own recursion.
 
 ## What's proved and what's tested
 What's proved depends on whether a reconciler has ever been given a global key or a report. The first of either, even a report that's ignored, counts for the rest of its life.
@@ -149,7 +160,8 @@ These are only tested:
 - That the fewest nodes move.
 - That each keyed row or list keeps its own nodes, when several alike ones move between fragments.
 - The order of the commands, where a host could run them either way. NOTES.md lists it.
-- Time and depth, including that a skipped subtree isn't walked. test/scale.stet measures them, with a plain variant as kinds and Ints as values.
+- Time, including that a skipped subtree isn't walked. test/scale.stet measures it, with a plain variant as kinds and Ints as values.
+- The safe depths. test/depth.sh checks them for a native program, JavaScript and Wasm. Those for WASI and a native library were measured by hand.
 
 ### With global keys
 **None of the rules above is proved,** even for the parts of the screen that have no global keys, and not even that a call ends. Random histories, with and without repeated keys, test that:

@@ -16,6 +16,7 @@ part proofs/skipping
 part proofs/teardown
 part proofs/updating
 
+import hint
 import ./commands { Command, Handle, LiveNode, Recorder, root }
 import ./lists { all_precede, is_distinct, is_subsequence }
 import ./model { Detail, Fact, Host, HostNode }

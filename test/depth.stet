@@ -54,7 +54,7 @@ fn Trial.run(self, shape: Shape, depth: Int) {
   check(screen.clear().size, nodes)
 }
 
-const native_depth = 50_000
+const native_depth = 30_000
 
 fn main() {
   depth = if Env.args() is [given] {
