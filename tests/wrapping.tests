@@ -1,4 +1,7 @@
+import random { Rng }
 import reconciler { Command, Handle, Reconciler, View, fragment, node, root }
+import ./host { Kind, Screen }
+import ./sketch { Sketch }
 
 type Field = input | label
 type Views = List<View<Field, Text>>
@@ -66,4 +69,126 @@ test "if no fragment comes or goes, an input keeps its node while others come an
 test "a fragment that goes along with its input leaves the next input alone" {
   (user, password) = (input("user"), input("password"))
   expect there_and_back([fragment([user]), password], [password])[0] == [:destroy(Handle(1))]
+}
+
+fn bare(kind: Kind?, take children: List<Sketch> = []) -> Sketch {
+  Sketch { kind, key: none, is_versioned: false, props: Map(), children }
+}
+
+// Draws a tree that's dense in unkeyed fragments and in nodes that are alike. Each view has an id.
+fn draw_form(edit rng: Rng, depth: Int) -> Sketch {
+  var sketch = bare(Kind.all.get(rng.below(if depth == 0 { 3 } else { 5 })))
+  sketch.props["id"] = rng.below(1 << 60)
+  sketch.is_versioned = rng.chance(0.3)
+  if rng.chance(0.15) { sketch.key = "same" }
+  if rng.chance(0.1) { sketch.global_key = "same" }
+  if depth > 0 {
+    sketch.children = List.filled_by(rng.below(6), _ => draw_form(edit rng, rng.below(depth)))
+  }
+
+  sketch
+}
+
+fn draw_screen(edit rng: Rng) -> Sketch {
+  bare(none, List.filled_by(5, _ => draw_form(edit rng, rng.below(4))))
+}
+
+// Changes the children of some view in it.
+fn Sketch.change_a_list(edit self, edit rng: Rng, change: fn(edit List<Sketch>, edit Rng)) {
+  if @children.is_empty() or rng.chance(0.6) { return change(edit @children, edit rng) }
+  @children[rng.below(@children.size)].change_a_list(edit rng, change)
+}
+
+// Wraps any number of neighbors, even none, and returns where the wrapper is.
+fn wrap_some(edit siblings: List<Sketch>, edit rng: Rng) -> ignorable Int {
+  start = rng.below(siblings.size + 1)
+  end = start + rng.below(siblings.size - start + 1)
+  wrapper = bare(none, copy siblings[start..end])
+  siblings.remove_range(start, end)
+  siblings.insert(start, wrapper)
+  start
+}
+
+fn handles_by_id(screen: Screen) -> Map<Int, Handle> {
+  Map.of_pairs(screen.host.nodes.filter_map((handle, shown) => (try shown.props.get("id"), handle)))
+}
+
+// Shows `start`, `next` and `start` again, and expects each node of `start` that has an id to keep
+// its handle. Returns how many commands the changes took.
+fn expect_no_trades(start: Sketch, next: Sketch) -> ignorable Int {
+  var screen = Screen.new(), versions = Map<Text, Int>(), count = 0
+  screen.show(start.view(edit versions))
+  handles = handles_by_id(screen)
+  for sketch in [next, start] {
+    count += screen.show(sketch.view(edit versions)).size
+    now = handles_by_id(screen)
+    expect handles.all((id, handle) => now[id] == handle)
+  }
+
+  count
+}
+
+test "wrapping any siblings, or unwrapping them, takes no command" (seed: u64) {
+  set_time_limit(120s)
+  var rng = random.new(seed)
+  for _ in 0..20 {
+    start = draw_screen(edit rng)
+    var next = copy start
+    for _ in 0..=rng.below(3) {
+      next.change_a_list(edit rng, (siblings, dice) => wrap_some(edit siblings, edit dice))
+    }
+
+    expect expect_no_trades(start, next) == 0
+  }
+}
+
+// The kinds of the unkeyed nodes that it holds, through unkeyed fragments.
+fn Sketch.bare_kinds(self) -> List<Kind> {
+  if @key is not none or @global() is not none { return [] }
+  if @kind is some(kind) { [kind] } else { @children.flat_map(child => child.bare_kinds()) }
+}
+
+test "no node is traded if nodes of other kinds come and go with the wrapper" (seed: u64) {
+  set_time_limit(120s)
+  var rng = random.new(seed)
+  for _ in 0..20 {
+    start = draw_screen(edit rng)
+    var next = copy start
+    next.change_a_list(edit rng, (siblings, dice) => {
+      at = wrap_some(edit siblings, edit dice)
+      wrapped = siblings[at].bare_kinds()
+
+      // Either they're like nodes outside the wrapper, or they're like none and go anywhere.
+      if not wrapped.is_empty()
+          and Kind.all.first_where(kind => not wrapped.has(kind)) is some(other) {
+        edit inside = siblings[at].children
+        for _ in 0..=dice.below(2) { inside.insert(dice.below(inside.size + 1), bare(other)) }
+      } else {
+        edit list = if dice.chance(0.5) { siblings[at].children } else { siblings }
+        list.insert(dice.below(list.size + 1), Sketch { ..bare(:text), key: "new" })
+      }
+    })
+
+    expect_no_trades(start, next)
+  }
+}
+
+// A shared divider has no id, since it may be skipped with another's node.
+test "no other node is traded if a versioned view is used several times" (seed: u64) {
+  set_time_limit(120s)
+  divider = Sketch { ..each(bare(:text), bare(none, [bare(:text)])), is_versioned: true }
+  var rng = random.new(seed)
+  for _ in 0..10 {
+    var start = draw_screen(edit rng)
+    for _ in 0..6 {
+      start.change_a_list(
+        edit rng,
+        (siblings, dice) => siblings.insert(dice.below(siblings.size + 1), divider),
+      )
+    }
+
+    var next = copy start
+    next.change_a_list(edit rng, (siblings, dice) => wrap_some(edit siblings, edit dice))
+    expect_no_trades(start, next)
+  }
 }
