@@ -1,5 +1,8 @@
 # Notes
 
+## Open questions
+- An unkeyed fragment that comes or goes along with its nodes is also a wrapper of no siblings, with nodes of other kinds, and the two rules can clash. Put `fragment([label])` before `fragment([user]), fragment([password])`: matching within fragments would trade the inputs. Here they keep their nodes. If the fragment brings an input, the inputs are matched within their fragments. Is that what you want?
+
 ## Rules that must always hold
 1. After I run the commands, my host looks exactly as if I had built the tree afresh, as long as I've kept README.md's rule on versions and reported each property that my host changed by itself, even if global keys repeat.
 2. A node keeps its handle as long as its parent node, kind and key stay the same, and a handle never comes to mean another node. If it has no key, the keys of the fragments around it, up to that parent, have to stay the same too. If several nodes are alike in all that, none is destroyed while another is created. They may trade handles, but a node whose fragments' keys stay the same is never swapped for one from fragments with other keys. All this holds of a global key too, unless the key is repeated and the node, or one above it, changes parent.
@@ -13,6 +16,7 @@
 10. A report is used once: it has no effect on updates after the next.
 11. A node's properties are set in the order that I described, after its removals, with or without reports. For a skipped node, that's the order when it was last compared.
 12. A node with a global key is placed before anything is placed inside it, even if keys repeat.
+13. Just wrapping siblings in an unkeyed fragment, or unwrapping them, gives no commands, unless a skipped view keeps the nodes of another with the same path and version.
 
 ## Other rules
 - If one keyed fragment replaces another, and both hold a node of the same kind and key, the new fragment inherits that node. If there are several to inherit, they're handed out in order.

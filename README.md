@@ -50,7 +50,16 @@ The host has to run every command, in order.
 - **A keyed node** keeps its handle as long as its parent node, kind and key stay the same, even if it moves to another fragment.
 - **Unkeyed siblings** of one kind are matched in order, as are those with the same kind and key, and unkeyed fragments. Put one that comes and goes in a keyed fragment, and it won't take a neighbor's node. A fragment with no key isn't enough if the neighbor leaves in the same update.
 - **A fragment's children** are matched within it first, so two lists under one parent can use the same keys. A keyed list or row also keeps its own nodes when it moves through unkeyed fragments. If the items have versions, see below.
+- **Wrapping siblings in an unkeyed fragment,** or unwrapping them, leaves each node with its handle, even if nodes of other kinds come or go with the wrapper. The limits are below.
 - **An unkeyed node** can only be kept while the keys of the fragments around it, up to its parent node, stay the same. So a keyed fragment takes its unkeyed nodes along when it moves among its siblings, or through unkeyed fragments. They're made anew if its key changes, or if it moves into or out of another keyed fragment, as from "open" to "done". That keeps one row's editor from passing to another row. To keep a node through such a move, give it a key that no other node under that parent has, such as "ann/editor". If every row calls its own "editor", rows that make such a move together may trade them, and a new row inherits a deleted one's.
+
+### When an unkeyed fragment comes or goes
+Take the children of a node or a keyed fragment, down through their unkeyed fragments. If the number of those fragments changes, then children with one kind and key are matched in order, straight through them, *as long as there are as many as before*. Those that come or go inside a wrapper of other kinds of child aren't counted.
+
+A description can't say which input is which if more changes at once, so then give them keys.
+- If you wrap one input while you add or remove another, they're matched within their fragments, and may trade nodes. So they may if you wrap one while you unwrap another.
+- If a fragment goes with its input while another input comes, that looks like an unwrapping, and they're matched in order.
+- If you use one versioned view twice, each may be skipped with the other's nodes.
 
 ## Global keys
 A global key names a node across one reconciler's whole screen, and never matches an ordinary key. If two updates in a row show a node with the same kind and global key, it keeps its handle wherever it goes, and what's inside it is compared as usual. If its kind changes, or it's missing for one update, it's made anew.
@@ -129,7 +138,7 @@ For example, a list of users and a list of groups may both have an item with key
 Always hand over a view's real content, since it's needed if the view is new, or has moved to another parent or fragment. To save building it, keep the View and pass it again: copies share their children.
 
 ## Size
-Under one parent with 100,000 keyed rows, an update takes about 10 ms if no row comes, goes or moves, and 50 ms if they're reversed. Moving 100,000 cards with global keys to another parent takes about 250 ms. The reconciler holds on to the last view of each. A skipped subtree's size doesn't count, however many global keys it holds, except that a skipped fragment may have to be moved, or searched for its first node, or inside a global node for its last. If one of those keys is repeated, the global nodes above it are looked at, and so are its siblings if it's replaced.
+Under one parent with 100,000 keyed rows, an update takes about 10 ms if no row comes, goes or moves, and 50 ms if they're reversed. Wrapping half of as many unkeyed rows takes about 60 ms. Moving 100,000 cards with global keys to another parent takes about 250 ms. The reconciler holds on to the last view of each. A skipped subtree's size doesn't count, however many global keys it holds, except that a skipped fragment may have to be moved, or searched for its first node, or inside a global node for its last. Its nodes are also counted if an unkeyed fragment comes or goes beside it, and another that isn't skipped has its version. If one of its global keys is repeated, the global nodes above it are looked at, and so are its siblings if it's replaced.
 
 The first report copies every node's properties into a table, which later updates keep in step. That takes about 20 ms for 100,000 rows, or 100 ms for as many cards with global keys. After that, a report's cost doesn't depend on the screen's size, and it doesn't stop anything from being skipped. A reconciler that gets no reports has no such table.
 

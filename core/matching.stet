@@ -2,7 +2,8 @@
 //
 // Views are first matched within their own fragments, so two lists can use the same keys. The nodes
 // that are left over are spares, which views in other fragments may then adopt: first those views
-// whose fragments have the same keys as the spare's had, and then any.
+// whose fragments have the same keys as the spare's had, and then any. If an unkeyed fragment has
+// come or gone, wrapping.stet says which of several alike children each view should get.
 part of tree
 
 type Matcher<Kind: Owned + Copy + Key, Value: Owned + Copy + Equal> {
@@ -59,12 +60,33 @@ fn lines_up<Kind: Owned + Copy + Key, Value: Owned + Copy + Equal>(
   true
 }
 
+// Gives each view its child, or a blank. The spares that are left are to be destroyed.
+fn match_children<Kind: Owned + Copy + Key, Value: Owned + Copy + Equal>(
+  edit children: List<Mounted<Kind, Value>>,
+  views: [View<Kind, Value>],
+) -> Matcher<Kind, Value> {
+  proved require are_built(children)
+
+  // Inlined, its variables would take up stack at every level of the tree.
+  hint.no_inline()
+  var matcher = Matcher<Kind, Value> {}
+  rewrapping = find_rewrapping(children, views)
+  matcher.line_up(edit children, views, outermost, rewrapping.guide())
+
+  // Every row takes back its own nodes before any takes another's.
+  matcher.adopt_spares(edit children, proof_only(views), outermost, :same_tag)
+  matcher.adopt_spares(edit children, proof_only(views), outermost, :same_scope)
+  matcher.adopt_spares(edit children, proof_only(views), outermost, :any_scope)
+  matcher
+}
+
 // Rearranges `children` to line up with `views`, with a blank for each view that has no match.
 fn Matcher.line_up(
   edit self,
   edit children: List<Mounted<Kind, Value>>,
   views: [View<Kind, Value>],
   scope: Scope,
+  guide: Guide<Kind>,
 ) {
   spec was = old children
   spec keys = (old @scopes).keys_of(scope)
@@ -76,7 +98,7 @@ fn Matcher.line_up(
   claim @conserves(children, old self, was, keys) and @has_ranked(old self, handles_of(was))
 
   before = replace(edit children, views.map(view => Mounted { identity: view.identity }))
-  targets = pairing.pair(before.map(child => child.identity), views.map(view => view.identity))
+  targets = guide.pair(before, views)
   prove every i, target in targets {
     every j in 0..views.size {
       if faces(was, i, views, j) { target == j }
@@ -111,10 +133,10 @@ fn Matcher.line_up(
       prove not is_matched[target] and children[target].holds_nothing()
       is_matched[target] = true
       children[target] = child
-      @keep(edit children[target], views[target], scope)
+      @keep(edit children[target], views[target], scope, guide.inside(index, target))
       proof replacing_a_child(earlier, children, target, keys)
     } else {
-      @add_spares(child, scope)
+      @add_spares(child, scope, guide.before.at(index))
     }
   }
 
@@ -129,7 +151,10 @@ fn Matcher.line_up(
     }
 
     spec earlier = children
-    if not is_matched[index] { children[index].fill_with_blanks(view) }
+    if not is_matched[index] {
+      children[index].fill_with_blanks(view, guide.after.at(index))
+    }
+
     proof replacing_a_child(earlier, children, index, keys)
   }
 }
@@ -140,6 +165,7 @@ fn Matcher.keep(
   edit child: Mounted<Kind, Value>,
   view: View<Kind, Value>,
   scope: Scope,
+  guide: Guide<Kind>,
 ) {
   proved require child.is_built() and child.identity == view.identity and @scopes.has(scope)
   claim child.stands_for(old child, view) and @has_matched(child, view, (old child).can_trust(view))
@@ -149,25 +175,31 @@ fn Matcher.keep(
   if child.needs_opening(view) {
     child.rank = none
     inner_scope = @inner_scope(scope, child.identity)
-    @line_up(edit child.children, view.children, inner_scope)
+    if child.identity.key is none {
+      @line_up(edit child.children, view.children, inner_scope, guide)
+    } else {
+      rewrapping = find_rewrapping(child.children, view.children)
+      @line_up(edit child.children, view.children, inner_scope, rewrapping.guide())
+    }
   } else {
     child.rank = @next_rank(proof_only(child.handles()))
   }
 }
 
-fn Mounted.fill_with_blanks(edit self, view: View<Kind, Value>) {
+fn Mounted.fill_with_blanks(edit self, view: View<Kind, Value>, tags: Tags) {
   proved require @is_empty_for(view)
   claim @is_matched_with(view) and @is_safe_for(view) and @holds_nothing()
 
+  @tag = tags.own
   if not @is_fragment() { return }
-  for inner in view.children {
+  for index, inner in view.children {
     var blank = Mounted<Kind, Value> { identity: inner.identity }
-    blank.fill_with_blanks(inner)
+    blank.fill_with_blanks(inner, tags.at(index))
     @children.push(blank)
   }
 }
 
-fn Matcher.add_spares(edit self, take child: Mounted<Kind, Value>, scope: Scope) {
+fn Matcher.add_spares(edit self, take child: Mounted<Kind, Value>, scope: Scope, tags: Tags) {
   spec keys = (old @scopes).keys_of(scope)
 
   proved require child.is_built() and @scopes.has(scope)
@@ -185,10 +217,11 @@ fn Matcher.add_spares(edit self, take child: Mounted<Kind, Value>, scope: Scope)
       proof counting_one_more(inside, index, inner_keys)
 
       // allow(deep-input): This goes only as deep as the views that the caller built.
-      @add_spares(inner, inner_scope)
+      @add_spares(inner, inner_scope, tags.at(index))
     }
   } else {
     child.rank = @next_rank(proof_only(child.handles()))
+    child.tag = tags.own
     @spares.add(Spare { mounted: child, scope, keys: proof_only(keys) })
   }
 }
@@ -211,7 +244,7 @@ fn Matcher.adopt_spares(
   claim @conserves(children, old self, was, keys) and @has_no_new_spares(old self)
   claim @runs == old @runs
 
-  if @spares.slots.is_empty() { return }
+  if @spares.slots.is_empty() or (reach == :same_tag and not @spares.has_tags) { return }
   for index, edit child in children {
     invariant @conserves(children, old self, was, keys) and @has_no_new_spares(old self)
 

@@ -1,17 +1,22 @@
 // Holds the nodes that no view in their own fragment continues, until they're adopted or destroyed.
 part of tree
 
-// How far a view looks for a spare: in fragments with the same keys as its own, or in any.
-type Reach = same_scope | any_scope
+// How far a view looks for a spare: in fragments with the same keys as its own, or in any. Before
+// either, it looks in the former for one with its tag.
+type Reach = same_tag | same_scope | any_scope
 
-// What a spare and the view that adopts it have in common. A scope of none stands for any.
-data SpareLabel<Kind: Owned> { identity: Identity<Kind>, scope: Scope? }
+// What a spare and the view that adopts it have in common. A scope or a tag of none stands for any.
+data SpareLabel<Kind: Owned> { identity: Identity<Kind>, scope: Scope?, tag: Size? }
 
 // A node with no key of its own stays in its scope, or a new row would inherit what was typed into
 // a deleted one.
 fn Mounted.spare_label(self, scope: Scope, reach: Reach) -> SpareLabel<Kind> {
   can_leave = reach == :any_scope and @identity.key is not none
-  SpareLabel { identity: @identity, scope: if can_leave { none } else { scope } }
+  SpareLabel {
+    identity: @identity,
+    scope: if can_leave { none } else { scope },
+    tag: if reach == :same_tag { @tag } else { none },
+  }
 }
 
 // A node, with the scope that it came from and the fragment keys that the scope stands for.
@@ -24,14 +29,15 @@ type Spare<Kind: Owned + Copy + Key, Value: Owned + Copy + Equal> {
 fn Spare.label(self, reach: Reach) -> SpareLabel<Kind> { @mounted.spare_label(@scope, reach) }
 
 spec fn Spare.has_label(self, label: SpareLabel<Kind>) -> Bool {
-  label == @label(:same_scope) or label == @label(:any_scope)
+  label == @label(:same_tag) or label == @label(:same_scope) or label == @label(:any_scope)
 }
 
 type Spares<Kind: Owned + Copy + Key, Value: Owned + Copy + Equal> {
   // They're in the host's order. One that's adopted leaves its slot empty.
   slots: List<Spare<Kind, Value>?> = [],
-  // The slots for each label. A keyed node has two labels, so a slot that's listed may be empty.
+  // The slots for each label. A node may have several, so a slot that's listed may be empty.
   listed: Map<SpareLabel<Kind>, Deque<Size>> = Map(),
+  has_tags: Bool = false,
 }
   // A spare is only listed under its own labels, and can always be found by the wider one.
   claim every label, queue in @listed {
@@ -52,6 +58,11 @@ fn Spares.add(edit self, take spare: Spare<Kind, Value>) {
   @listed.get_or_insert(spare.label(:same_scope), Deque()).push_back(@slots.size)
   if spare.mounted.identity.key is not none {
     @listed.get_or_insert(spare.label(:any_scope), Deque()).push_back(@slots.size)
+  }
+
+  if spare.mounted.tag is not none {
+    @listed.get_or_insert(spare.label(:same_tag), Deque()).push_back(@slots.size)
+    @has_tags = true
   }
 
   @slots.push(spare)

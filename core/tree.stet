@@ -3,6 +3,7 @@ part matching
 part placing
 part scopes
 part spares
+part wrapping
 part proofs/content
 part proofs/handles
 part proofs/identity
@@ -18,6 +19,7 @@ part proofs/updating
 
 import hint
 import ./commands { Command, Handle, LiveNode, Recorder, root }
+import ./layouts { Layout }
 import ./lists { all_precede, is_distinct, is_subsequence }
 import ./model { Detail, Fact, Host, HostNode }
 import ./ordering { Run }
@@ -41,6 +43,8 @@ type Mounted<Kind: Owned + Copy + Key, Value: Owned + Copy + Equal> {
   // Where it came among its host parent's children. Matching sets this for placing to read. It's
   // none for a new node, and for a fragment that isn't skipped, whose children get the ranks.
   rank: Size? = none,
+  // Which spare a blank should adopt, if an unkeyed fragment has come or gone.
+  tag: Size? = none,
 }
 
 // What's under `root`, and the commands that put it there.
@@ -163,12 +167,7 @@ fn update_children<Kind: Owned + Copy + Key, Value: Owned + Copy + Equal>(
     return
   }
 
-  var matcher = Matcher<Kind, Value> {}
-  matcher.line_up(edit children, views, outermost)
-
-  // Every row takes back its own nodes before any takes another's.
-  matcher.adopt_spares(edit children, proof_only(views), outermost, :same_scope)
-  matcher.adopt_spares(edit children, proof_only(views), outermost, :any_scope)
+  var matcher = match_children(edit children, views)
   rank_count = matcher.rank_count
   spec kept = children
   spec spares = nodes_in(matcher.spares.slots)

@@ -86,6 +86,41 @@ fn measure_alike(size: Size) {
   measure(edit screen, "replace every row", fragment([alike(ids.map(id => id + size))]), size)
 }
 
+// The rows have no keys, so only their order tells them apart.
+fn measure_wrapping(size: Size, depth: Size) {
+  var screen = Screen.new()
+  rows: Views = List.filled_by(size, id => node(:row, [("id", id)]))
+  measure(edit screen, "build unkeyed", fragment(rows), 3 * size)
+  measure(
+    edit screen,
+    "wrap the first half",
+    fragment([fragment(rows[..size / 2])] + rows[size / 2..]),
+    0,
+  )
+  measure(edit screen, "wrap each", fragment(rows.map(view => fragment([view]))), 0)
+  measure(edit screen, "unwrap them all", fragment(rows), 0)
+
+  var deep = fragment<Kind, Int>([])
+  for view in rows[..depth] { deep = fragment([view, deep]) }
+  _ = screen.clear()
+  measure(edit screen, "build deep unkeyed", deep, 3 * depth)
+  measure(edit screen, "wrap every level", fragment([deep]), 0)
+  measure(edit screen, "unwrap every level", deep, 0)
+
+  skipped = fragment(rows, version: 1)
+  bare = fragment([skipped, rows[0], rows[1]])
+  wrapped = fragment([skipped, fragment([rows[0]]), rows[1]])
+  _ = screen.update(bare)
+  start = Clock.monotonic()
+  for _ in 1..=5_000 {
+    count = screen.update(wrapped).size + screen.update(bare).size
+    if count != 0 { panic("an update took the wrong number of commands") }
+    if Clock.monotonic() - start > time_limit { panic("skipping took too long") }
+  }
+
+  Console.print("10,000 updates that wrap beside what's skipped in {Clock.monotonic() - start}")
+}
+
 // If matching or placing looked inside what's skipped, these would take as long as many builds.
 fn measure_skipping(size: Size) {
   rows = List.filled_by(size, row)
@@ -222,6 +257,7 @@ fn main() {
   measure_alternating(20_000)
   measure_wide_in_deep(200_000, 30_000)
   measure_alike(100_000)
+  measure_wrapping(100_000, 30_000)
   measure_skipping(100_000)
   measure_moving(100_000)
   measure_repeats(100_000)

@@ -30,17 +30,35 @@ fn flatten(sketches: [Sketch], fragment_keys: List<Text> = []) -> List<Expected>
   nodes
 }
 
+// Lists where the unkeyed fragments are, up to the next nodes. A path has the key of each fragment
+// on the way, and how many siblings before that one have the same.
+fn wrapper_paths(sketches: [Sketch], outer: Str = "") -> Set<Text> {
+  var paths = Set<Text>(), counts = Map<Text?, Int>()
+  for sketch in sketches {
+    if sketch.kind is not none { continue }
+    counts.increment(sketch.key)
+    path = "{outer}/{sketch.key else ""}#{counts[sketch.key]}"
+    if sketch.key is none { paths.add(path) }
+    paths.add_all(wrapper_paths(sketch.children, path))
+  }
+
+  paths
+}
+
 data Frame {
   host: Host,
   names: Map<Handle, Name> = Map(),
   // Each node's properties, in the order that they're described.
   props: Map<Handle, Map<Text, Int>> = Map(),
+  // Where the unkeyed fragments are among each node's children.
+  wrappers: Map<Handle, Set<Text>> = Map(),
   // The nodes that have each global key.
   globals: Map<Text, List<Handle>> = Map(),
 }
 
 // Expects the host to have exactly what's described, and notes how each handle is described.
 fn Frame.expect_shown(edit self, parent: Handle, sketches: [Sketch]) {
+  @wrappers[parent] = wrapper_paths(sketches)
   nodes = flatten(sketches)
   expect @host.nodes[parent].children.size == nodes.size
   for index, wanted in nodes {
@@ -187,7 +205,7 @@ fn longest_common(a: [Handle], b: [Handle]) -> Int {
 }
 
 // A screen whose every update is checked, and another that's shown the same with no versions.
-type Watched { screen: Screen, unskipped: Screen, last: Frame, has_repeated: Bool = false }
+type Watched { screen: Screen, unskipped: Screen, last: Frame, may_differ: Bool = false }
 
 fn Watched.new() -> Watched {
   Watched { screen: Screen.new(), unskipped: Screen.new(), last: Frame { host: Host.new() } }
@@ -215,10 +233,18 @@ fn Watched.show(edit self, sketch: Sketch, view: View<Kind, Int>) -> ignorable C
     expect @screen.handle_of(key) == frame.globals.get(key).map(handles => handles.min() else root)
   }
 
-  // Skipping only saves time, except that it can change which repeat of a global key is met first.
-  @has_repeated = @has_repeated or frame.has_repeats()
+  // Skipping only saves time, except that it can change which repeat of a global key is met first,
+  // and which of several alike nodes a view gets as an unkeyed fragment comes or goes.
+  @may_differ = @may_differ or frame.has_repeats()
   @unskipped.show(sketch.unversioned_view())
-  expect @has_repeated or frame.host == @unskipped.host
+  if not @may_differ and frame.host != @unskipped.host {
+    expect frame.wrappers.any(
+      (node, now) => @last.wrappers.get(node) is some(was)
+        and was != now
+        and frame.host.nodes[node].children != @unskipped.host.nodes.get(node)?.children
+    )
+    @may_differ = true
+  }
 
   @last = frame
   commands

@@ -71,6 +71,27 @@ test "a fragment that goes along with its input leaves the next input alone" {
   expect there_and_back([fragment([user]), password], [password])[0] == [:destroy(Handle(1))]
 }
 
+test "a neighbor that stays in its fragment is still skipped, and a wrapped view is compared" {
+  user: View<Field, Text> = node(:input, [("name", "user")], version: 1)
+  password: View<Field, Text> = node(:input, [("name", "password")], version: 2)
+  next: Views = [fragment([node(:input, version: 1)]), node(:input, version: 2)]
+  expect there_and_back([user, password], next)[0] == [:set(Handle(1), "name", none)]
+}
+
+test "one keyed row can be wrapped while another is unwrapped" {
+  plain: Views = [input("user"), input("password")]
+  wrapped: Views = [fragment([input("user")]), input("password")]
+  start: Views = [fragment(wrapped, "ann"), fragment(plain, "bo")]
+  expect there_and_back(start, [fragment(plain, "ann"), fragment(wrapped, "bo")]) == [[], []]
+}
+
+// README.md warns of this.
+test "if another input comes with the wrapper, the inputs are matched within their fragments" {
+  (user, password, code) = (input("user"), input("password"), input("code"))
+  commands = there_and_back([user, password], [fragment([user, code]), password])[0]
+  expect commands.has(:set(Handle(1), "name", "password"))
+}
+
 fn bare(kind: Kind?, take children: List<Sketch> = []) -> Sketch {
   Sketch { kind, key: none, is_versioned: false, props: Map(), children }
 }

@@ -46,7 +46,7 @@ spec fn Matcher.has_filled(
   reach: Reach,
 ) -> Bool {
   @has_matched(child, view, was.is_safe_for(view))
-    and (reach == :same_scope or @has_nothing_for(child, keys))
+    and (reach != :any_scope or @has_nothing_for(child, keys))
     and every earlier: Mounted<Kind, Value> {
       if was.stands_for(earlier, view) { child.stands_for(earlier, view) }
     }

@@ -1,0 +1,123 @@
+// Pairs siblings straight through the unkeyed fragments around them, once those have changed.
+import ./pairing
+
+// Some neighboring items.
+data Span { start: Size, end: Size }
+
+fn Span.size(self) -> Int { @end - @start }
+
+// A list of siblings, with each unkeyed fragment replaced by what it holds.
+pub type Layout<Item: Owned + Key + Copy> {
+  pub readonly items: List<Item> = [],
+  // What each fragment holds. One comes after those that are inside it.
+  fragments: List<Span> = [],
+}
+  claim every span in @fragments { span.start <= span.end <= @items.size }
+
+pub fn Layout.new() -> Layout<Item> { Layout {} }
+
+// Returns the item's position.
+pub fn Layout.add_item(edit self, take item: Item) -> Size {
+  @items.push(item)
+  @items.size - 1
+}
+
+// Adds a fragment that holds the items from `start` on.
+pub fn Layout.add_fragment(edit self, start: Size) {
+  require start <= @items.size
+
+  @fragments.push(Span { start, end: @items.size })
+}
+
+// Returns the new position of each old item that has to be told from equal ones by its order.
+// That's so if a fragment has come or gone, and there are as many equal items as before, apart from
+// any that came or went with a wrapper.
+pub fn pair_through<Item: Owned + Key + Copy>(
+  before: Layout<Item>,
+  after: Layout<Item>,
+) -> Map<Size, Size> {
+  var targets = Map<Size, Size>()
+  if before.fragments.size == after.fragments.size { return targets }
+
+  old_counts = counts_of(before.items)
+  new_counts = counts_of(after.items)
+  var repeated = Set<Item>()
+  for item, count in old_counts {
+    if new_counts.get(item) is some(other) and max(count, other) > 1 { repeated.add(item) }
+  }
+
+  if repeated.is_empty() { return targets }
+
+  steady = with_same_count(old_counts, new_counts)
+  was = before.without_extras(after, steady)
+  now = after.without_extras(before, steady)
+  kept = with_same_count(counts_of(was), counts_of(now))
+  for position, target in pairing.pair(was, now) {
+    item = was[position] else continue
+    if target is some(found) and repeated.has(item) and kept.has(item) { targets[position] = found }
+  }
+
+  targets
+}
+
+// Returns the items, with none for each that's in a wrapper and isn't steady. A wrapper is a
+// fragment around steady items that `other` has fewer fragments around.
+fn Layout.without_extras(self, other: Layout<Item>, steady: Set<Item>) -> List<Item?> {
+  spans = @steady_spans(steady)
+  other_counts = counts_of(other.steady_spans(steady))
+  var counts = counts_of(spans), wrapper_ends = Map<Size, Size>()
+  for index, fragment in @fragments {
+    span = spans[index]
+    if 0 < span.size() < fragment.size()
+        and edit counts.get(span) is some(count)
+        and count > (other_counts.get(span) else 0) {
+      count -= 1
+      wrapper_ends[fragment.start] = fragment.end
+    }
+  }
+
+  var items = List<Item?>(), end: Size = 0
+  for position, item in @items {
+    if wrapper_ends.get(position) is some(later) { end = max(end, later) }
+    items.push(if position < end and not steady.has(item) { none } else { some(item) })
+  }
+
+  items
+}
+
+// What each fragment would hold if there were only the steady items.
+fn Layout.steady_spans(self, steady: Set<Item>) -> List<Span> {
+  claim result.size == @fragments.size
+
+  var positions: List<Size> = [0]
+  for index, item in @items {
+    invariant positions.size == index + 1 and positions[index] <= index
+
+    positions.push(positions[index] + if steady.has(item) { 1 } else { 0 })
+  }
+
+  @fragments.map(span => Span { start: positions[span.start], end: positions[span.end] })
+}
+
+fn counts_of<Item: Owned + Key + Copy>(items: [Item]) -> Map<Item, Size> {
+  var counts = Map<Item, Size>()
+  for index, item in items {
+    invariant every _, count in counts { count <= index }
+
+    counts.get_or_insert(item, 0) += 1
+  }
+
+  counts
+}
+
+fn with_same_count<Item: Owned + Key + Copy>(
+  before: Map<Item, Size>,
+  after: Map<Item, Size>,
+) -> Set<Item> {
+  var items = Set<Item>()
+  for item, count in before {
+    if after.get(item) == count { items.add(item) }
+  }
+
+  items
+}

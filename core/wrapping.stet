@@ -1,0 +1,234 @@
+// Keeps alike siblings from trading nodes when an unkeyed fragment comes or goes.
+//
+// Matching within fragments would then be off by whatever was wrapped. So the siblings are first
+// paired in order, straight through the unkeyed fragments, and each pair gets a tag for matching to
+// go by. That's done for the children of each node and of each keyed fragment.
+part of tree
+
+// The tag of a child or a view, or of each that's inside an unkeyed fragment.
+data Tags { own: Size? = none, inside: List<Tags> = [] }
+
+// What's in a keyed fragment shares its tag.
+fn Tags.at(self, index: Int) -> read Tags { @inside.get(index) else self }
+
+fn Tags.renumber(edit self, numbers: Map<Size, Size>) {
+  claim terminates
+
+  if @own is some(tag) { @own = numbers.get(tag) }
+
+  // allow(deep-input): This goes only as deep as the views that the caller built.
+  for edit inner in @inside { inner.renumber(numbers) }
+}
+
+type Rewrapping<Kind: Owned + Copy + Key> {
+  // Children with these identities are paired by their tags, and not by their order in a fragment.
+  loose: Set<Identity<Kind>> = Set(),
+  before: Tags = Tags {},
+  after: Tags = Tags {},
+}
+
+// The part of a Rewrapping that's about one list of children, and its views.
+type Guide<Kind: Owned + Copy + Key> {
+  loose: read Set<Identity<Kind>>,
+  before: read Tags,
+  after: read Tags,
+}
+
+fn Rewrapping.guide(self) -> Guide<Kind> { Guide { loose: @loose, before: @before, after: @after } }
+
+fn Guide.inside(self, child: Int, view: Int) -> Guide<Kind> {
+  Guide { loose: @loose, before: @before.at(child), after: @after.at(view) }
+}
+
+fn find_rewrapping<Kind: Owned + Copy + Key, Value: Owned + Copy + Equal>(
+  children: [Mounted<Kind, Value>],
+  views: [View<Kind, Value>],
+) -> Rewrapping<Kind> {
+  if children.is_empty() or have_same_fragments(children, views) { return Rewrapping {} }
+
+  var before = Survey<Kind> {}, after = Survey<Kind> {}
+  var found = Rewrapping<Kind> {
+    before: before.add_children(children, views),
+    after: after.add_views(views, children),
+  }
+
+  // Unless something changes fragment, the fragments have only come or gone along with their nodes.
+  if not before.unmatched.has_any(after.unmatched) { return Rewrapping {} }
+  unmatched = before.unmatched.union(after.unmatched)
+
+  // A fragment may be skipped in place of its twin, and then its nodes count toward the order.
+  twins = before.opened.intersection(after.opened)
+  if before.skipped.has_any(twins) {
+    before = Survey { twins }
+    after = Survey { twins }
+    found.before = before.add_children(children, views)
+    found.after = after.add_views(views, children)
+  }
+
+  targets = layouts.pair_through(before.layout, after.layout)
+  found.before.renumber(targets)
+  for position, identity in before.layout.items {
+    if targets.has(position) and unmatched.has(identity) { found.loose.add(identity) }
+  }
+
+  found
+}
+
+// Whether the unkeyed fragments are nested as they were. That spares most updates a survey.
+fn have_same_fragments<Kind: Owned + Copy + Key, Value: Owned + Copy + Equal>(
+  children: [Mounted<Kind, Value>],
+  views: [View<Kind, Value>],
+) -> Bool {
+  var rest = views
+  for child in children {
+    if not child.identity.is_unkeyed_fragment() { continue }
+    at = rest.find_where(view => view.identity.is_unkeyed_fragment()) else return false
+    if child.needs_opening(rest[at])
+        and not have_same_fragments(child.children, rest[at].children) {
+      return false
+    }
+
+    rest = rest[at + 1..]
+  }
+
+  not rest.any(view => view.identity.is_unkeyed_fragment())
+}
+
+// What a list of children or views holds, down through its unkeyed fragments.
+type Survey<Kind: Owned + Copy + Key> {
+  // A skipped fragment is left out, unless it has one of these versions.
+  twins: Set<Int> = Set(),
+  layout: Layout<Identity<Kind>> = Layout.new(),
+  // The nodes and keyed fragments that have no match in their own fragments.
+  unmatched: Set<Identity<Kind>> = Set(),
+  // The versions of the unkeyed fragments that it has gone into, and of those that are skipped.
+  opened: Set<Int> = Set(),
+  skipped: Set<Int> = Set(),
+}
+
+// Returns the children's positions in the layout.
+fn Survey.add_children<Kind: Owned + Copy + Key, Value: Owned + Copy + Equal>(
+  edit self,
+  children: [Mounted<Kind, Value>],
+  views: [View<Kind, Value>],
+) -> Tags {
+  targets = pairing.pair(children.map(child => child.identity), views.map(view => view.identity))
+  var tags = Tags {}
+  for index, child in children {
+    target = targets[index]
+    if not child.identity.is_unkeyed_fragment() {
+      tags.inside.push(@add_item(child.identity, is_matched: target is not none))
+    } else if target is some(at) and child.is_unchanged(views[at]) {
+      tags.inside.push(@add_skipped(child))
+    } else {
+      start = @layout.items.size
+      inner: [View<Kind, Value>] = if target is some(at) { views[at].children } else { [] }
+      tags.inside.push(@add_children(child.children, inner))
+      @add_fragment(start, child.version)
+    }
+  }
+
+  tags
+}
+
+// The same for the views.
+fn Survey.add_views<Kind: Owned + Copy + Key, Value: Owned + Copy + Equal>(
+  edit self,
+  views: [View<Kind, Value>],
+  children: [Mounted<Kind, Value>],
+) -> Tags {
+  sources = pairing.pair(views.map(view => view.identity), children.map(child => child.identity))
+  var tags = Tags {}
+  for index, view in views {
+    source = sources[index]
+    if not view.identity.is_unkeyed_fragment() {
+      tags.inside.push(@add_item(view.identity, is_matched: source is not none))
+    } else if source is some(at) and children[at].is_unchanged(view) {
+      tags.inside.push(@add_skipped(children[at]))
+    } else {
+      start = @layout.items.size
+      inner: [Mounted<Kind, Value>] = if source is some(at) { children[at].children } else { [] }
+      tags.inside.push(@add_views(view.children, inner))
+      @add_fragment(start, view.version)
+    }
+  }
+
+  tags
+}
+
+fn Survey.add_item(edit self, identity: Identity<Kind>, is_matched: Bool) -> Tags {
+  if not is_matched { @unmatched.add(identity) }
+  Tags { own: @layout.add_item(identity) }
+}
+
+fn Survey.add_fragment(edit self, start: Size, version: Int?) {
+  require start <= @layout.items.size
+
+  @layout.add_fragment(start)
+  if version is some(given) { @opened.add(given) }
+}
+
+// A skipped fragment keeps its nodes, so they need no tags.
+fn Survey.add_skipped<Kind: Owned + Copy + Key, Value: Owned + Copy + Equal>(
+  edit self,
+  fragment: Mounted<Kind, Value>,
+) -> Tags {
+  if fragment.version is some(version) {
+    @skipped.add(version)
+    if @twins.has(version) { fragment.add_to(edit @layout) }
+  }
+
+  Tags {}
+}
+
+fn Mounted.add_to(self, edit layout: Layout<Identity<Kind>>) {
+  claim layout.items.size >= old layout.items.size
+
+  if @identity.is_unkeyed_fragment() {
+    start = layout.items.size
+    for child in @children { child.add_to(edit layout) }
+    layout.add_fragment(start)
+  } else {
+    _ = layout.add_item(@identity)
+  }
+}
+
+// Returns the index of the view that each child is matched with, or none if it's to be a spare.
+fn Guide.pair<Kind: Owned + Copy + Key, Value: Owned + Copy + Equal>(
+  self,
+  children: [Mounted<Kind, Value>],
+  views: [View<Kind, Value>],
+) -> List<Size?> {
+  var targets =
+    pairing.pair(children.map(child => child.identity), views.map(view => view.identity))
+  if @loose.is_empty() { return targets }
+
+  var is_taken = List.filled(views.size, false)
+  for index, child in children {
+    target = targets[index] else continue
+    if child.is_unchanged(views[target]) or not @loose.has(child.identity) {
+      is_taken[target] = true
+    } else {
+      targets[index] = none
+    }
+  }
+
+  // A child that stays in this fragment isn't made a spare, since it would lose its versions.
+  var by_tag = Map<Size, Size>()
+  for index in 0..views.size {
+    if @after.at(index).own is some(tag) { by_tag[tag] = index }
+  }
+
+  for index, child in children {
+    tag = @before.at(index).own else continue
+    target = by_tag.get(tag) else continue
+    if targets[index] is none
+        and not is_taken[target]
+        and child.identity == views[target].identity {
+      is_taken[target] = true
+      targets[index] = target
+    }
+  }
+
+  targets
+}
