@@ -162,10 +162,11 @@ These are proved of `update` and `clear`, after any history of calls.
 - **No node is left behind.** After each call, every live node is somewhere under `root`.
 - **The host ends up like a fresh build,** with just the described nodes, kinds and properties, in order. This point alone needs every update so far to have kept the rule on versions.
 - **A node keeps its handle** while its parent node, kind and key stay the same, along with its fragments' keys if it has no key. If several nodes are alike in all that, none is destroyed while another is created. A handle never passes to a node that differs in any of those.
-- **A view whose version hasn't changed is left as it was,** whatever it holds, as long as it and all the views above it stay in their fragments. Among siblings with one kind and key, the first is matched with the first, and so on.
+- **A view whose version hasn't changed is left as it was,** whatever it holds, as long as it and all the views above it stay in their fragments. Among siblings with one kind and key, the first is matched with the first, and so on. There's one exception, for when an unkeyed fragment comes or goes, and some child goes from one fragment to another beside it. If one of those fragments then has more or fewer children with some kind and key, this isn't proved of such children that aren't skipped, or of what's in them.
 - **A call ends.** Unless memory runs out, it can only panic on a tree that's too deep for the stack, or by overflowing a count of nodes.
 
 These are only tested:
+- That wrapping or unwrapping siblings leaves each node with its own handle, and which alike nodes are matched under the exception above.
 - That the fewest nodes move.
 - That each keyed row or list keeps its own nodes, when several alike ones move between fragments.
 - The order of the commands, where a host could run them either way. NOTES.md lists it.
@@ -194,7 +195,7 @@ Two things are proved, even with global keys or wrong versions. Each compares a 
 - A report on `root`, on a destroyed node or on a handle that's still to come is ignored.
 
 ### Where all the proofs stop
-- **They cover only the types that this project uses:** Ints or a plain variant as kinds, and Ints or Text as values. The two on reports are for Ints as kinds and Text as values. Other types, such as Text for kinds, run the same code unproved. Floats are only tested, since a NaN doesn't equal itself.
+- **They cover only the types that this project uses:** a few pairs of Ints, Text and variants, including Text for both. The two on reports are for Ints as kinds and Text as values. Other types run the same code unproved. Floats are only tested, since a NaN doesn't equal itself.
 - **They say nothing of your own code:** whether your host runs the commands correctly, your versions keep the rule, or your reports are up to date. Nothing checks those at run time.
 
 A program that imports the package doesn't have to prove anything, and test/importer.sh checks that.

@@ -71,7 +71,8 @@ fn match_children<Kind: Owned + Copy + Key, Value: Owned + Copy + Equal>(
   hint.no_inline()
   var matcher = Matcher<Kind, Value> {}
   rewrapping = find_rewrapping(children, views)
-  matcher.line_up(edit children, views, outermost, rewrapping.guide())
+  spec region = Region { was: children, views }
+  matcher.line_up(edit children, views, outermost, rewrapping.guide(), proof_only(region))
 
   // Every row takes back its own nodes before any takes another's.
   matcher.adopt_spares(edit children, proof_only(views), outermost, :same_tag)
@@ -87,21 +88,22 @@ fn Matcher.line_up(
   views: [View<Kind, Value>],
   scope: Scope,
   guide: Guide<Kind>,
+  region: ProofOnly<Region<Kind, Value>>,
 ) {
   spec was = old children
   spec keys = (old @scopes).keys_of(scope)
   spec is_trusted = can_trust(old children, views)
 
-  proved require are_built(children) and @scopes.has(scope)
-  claim stand_for(children, was, views)
+  proved require are_built(children) and @scopes.has(scope) and region.allows(guide.loose)
+  claim stand_for(children, was, views, region)
   claim every j, child in children { @has_matched(child, views[j], is_trusted) }
   claim @conserves(children, old self, was, keys) and @has_ranked(old self, handles_of(was))
 
   before = replace(edit children, views.map(view => Mounted { identity: view.identity }))
-  targets = guide.pair(before, views)
+  targets = guide.pair(before, views, region)
   prove every i, target in targets {
     every j in 0..views.size {
-      if faces(was, i, views, j) { target == j }
+      if region.matches(was, i, views, j) { target == j }
     }
   }
 
@@ -124,7 +126,7 @@ fn Matcher.line_up(
     }
 
     invariant every i in 0..index {
-      if targets[i] is some(j) { children[j].stands_for(was[i], views[j]) }
+      if targets[i] is some(j) { children[j].stands_for(was[i], views[j], region) }
     }
 
     spec earlier = children
@@ -133,7 +135,7 @@ fn Matcher.line_up(
       prove not is_matched[target] and children[target].holds_nothing()
       is_matched[target] = true
       children[target] = child
-      @keep(edit children[target], views[target], scope, guide.inside(index, target))
+      @keep(edit children[target], views[target], scope, guide.inside(index, target), region)
       proof replacing_a_child(earlier, children, target, keys)
     } else {
       @add_spares(child, scope, guide.before.at(index))
@@ -166,20 +168,30 @@ fn Matcher.keep(
   view: View<Kind, Value>,
   scope: Scope,
   guide: Guide<Kind>,
+  region: ProofOnly<Region<Kind, Value>>,
 ) {
   proved require child.is_built() and child.identity == view.identity and @scopes.has(scope)
-  claim child.stands_for(old child, view) and @has_matched(child, view, (old child).can_trust(view))
+  proved require region.allows(guide.loose)
+  claim child.stands_for(old child, view, region)
+    and @has_matched(child, view, (old child).can_trust(view))
   claim @conserves([child], old self, [old child], (old @scopes).keys_of(scope))
   claim @has_ranked(old self, (old child).handles())
 
   if child.needs_opening(view) {
     child.rank = none
     inner_scope = @inner_scope(scope, child.identity)
-    if child.identity.key is none {
-      @line_up(edit child.children, view.children, inner_scope, guide)
+    if child.identity.is_unkeyed_fragment() {
+      @line_up(edit child.children, view.children, inner_scope, guide, region)
     } else {
       rewrapping = find_rewrapping(child.children, view.children)
-      @line_up(edit child.children, view.children, inner_scope, rewrapping.guide())
+      spec inner = region.inside(child, view)
+      @line_up(
+        edit child.children,
+        view.children,
+        inner_scope,
+        rewrapping.guide(),
+        proof_only(inner),
+      )
     }
   } else {
     child.rank = @next_rank(proof_only(child.handles()))
@@ -203,6 +215,7 @@ fn Matcher.add_spares(edit self, take child: Mounted<Kind, Value>, scope: Scope,
   spec keys = (old @scopes).keys_of(scope)
 
   proved require child.is_built() and @scopes.has(scope)
+  decreases child.weight()
   claim terminates
   claim @conserves([], old self, [child], keys) and @has_ranked(old self, child.handles())
 

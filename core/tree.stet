@@ -11,6 +11,7 @@ part proofs/ledger
 part proofs/matcher
 part proofs/order
 part proofs/ranks
+part proofs/regions
 part proofs/shape
 part proofs/showing
 part proofs/skipping
@@ -128,7 +129,7 @@ pub fn Tree.show(
 pub spec fn Tree.host(self) -> Host<Kind, Value> { @recorder.host }
 
 pub spec fn Tree.carries_over(self, was: Tree<Kind, Value>, views: [View<Kind, Value>]) -> Bool {
-  carry_over(@top, was.top, views)
+  carry_over(@top, was.top, views, Region { was: was.top, views })
 }
 
 pub spec fn Tree.keeps_handles(self, was: Tree<Kind, Value>) -> Bool {
@@ -147,10 +148,11 @@ fn update_children<Kind: Owned + Copy + Key, Value: Owned + Copy + Equal>(
   edit seating: Seating<Kind, Value>,
 ) {
   spec start = old recorder.host
+  spec region = Region { was: old children, views }
 
   proved require are_built(children) and are_shown(children, recorder.host, parent)
   claim are_built(children) and are_replaced(old children, children, start, recorder.host, parent)
-  claim carry_over(children, old children, views)
+  claim carry_over(children, old children, views, region)
   claim keep_handles(
     outlines_of(old children, :no_keys),
     outlines_of(children, :no_keys),
@@ -160,7 +162,7 @@ fn update_children<Kind: Owned + Copy + Key, Value: Owned + Copy + Equal>(
   claim if are_plain(views) { seating.visits.size == old seating.visits.size }
 
   if lines_up(children, views) {
-    proof lined_up_children_stand_for_themselves(children, views)
+    proof lined_up_children_stand_for_themselves(children, views, region)
     update_each(edit children, views, edit recorder, edit seating)
     proof parent_is_untouched(old children, children, start, recorder.host, parent)
     proof built_nodes_have_handles(old children, :no_keys)
@@ -220,7 +222,11 @@ fn update_each<Kind: Owned + Copy + Key, Value: Owned + Copy + Equal>(
   claim if are_plain(views) { seating.visits.size == old seating.visits.size }
   claim every j in 0..views.size {
     every earlier: Mounted<Kind, Value> {
-      if was[j].stands_for(earlier, views[j]) { children[j].carries_over(earlier, views[j]) }
+      every region: Region<Kind, Value> {
+        if was[j].stands_for(earlier, views[j], region) {
+          children[j].carries_over(earlier, views[j], region)
+        }
+      }
     }
   }
 
@@ -273,7 +279,9 @@ fn Mounted.update(
   claim if (old self).is_safe_for(view) { @mirrors(view) }
   claim if view.is_plain() { seating.visits.size == old seating.visits.size }
   claim every earlier: Mounted<Kind, Value> {
-    if (old self).stands_for(earlier, view) { @carries_over(earlier, view) }
+    every region: Region<Kind, Value> {
+      if (old self).stands_for(earlier, view, region) { @carries_over(earlier, view, region) }
+    }
   }
 
   claim if view.version is not none and view.version == old @version {

@@ -4,7 +4,9 @@
 // ordinary one.
 pub data Identity<Kind: Owned> { kind: Kind?, key: Text?, is_global: Bool = false }
 
-pub fn Identity.is_unkeyed_fragment(self) -> Bool { @kind is none and @key is none }
+pub fn Identity.is_unkeyed_fragment(self) -> Bool {
+  @kind is none and @key is none and not @is_global
+}
 
 // Copies of a view share its children, so it's cheap to keep one and hand it over again.
 pub type View<Kind: Owned, Value: Owned> {

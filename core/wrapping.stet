@@ -44,6 +44,8 @@ fn find_rewrapping<Kind: Owned + Copy + Key, Value: Owned + Copy + Equal>(
   children: [Mounted<Kind, Value>],
   views: [View<Kind, Value>],
 ) -> Rewrapping<Kind> {
+  claim Region { was: children, views }.allows(result.loose)
+
   if children.is_empty() or have_same_fragments(children, views) { return Rewrapping {} }
 
   var before = Survey<Kind> {}, after = Survey<Kind> {}
@@ -79,19 +81,53 @@ fn have_same_fragments<Kind: Owned + Copy + Key, Value: Owned + Copy + Equal>(
   children: [Mounted<Kind, Value>],
   views: [View<Kind, Value>],
 ) -> Bool {
-  var rest = views
-  for child in children {
+  spec wrapper = Identity<Kind> { kind: none, key: none }
+  spec before = children.map(child => child.identity)
+  spec after = views.map(view => view.identity)
+
+  claim result or has_extra(children, views, wrapper)
+
+  proof pairing.counts_rise(before)
+  proof pairing.counts_rise(after)
+  var next: Size = 0
+  for index, child in children {
+    invariant next <= views.size
+      and before[..index].count_of(wrapper) == after[..next].count_of(wrapper)
+
     if not child.identity.is_unkeyed_fragment() { continue }
-    at = rest.find_where(view => view.identity.is_unkeyed_fragment()) else return false
-    if child.needs_opening(rest[at])
-        and not have_same_fragments(child.children, rest[at].children) {
+    at = next_fragment(views, next)
+    if at == views.size { return false }
+    prove faces(children, index, views, at)
+    if child.needs_opening(views[at])
+        and not have_same_fragments(child.children, views[at].children) {
       return false
     }
 
-    rest = rest[at + 1..]
+    next = at + 1
   }
 
-  not rest.any(view => view.identity.is_unkeyed_fragment())
+  next_fragment(views, next) == views.size
+}
+
+// The index of the first unkeyed fragment from `start` on, or else the number of views.
+fn next_fragment<Kind: Owned + Copy + Key, Value: Owned + Copy + Equal>(
+  views: [View<Kind, Value>],
+  start: Size,
+) -> Size {
+  spec wrapper = Identity<Kind> { kind: none, key: none }
+  spec identities = views.map(view => view.identity)
+
+  proved require start <= views.size
+  claim result == views.size or (result < views.size and views[result].identity == wrapper)
+  claim identities[..result].count_of(wrapper) == identities[..start].count_of(wrapper)
+
+  for at in start..views.size {
+    invariant identities[..at].count_of(wrapper) == identities[..start].count_of(wrapper)
+
+    if views[at].identity.is_unkeyed_fragment() { return at }
+  }
+
+  views.size
 }
 
 // What a list of children or views holds, down through its unkeyed fragments.
@@ -112,7 +148,17 @@ fn Survey.add_children<Kind: Owned + Copy + Key, Value: Owned + Copy + Equal>(
   children: [Mounted<Kind, Value>],
   views: [View<Kind, Value>],
 ) -> Tags {
+  claim @layout.items.size >= old @layout.items.size
+  claim every identity in @unmatched {
+    (old @unmatched).has(identity)
+      or (not is_wrapper(identity) and has_extra_child(children, views, identity))
+  }
+
   targets = pairing.pair(children.map(child => child.identity), views.map(view => view.identity))
+  prove every i, target in targets {
+    every j in 0..views.size { faces(children, i, views, j) == (target == j) }
+  }
+
   var tags = Tags {}
   for index, child in children {
     target = targets[index]
@@ -137,7 +183,17 @@ fn Survey.add_views<Kind: Owned + Copy + Key, Value: Owned + Copy + Equal>(
   views: [View<Kind, Value>],
   children: [Mounted<Kind, Value>],
 ) -> Tags {
+  claim @layout.items.size >= old @layout.items.size
+  claim every identity in @unmatched {
+    (old @unmatched).has(identity)
+      or (not is_wrapper(identity) and has_extra_view(children, views, identity))
+  }
+
   sources = pairing.pair(views.map(view => view.identity), children.map(child => child.identity))
+  prove every j, source in sources {
+    every i in 0..children.size { faces(children, i, views, j) == (source == i) }
+  }
+
   var tags = Tags {}
   for index, view in views {
     source = sources[index]
@@ -198,13 +254,38 @@ fn Guide.pair<Kind: Owned + Copy + Key, Value: Owned + Copy + Equal>(
   self,
   children: [Mounted<Kind, Value>],
   views: [View<Kind, Value>],
+  region: ProofOnly<Region<Kind, Value>>,
 ) -> List<Size?> {
+  proved require region.allows(@loose)
+  claim result.size == children.size
+
+  // A child only gets a view with its identity, and no two get the same.
+  claim every i, target in result {
+    if target is some(j) { j < views.size and views[j].identity == children[i].identity }
+  }
+
+  claim every i, target in result {
+    target is none or every k in 0..i { result[k] != target }
+  }
+
+  claim every i, target in result {
+    every j in 0..views.size {
+      if region.matches(children, i, views, j) { target == j }
+    }
+  }
+
   var targets =
     pairing.pair(children.map(child => child.identity), views.map(view => view.identity))
   if @loose.is_empty() { return targets }
 
+  spec facing = targets
   var is_taken = List.filled(views.size, false)
   for index, child in children {
+    invariant every i, target in targets { target is none or target == facing[i] }
+    invariant every i in 0..index {
+      if targets[i] is some(j) { is_taken[j] }
+    }
+
     target = targets[index] else continue
     if child.is_unchanged(views[target]) or not @loose.has(child.identity) {
       is_taken[target] = true
@@ -216,10 +297,18 @@ fn Guide.pair<Kind: Owned + Copy + Key, Value: Owned + Copy + Equal>(
   // A child that stays in this fragment isn't made a spare, since it would lose its versions.
   var by_tag = Map<Size, Size>()
   for index in 0..views.size {
+    invariant every _, j in by_tag { j < views.size }
+
     if @after.at(index).own is some(tag) { by_tag[tag] = index }
   }
 
   for index, child in children {
+    invariant every i, target in targets {
+      if target is some(j) {
+        j < views.size and is_taken[j] and every k in 0..i { targets[k] != target }
+      }
+    }
+
     tag = @before.at(index).own else continue
     target = by_tag.get(tag) else continue
     if targets[index] is none

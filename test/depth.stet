@@ -6,7 +6,7 @@ import reconciler { Handle, Reconciler, View, fragment, global_node, node }
 type Shape = nodes | global_nodes | fragments | keyed_fragments | mixed
 
 type Widget = box | custom(Text)
-type Setting = flag(Bool) | number(F64) | text(Text) | choices(List<Text>)
+type Setting = flag(Bool) | number(Int) | text(Text) | choices(List<Text>)
 
 type Trial<Kind: Owned + Copy + Key, Value: Owned + Copy + Equal> {
   kind: Kind,

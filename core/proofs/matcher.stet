@@ -48,7 +48,9 @@ spec fn Matcher.has_filled(
   @has_matched(child, view, was.is_safe_for(view))
     and (reach != :any_scope or @has_nothing_for(child, keys))
     and every earlier: Mounted<Kind, Value> {
-      if was.stands_for(earlier, view) { child.stands_for(earlier, view) }
+      every region: Region<Kind, Value> {
+        if was.stands_for(earlier, view, region) { child.stands_for(earlier, view, region) }
+      }
     }
 }
 

@@ -7,6 +7,13 @@ spec fn Mounted.handles(self) -> [Handle] {
   if @node is some(node) { [node.handle] } else { @children.flat_map(child => child.handles()) }
 }
 
+// How many nodes and fragments it has, itself included.
+spec fn Mounted.weight(self) -> Int {
+  claim result >= 1
+
+  1 + @children.sum(child => child.weight())
+}
+
 // Every node in it has been created, and what it remembers about its children is true.
 spec fn Mounted.is_built(self) -> Bool {
   (@node is none) == (@identity.kind is none)

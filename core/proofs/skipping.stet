@@ -18,8 +18,14 @@ spec fn faces<Kind: Owned + Copy + Key, Value: Owned + Copy + Equal>(
 }
 
 // If the view's version is unchanged, it's just as it was, whatever the view holds. Otherwise it
-// has the same handle, and this goes for each of its children that faces a view.
-spec fn Mounted.carries_over(self, was: Mounted<Kind, Value>, view: View<Kind, Value>) -> Bool {
+// has the same handle, and this goes for each of its children that has to be matched with a view.
+spec fn Mounted.carries_over(
+  self,
+  was: Mounted<Kind, Value>,
+  view: View<Kind, Value>,
+  outer: Region<Kind, Value>,
+) -> Bool {
+  region = outer.inside(was, view)
   if was.skips(view) {
     @is_only_ranked(was)
   } else {
@@ -27,8 +33,8 @@ spec fn Mounted.carries_over(self, was: Mounted<Kind, Value>, view: View<Kind, V
       and @children.size == view.children.size
       and every j, child in @children {
         every i, earlier in was.children {
-          if faces(was.children, i, view.children, j) {
-            child.carries_over(earlier, view.children[j])
+          if region.matches(was.children, i, view.children, j) {
+            child.carries_over(earlier, view.children[j], region)
           }
         }
       }
@@ -39,24 +45,31 @@ spec fn carry_over<Kind: Owned + Copy + Key, Value: Owned + Copy + Equal>(
   children: [Mounted<Kind, Value>],
   was: [Mounted<Kind, Value>],
   views: [View<Kind, Value>],
+  region: Region<Kind, Value>,
 ) -> Bool {
   children.size == views.size and every j, child in children {
     every i, earlier in was {
-      if faces(was, i, views, j) { child.carries_over(earlier, views[j]) }
+      if region.matches(was, i, views, j) { child.carries_over(earlier, views[j], region) }
     }
   }
 }
 
 // It's what matching leaves of `was`, which is all of it unless that's a fragment that's opened.
-spec fn Mounted.stands_for(self, was: Mounted<Kind, Value>, view: View<Kind, Value>) -> Bool {
+spec fn Mounted.stands_for(
+  self,
+  was: Mounted<Kind, Value>,
+  view: View<Kind, Value>,
+  outer: Region<Kind, Value>,
+) -> Bool {
+  region = outer.inside(was, view)
   if was.opens(view) {
     @opens(view)
       and identical(@node, was.node)
       and @children.size == view.children.size
       and every j, child in @children {
         every i, earlier in was.children {
-          if faces(was.children, i, view.children, j) {
-            child.stands_for(earlier, view.children[j])
+          if region.matches(was.children, i, view.children, j) {
+            child.stands_for(earlier, view.children[j], region)
           }
         }
       }
@@ -69,10 +82,11 @@ spec fn stand_for<Kind: Owned + Copy + Key, Value: Owned + Copy + Equal>(
   children: [Mounted<Kind, Value>],
   was: [Mounted<Kind, Value>],
   views: [View<Kind, Value>],
+  region: Region<Kind, Value>,
 ) -> Bool {
   children.size == views.size and every j, child in children {
     every i, earlier in was {
-      if faces(was, i, views, j) { child.stands_for(earlier, views[j]) }
+      if region.matches(was, i, views, j) { child.stands_for(earlier, views[j], region) }
     }
   }
 }
@@ -84,17 +98,22 @@ spec fn Mounted.is_only_ranked(self, was: Mounted<Kind, Value>) -> Bool {
 proof fn lined_up_children_stand_for_themselves<Kind: Owned + Copy + Key, Value: Owned + Copy + Equal>(
   children: [Mounted<Kind, Value>],
   views: [View<Kind, Value>],
+  region: Region<Kind, Value>,
 ) {
   require are_built(children) and are_ready(children, views)
-  claim stand_for(children, children, views)
+  claim stand_for(children, children, views, region)
 
   identities = children.map(child => child.identity)
   prove identities == views.map(view => view.identity)
   pairing.counts_rise(identities)
 
-  prove every j, child in children { child.stands_for(child, views[j]) } by {
+  prove every j, child in children { child.stands_for(child, views[j], region) } by {
     if child.opens(views[j]) {
-      lined_up_children_stand_for_themselves(child.children, views[j].children)
+      lined_up_children_stand_for_themselves(
+        child.children,
+        views[j].children,
+        region.inside(child, views[j]),
+      )
     }
   }
 }
