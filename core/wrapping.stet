@@ -46,7 +46,11 @@ fn find_rewrapping<Kind: Owned + Copy + Key, Value: Owned + Copy + Equal>(
 ) -> Rewrapping<Kind> {
   claim Region { was: children, views }.allows(result.loose)
 
-  if children.is_empty() or have_same_fragments(children, views) { return Rewrapping {} }
+  var glance = Glance {}
+  glance.add(children, views)
+  if not (glance.has_other_fragments and glance.may_lose and glance.may_gain) {
+    return Rewrapping {}
+  }
 
   var before = Survey<Kind> {}, after = Survey<Kind> {}
   var found = Rewrapping<Kind> {
@@ -76,16 +80,29 @@ fn find_rewrapping<Kind: Owned + Copy + Key, Value: Owned + Copy + Equal>(
   found
 }
 
-// Whether the unkeyed fragments are nested as they were. That spares most updates a survey.
-fn have_same_fragments<Kind: Owned + Copy + Key, Value: Owned + Copy + Equal>(
+// What can be seen of a change without hashing anything. It spares most updates a survey.
+type Glance {
+  // Whether the unkeyed fragments aren't nested as they were.
+  has_other_fragments: Bool = false,
+  // Whether some list may have lost a child, and whether some list may have gained one.
+  may_lose: Bool = false,
+  may_gain: Bool = false,
+}
+
+fn Glance.add<Kind: Owned + Copy + Key, Value: Owned + Copy + Equal>(
+  edit self,
   children: [Mounted<Kind, Value>],
   views: [View<Kind, Value>],
-) -> Bool {
+) {
   spec wrapper = Identity<Kind> { kind: none, key: none }
   spec before = children.map(child => child.identity)
   spec after = views.map(view => view.identity)
 
-  claim result or has_extra(children, views, wrapper)
+  claim not @has_other_fragments or old @has_other_fragments or has_extra(children, views, wrapper)
+
+  same = count_same_at_ends(children, views)
+  if same < children.size { @may_lose = true }
+  if same < views.size { @may_gain = true }
 
   proof pairing.counts_rise(before)
   proof pairing.counts_rise(after)
@@ -96,17 +113,33 @@ fn have_same_fragments<Kind: Owned + Copy + Key, Value: Owned + Copy + Equal>(
 
     if not child.identity.is_unkeyed_fragment() { continue }
     at = next_fragment(views, next)
-    if at == views.size { return false }
-    prove faces(children, index, views, at)
-    if child.needs_opening(views[at])
-        and not have_same_fragments(child.children, views[at].children) {
-      return false
+    if at == views.size {
+      @has_other_fragments = true
+      return
     }
 
+    prove faces(children, index, views, at)
+    if child.needs_opening(views[at]) { @add(child.children, views[at].children) }
     next = at + 1
   }
 
-  next_fragment(views, next) == views.size
+  if next_fragment(views, next) < views.size { @has_other_fragments = true }
+}
+
+// How many children, at the start and at the end, have the identities of the views there.
+fn count_same_at_ends<Kind: Owned + Copy + Key, Value: Owned + Copy + Equal>(
+  children: [Mounted<Kind, Value>],
+  views: [View<Kind, Value>],
+) -> Int {
+  most = min(children.size, views.size)
+  var first = 0, last = 0
+  while first < most and children[first].identity == views[first].identity { first += 1 }
+  while first + last < most
+      and children[children.size - 1 - last].identity == views[views.size - 1 - last].identity {
+    last += 1
+  }
+
+  first + last
 }
 
 // The index of the first unkeyed fragment from `start` on, or else the number of views.
