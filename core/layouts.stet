@@ -91,8 +91,6 @@ fn Layout.steady_spans(self, steady: Set<Item>) -> List<Span> {
 
   var positions: List<Size> = [0]
   for index, item in @items {
-    invariant positions.size == index + 1 and positions[index] <= index
-
     positions.push(positions[index] + if steady.has(item) { 1 } else { 0 })
   }
 

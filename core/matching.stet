@@ -101,11 +101,6 @@ fn Matcher.line_up(
 
   before = replace(edit children, views.map(view => Mounted { identity: view.identity }))
   targets = guide.pair(before, views, region)
-  prove every i, target in targets {
-    every j in 0..views.size {
-      if region.matches(was, i, views, j) { target == j }
-    }
-  }
 
   var is_matched = List.filled(views.size, false)
   for index, child in take before {

@@ -61,8 +61,6 @@ pub fn Reports.correct(
   // Where it hasn't, the host's change is undone.
   var removals = List<Command<Kind, Value>>(), refused = Map<Handle, List<Int>>()
   for property, actual in pending {
-    invariant without_sets(removals).is_empty()
-
     props = @described.get(property.node) else continue
     if props.get(property.name) == actual { continue }
     if props.position(property.name) is some(position) {

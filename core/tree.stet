@@ -359,6 +359,8 @@ fn update_props<Kind: Owned + Copy + Key, Value: Owned + Copy + Equal>(
   spec all = changes
   for index, change in take changes {
     invariant recorder.host.only_prepares(start, node.handle)
+
+    // A `set` leaves the kind alone. The proof is slow without this.
     invariant recorder.host.node(node.handle).kind == start.node(node.handle).kind
     invariant every name: Text {
       is_set = any i in 0..index { all[i].name == name }

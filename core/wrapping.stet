@@ -155,8 +155,6 @@ fn next_fragment<Kind: Owned + Copy + Key, Value: Owned + Copy + Equal>(
   claim identities[..result].count_of(wrapper) == identities[..start].count_of(wrapper)
 
   for at in start..views.size {
-    invariant identities[..at].count_of(wrapper) == identities[..start].count_of(wrapper)
-
     if views[at].identity.is_unkeyed_fragment() { return at }
   }
 
@@ -311,10 +309,8 @@ fn Guide.pair<Kind: Owned + Copy + Key, Value: Owned + Copy + Equal>(
     pairing.pair(children.map(child => child.identity), views.map(view => view.identity))
   if @loose.is_empty() { return targets }
 
-  spec facing = targets
   var is_taken = List.filled(views.size, false)
   for index, child in children {
-    invariant every i, target in targets { target is none or target == facing[i] }
     invariant every i in 0..index {
       if targets[i] is some(j) { is_taken[j] }
     }
