@@ -286,7 +286,7 @@ fn Matcher.adopt_spares_in(
 
     // allow(deep-input): This goes only as deep as the views that the caller built.
     @adopt_spares(edit child.children, proof_only(view.children), inner_scope, reach)
-  } else {
+  } else if reach != :same_tag or child.tag is not none {
     spare = @spares.remove(child.spare_label(scope, reach)) else return
     child = take spare.mounted
     child.forget_versions()

@@ -11,6 +11,7 @@ data Tags { own: Size? = none, inside: List<Tags> = [] }
 // What's in a keyed fragment shares its tag.
 fn Tags.at(self, index: Int) -> read Tags { @inside.get(index) else self }
 
+// A tag that has no new number is removed.
 fn Tags.renumber(edit self, numbers: Map<Size, Size>) {
   claim terminates
 
@@ -73,6 +74,7 @@ fn find_rewrapping<Kind: Owned + Copy + Key, Value: Owned + Copy + Equal>(
 
   targets = layouts.pair_through(before.layout, after.layout)
   found.before.renumber(targets)
+  found.after.renumber(Map.of(targets.values(), target => (target, target)))
   for position, identity in before.layout.items {
     if targets.has(position) and unmatched.has(identity) { found.loose.add(identity) }
   }

@@ -85,6 +85,13 @@ test "one keyed row can be wrapped while another is unwrapped" {
   expect there_and_back(start, [fragment(plain, "ann"), fragment(wrapped, "bo")]) == [[], []]
 }
 
+test "a row can be wrapped while an input is wrapped in another row with the same key" {
+  (user, second) = (input("user"), fragment([input("password")], "row"))
+  start: Views = [fragment([label("Name"), user], "row"), second]
+  next: Views = [fragment([label("Name"), fragment([user])], "row"), fragment([second])]
+  expect there_and_back(start, next) == [[], []]
+}
+
 // README.md warns of this.
 test "if another input comes with the wrapper, the inputs are matched within their fragments" {
   (user, password, code) = (input("user"), input("password"), input("code"))
