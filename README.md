@@ -146,10 +146,10 @@ Only the stack limits depth, and a tree that's too deep panics. Each node and ea
 
 | Target | Safe depth | The worst shape that was measured stops near |
 |-|-:|-:|
-| A native program, with its default stack | 30,000 | 70,000 |
+| A native program, with its default stack | 30,000 | 50,000 |
 | JavaScript | 1,000 | 1,400 |
 | Wasm, with or without WASI | 500 | 750 |
-| A native library, called with 1 MiB of stack | 500 | 1,100 |
+| A native library, called with 1 MiB of stack | 500 | 700 |
 
 They were measured on x86-64 Linux and in Node 22. Another engine may have less stack, and so does a call from deep in your own recursion.
 

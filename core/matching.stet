@@ -67,8 +67,6 @@ fn match_children<Kind: Owned + Copy + Key, Value: Owned + Copy + Equal>(
 ) -> Matcher<Kind, Value> {
   proved require are_built(children)
 
-  // Inlined, its variables would take up stack at every level of the tree.
-  hint.no_inline()
   var matcher = Matcher<Kind, Value> {}
   rewrapping = find_rewrapping(children, views)
   spec region = Region { was: children, views }

@@ -101,9 +101,8 @@ fn Spares.destroy(take self, edit recorder: Recorder<Kind, Value>) {
   claim identical(recorder.commands[..], old recorder.commands + teardown_of(nodes_in(slots)))
   claim recorder.created == old recorder.created
 
-  // Inlined, its variables would take up stack at every level of the tree.
-  hint.no_inline()
-  for slot in take @slots {
-    if take slot is some(spare) { spare.mounted.destroy(edit recorder) }
+  // A loop that took the slots would need more stack, at every level of the tree.
+  for edit slot in @slots {
+    if slot.take() is some(spare) { spare.mounted.destroy(edit recorder) }
   }
 }

@@ -18,7 +18,6 @@ part proofs/skipping
 part proofs/teardown
 part proofs/updating
 
-import hint
 import ./commands { Command, Handle, LiveNode, Recorder, root }
 import ./layouts { Layout }
 import ./lists { all_precede, is_distinct, is_subsequence }
