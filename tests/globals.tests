@@ -149,6 +149,20 @@ test "a repeat doesn't take a node from a skipped subtree" {
   expect screen.handle_of("c1") == Handle(3)
 }
 
+test "a drag preview with a key of its own leaves the card its node" {
+  var screen = Screen.new()
+  screen.show(board([], []))
+  screen.show(board([card("c1")], []))
+  moved = board([], [card("c1")])
+  expect screen.show(fragment([card("preview"), moved])) == [
+    :create(Handle(4), :box),
+    :place(Handle(3), Handle(2), none),
+    :place(Handle(4), root, Handle(1)),
+  ]
+  expect screen.handle_of("c1") == Handle(3)
+  expect screen.show(moved) == [:destroy(Handle(4))]
+}
+
 test "of several nodes with one key, the oldest is asked for, and only it changes parent" {
   var screen = Screen.new()
   screen.show(board([card("c1"), card("c1")], []))

@@ -1,9 +1,9 @@
 import random { Rng }
-import reconciler { Command, Handle, Reconciler, View, fragment, node, root }
+import reconciler { Command, Handle, Reconciler, View, fragment, global_node, node, root }
 import ./host { Kind, Screen }
 import ./sketch { Sketch }
 
-type Field = input | label
+type Field = box | column | card | input | label
 type Views = List<View<Field, Text>>
 
 fn input(name: Text) -> View<Field, Text> { node(:input, [("name", name)]) }
@@ -90,6 +90,52 @@ test "a row can be wrapped while an input is wrapped in another row with the sam
   start: Views = [fragment([label("Name"), user], "row"), second]
   next: Views = [fragment([label("Name"), fragment([user])], "row"), fragment([second])]
   expect there_and_back(start, next) == [[], []]
+}
+
+test "a fragment can come and go with a label, before two inputs that are each in a fragment" {
+  apart: Views = [fragment([input("user")]), fragment([input("password")])]
+  expect there_and_back(apart, [fragment([label("Sign-in")])] + apart) == [
+    [
+      :create(Handle(3), :label),
+      :set(Handle(3), "text", "Sign-in"),
+      :place(Handle(3), root, Handle(1)),
+    ],
+    [:destroy(Handle(3))],
+  ]
+}
+
+test "what's in a box is still skipped when the next box is wrapped" {
+  stale: View<Field, Text> = node(:box, children: [node(:label, [("text", "old")], version: 1)])
+  fresh: View<Field, Text> = node(:box, children: [node(:label, [("text", "new")], version: 1)])
+  expect there_and_back([stale, node(:box)], [fresh, fragment([node(:box)])])[0].is_empty()
+}
+
+test "a report follows an input that's wrapped" {
+  (user, password) = (input("user"), input("password"))
+  var form = Reconciler<Field, Text>.new()
+  _ = form.update(fragment([user, password]))
+  form.report(Handle(1), "name", "x")
+  expect form.update(fragment([fragment([user]), password])) == [:set(Handle(1), "name", "user")]
+}
+
+fn board(todo: Views, done: Views) -> View<Field, Text> {
+  fragment([node(:column, children: todo, key: "todo"), node(:column, children: done, key: "done")])
+}
+
+test "an input can be wrapped in a card that moves" {
+  (user, password) = (input("user"), input("password"))
+  var form = Reconciler<Field, Text>.new()
+  _ = form.update(board([], []))
+  _ = form.update(board([global_node(:card, "c1", children: [user, password])], []))
+  expect form.update(board([], [global_node(:card, "c1", children: [fragment([user]), password])]))
+    == [:place(Handle(3), Handle(2), none)]
+}
+
+// README.md warns of this.
+test "if a fragment goes with its input while another input comes, that's an unwrapping" {
+  (user, password, code) = (input("user"), input("password"), input("code"))
+  expect there_and_back([fragment([user]), password], [password, code])[0]
+    == [:set(Handle(1), "name", "password"), :set(Handle(2), "name", "code")]
 }
 
 // README.md warns of this.
