@@ -98,7 +98,7 @@ fn Matcher.line_up(
   claim @conserves(children, old self, was, keys) and @has_ranked(old self, handles_of(was))
 
   before = replace(edit children, views.map(view => Mounted { identity: view.identity }))
-  targets = guide.pair(before, views, region)
+  targets = pair_children(before, views, guide, region)
 
   var is_matched = List.filled(views.size, false)
   for index, child in take before {
@@ -152,6 +152,28 @@ fn Matcher.line_up(
 
     proof replacing_a_child(earlier, children, index, keys)
   }
+}
+
+// Returns the index of the view that each child is matched with, or none if it's to be a spare.
+// Alike children are paired with their views in order, unless wrapping says otherwise.
+fn pair_children<Kind: Owned + Copy + Key, Value: Owned + Copy + Equal>(
+  children: [Mounted<Kind, Value>],
+  views: [View<Kind, Value>],
+  guide: Guide<Kind>,
+  region: ProofOnly<Region<Kind, Value>>,
+) -> List<Size?> {
+  proved require region.allows(guide.loose)
+  claim is_matching(result, children, views)
+  claim every i, target in result {
+    every j in 0..views.size {
+      if region.matches(children, i, views, j) { target == j }
+    }
+  }
+
+  var targets =
+    pairing.pair(children.map(child => child.identity), views.map(view => view.identity))
+  guide.correct(edit targets, children, views, region)
+  targets
 }
 
 // This is called in the children's old order, so that their ranks follow the host's.

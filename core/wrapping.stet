@@ -282,34 +282,22 @@ fn Mounted.add_to(self, edit layout: Layout<Identity<Kind>>) {
   }
 }
 
-// Returns the index of the view that each child is matched with, or none if it's to be a spare.
-fn Guide.pair<Kind: Owned + Copy + Key, Value: Owned + Copy + Equal>(
+// Takes the view that each child faces in its own fragment, and corrects those of the loose
+// children by their tags. One that's left with no view becomes a spare.
+fn Guide.correct<Kind: Owned + Copy + Key, Value: Owned + Copy + Equal>(
   self,
+  edit targets: List<Size?>,
   children: [Mounted<Kind, Value>],
   views: [View<Kind, Value>],
   region: ProofOnly<Region<Kind, Value>>,
-) -> List<Size?> {
-  proved require region.allows(@loose)
-  claim result.size == children.size
-
-  // A child only gets a view with its identity, and no two get the same.
-  claim every i, target in result {
-    if target is some(j) { j < views.size and views[j].identity == children[i].identity }
+) {
+  proved require region.allows(@loose) and is_matching(targets, children, views)
+  claim is_matching(targets, children, views)
+  claim every i, target in old targets {
+    if target is some(j) and region.matches(children, i, views, j) { targets[i] == j }
   }
 
-  claim every i, target in result {
-    target is none or every k in 0..i { result[k] != target }
-  }
-
-  claim every i, target in result {
-    every j in 0..views.size {
-      if region.matches(children, i, views, j) { target == j }
-    }
-  }
-
-  var targets =
-    pairing.pair(children.map(child => child.identity), views.map(view => view.identity))
-  if @loose.is_empty() { return targets }
+  if @loose.is_empty() { return }
 
   var is_taken = List.filled(views.size, false)
   for index, child in children {
@@ -349,6 +337,4 @@ fn Guide.pair<Kind: Owned + Copy + Key, Value: Owned + Copy + Equal>(
       targets[index] = target
     }
   }
-
-  targets
 }

@@ -1,6 +1,21 @@
 // Gathers what the Matcher's methods claim, so that each can say it in a few words.
 part of tree
 
+// A child only gets a view with its identity, and no two get the same.
+spec fn is_matching<Kind: Owned + Copy + Key, Value: Owned + Copy + Equal>(
+  targets: [Size?],
+  children: [Mounted<Kind, Value>],
+  views: [View<Kind, Value>],
+) -> Bool {
+  targets.size == children.size and every i, target in targets {
+    if target is some(j) {
+      j < views.size
+        and views[j].identity == children[i].identity
+        and every k in 0..i { targets[k] != target }
+    }
+  }
+}
+
 // Between the children and the spares, it has all the nodes that it had, with the same names.
 spec fn Matcher.conserves(
   self,
