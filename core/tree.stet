@@ -3,6 +3,7 @@ part matching
 part placing
 part scopes
 part spares
+part surveying
 part wrapping
 part proofs/content
 part proofs/handles
