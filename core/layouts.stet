@@ -1,4 +1,12 @@
 // Pairs siblings straight through the unkeyed fragments around them, once those have changed.
+//
+// An item is steady if both layouts have as many like it. A wrapper is a fragment that has come or
+// gone around steady items, so the other layout has fewer fragments around just those. An extra is
+// an item in a wrapper that isn't steady. It's taken to have come or gone too, and isn't paired.
+//
+// Say that `title (password)` becomes `(title user) (password)`. The title is the only label, so
+// it's steady, and the fragment around it is a wrapper. There's one more input, so the user is an
+// extra. That leaves one input on each side, and the password keeps its node.
 import ./pairing
 
 // Some neighboring items.
@@ -29,39 +37,49 @@ pub fn Layout.add_fragment(edit self, start: Size) {
   @fragments.push(Span { start, end: @items.size })
 }
 
-// Returns the new position of each old item that has to be told from equal ones by its order.
-// That's so if a fragment has come or gone, and there are as many equal items as before, apart from
-// any that came or went with a wrapper.
+// The tag at each position of two layouts. The two items of a pair have the same, which is the new
+// one's position.
+pub data Tags { before: List<Size?> = [], after: List<Size?> = [] }
+
+// Finds the items that have to be told from equal ones by their order, and pairs those. That's so
+// if a fragment has come or gone, and there are as many equal items as before, apart from extras.
 pub fn pair_through<Item: Owned + Key + Copy>(
   before: Layout<Item>,
   after: Layout<Item>,
-) -> Map<Size, Size> {
-  var targets = Map<Size, Size>()
-  if before.fragments.size == after.fragments.size { return targets }
+) -> (Set<Item>, Tags) {
+  var paired = Set<Item>()
+  if before.fragments.size == after.fragments.size { return (paired, Tags {}) }
 
   old_counts = counts_of(before.items)
   new_counts = counts_of(after.items)
-  var repeated = Set<Item>()
   for item, count in old_counts {
-    if new_counts.get(item) is some(other) and max(count, other) > 1 { repeated.add(item) }
+    if new_counts.get(item) is some(other) and max(count, other) > 1 { paired.add(item) }
   }
 
-  if repeated.is_empty() { return targets }
+  if paired.is_empty() { return (paired, Tags {}) }
 
   steady = with_same_count(old_counts, new_counts)
   was = before.without_extras(after, steady)
   now = after.without_extras(before, steady)
   kept = with_same_count(counts_of(was), counts_of(now))
-  for position, target in pairing.pair(was, now) {
-    item = was[position] else continue
-    if target is some(found) and repeated.has(item) and kept.has(item) { targets[position] = found }
-  }
-
-  targets
+  paired.retain(item => kept.has(item))
+  tags = tag_in_order(was, now, paired)
+  (paired, tags)
 }
 
-// Returns the items, with none for each that's in a wrapper and isn't steady. A wrapper is a
-// fragment around steady items that `other` has fewer fragments around.
+fn tag_in_order<Item: Owned + Key + Copy>(was: [Item?], now: [Item?], paired: Set<Item>) -> Tags {
+  var tags = Tags { before: List.filled(was.size, none), after: List.filled(now.size, none) }
+  for position, target in pairing.pair(was, now) {
+    if was[position] is some(item) and paired.has(item) and target is some(tag) {
+      tags.before[position] = tag
+      tags.after[tag] = tag
+    }
+  }
+
+  tags
+}
+
+// Returns the items, with none for each extra.
 fn Layout.without_extras(self, other: Layout<Item>, steady: Set<Item>) -> List<Item?> {
   spans = @steady_spans(steady)
   other_counts = counts_of(other.steady_spans(steady))

@@ -92,7 +92,9 @@ fn Matcher.line_up(
   spec keys = (old @scopes).keys_of(scope)
   spec is_trusted = can_trust(old children, views)
 
-  proved require are_built(children) and @scopes.has(scope) and region.allows(guide.loose)
+  proved require are_built(children)
+    and @scopes.has(scope)
+    and region.allows(guide.rewrapping.loose)
   claim stand_for(children, was, views, region)
   claim every j, child in children { @has_matched(child, views[j], is_trusted) }
   claim @conserves(children, old self, was, keys) and @has_ranked(old self, handles_of(was))
@@ -128,10 +130,16 @@ fn Matcher.line_up(
       prove not is_matched[target] and children[target].holds_nothing()
       is_matched[target] = true
       children[target] = child
-      @keep(edit children[target], views[target], scope, guide.inside(index, target), region)
+      @keep(
+        edit children[target],
+        views[target],
+        scope,
+        guide.at_child(index).at_view(target),
+        region,
+      )
       proof replacing_a_child(earlier, children, target, keys)
     } else {
-      @add_spares(child, scope, guide.before.at(index))
+      @add_spares(child, scope, guide.at_child(index))
     }
   }
 
@@ -146,9 +154,7 @@ fn Matcher.line_up(
     }
 
     spec earlier = children
-    if not is_matched[index] {
-      children[index].fill_with_blanks(view, guide.after.at(index))
-    }
+    if not is_matched[index] { children[index].fill_with_blanks(view, guide.at_view(index)) }
 
     proof replacing_a_child(earlier, children, index, keys)
   }
@@ -162,7 +168,7 @@ fn pair_children<Kind: Owned + Copy + Key, Value: Owned + Copy + Equal>(
   guide: Guide<Kind>,
   region: ProofOnly<Region<Kind, Value>>,
 ) -> List<Size?> {
-  proved require region.allows(guide.loose)
+  proved require region.allows(guide.rewrapping.loose)
   claim is_matching(result, children, views)
   claim every i, target in result {
     every j in 0..views.size {
@@ -186,7 +192,7 @@ fn Matcher.keep(
   region: ProofOnly<Region<Kind, Value>>,
 ) {
   proved require child.is_built() and child.identity == view.identity and @scopes.has(scope)
-  proved require region.allows(guide.loose)
+  proved require region.allows(guide.rewrapping.loose)
   claim child.stands_for(old child, view, region)
     and @has_matched(child, view, (old child).can_trust(view))
   claim @conserves([child], old self, [old child], (old @scopes).keys_of(scope))
@@ -213,20 +219,25 @@ fn Matcher.keep(
   }
 }
 
-fn Mounted.fill_with_blanks(edit self, view: View<Kind, Value>, tags: Tags) {
+fn Mounted.fill_with_blanks(edit self, view: View<Kind, Value>, guide: Guide<Kind>) {
   proved require @is_empty_for(view)
   claim @is_matched_with(view) and @is_safe_for(view) and @holds_nothing()
 
-  @tag = tags.own
+  @tag = guide.view_tag()
   if not @is_fragment() { return }
   for index, inner in view.children {
     var blank = Mounted<Kind, Value> { identity: inner.identity }
-    blank.fill_with_blanks(inner, tags.at(index))
+    blank.fill_with_blanks(inner, guide.at_view(index))
     @children.push(blank)
   }
 }
 
-fn Matcher.add_spares(edit self, take child: Mounted<Kind, Value>, scope: Scope, tags: Tags) {
+fn Matcher.add_spares(
+  edit self,
+  take child: Mounted<Kind, Value>,
+  scope: Scope,
+  guide: Guide<Kind>,
+) {
   spec keys = (old @scopes).keys_of(scope)
 
   proved require child.is_built() and @scopes.has(scope)
@@ -245,11 +256,11 @@ fn Matcher.add_spares(edit self, take child: Mounted<Kind, Value>, scope: Scope,
       proof counting_one_more(inside, index, inner_keys)
 
       // allow(deep-input): This goes only as deep as the views that the caller built.
-      @add_spares(inner, inner_scope, tags.at(index))
+      @add_spares(inner, inner_scope, guide.at_child(index))
     }
   } else {
     child.rank = @next_rank(proof_only(child.handles()))
-    child.tag = tags.own
+    child.tag = guide.child_tag()
     @spares.add(Spare { mounted: child, scope, keys: proof_only(keys) })
   }
 }

@@ -142,6 +142,12 @@ fn Survey.has_twin<Kind: Owned + Copy + Key, Value: Owned + Copy + Equal>(
 // The children, or their views.
 type Side = before | after
 
+// Where a child or a view is in its layout, or where each one is that's inside an unkeyed fragment.
+data Positions { own: Size? = none, inside: List<Positions> = [] }
+
+// What's in a keyed fragment shares its position.
+fn Positions.at(self, index: Int) -> read Positions { @inside.get(index) else self }
+
 // Adds one side's nodes and keyed fragments to a layout, and returns where they are in it.
 fn Survey.lay_out<Kind: Owned + Copy + Key, Value: Owned + Copy + Equal>(
   self,
@@ -149,20 +155,20 @@ fn Survey.lay_out<Kind: Owned + Copy + Key, Value: Owned + Copy + Equal>(
   children: [Mounted<Kind, Value>],
   views: [View<Kind, Value>],
   edit layout: Layout<Identity<Kind>>,
-) -> Tags {
+) -> Positions {
   identities = match side {
     :before => children.map(child => child.identity)
     :after => views.map(view => view.identity)
   }
 
   fragments = facing_fragments(children, views)
-  var positions = Tags {}, count: Size = 0
+  var positions = Positions {}, count: Size = 0
   for identity in take identities {
     if identity.is_unkeyed_fragment() {
       positions.inside.push(@lay_out_fragment(side, fragments[count], edit layout))
       count += 1
     } else {
-      positions.inside.push(Tags { own: layout.add_item(identity) })
+      positions.inside.push(Positions { own: layout.add_item(identity) })
     }
   }
 
@@ -177,14 +183,14 @@ fn Survey.lay_out_fragment<Kind: Owned + Copy + Key, Value: Owned + Copy + Equal
   side: Side,
   fragment: Facing<Kind, Value>,
   edit layout: Layout<Identity<Kind>>,
-) -> Tags {
+) -> Positions {
   start = layout.items.size
   positions = if not fragment.is_skipped() {
     @lay_out(side, fragment.children(), fragment.views(), edit layout)
   } else if @has_twin(fragment) {
     @lay_out(:before, fragment.children(), [], edit layout)
   } else {
-    return Tags {}
+    return Positions {}
   }
 
   layout.add_fragment(start)

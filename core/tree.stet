@@ -20,7 +20,7 @@ part proofs/teardown
 part proofs/updating
 
 import ./commands { Command, Handle, LiveNode, Recorder, root }
-import ./layouts { Layout }
+import ./layouts { Layout, Tags }
 import ./lists { all_precede, is_distinct, is_subsequence }
 import ./model { Detail, Fact, Host, HostNode }
 import ./ordering { Run }

@@ -1,46 +1,37 @@
 // Keeps alike siblings from trading nodes when an unkeyed fragment comes or goes.
 //
-// Matching within fragments would then be off by whatever was wrapped. So the siblings are first
-// paired in order, straight through the unkeyed fragments, and each pair gets a tag for matching to
-// go by. That's done for the children of each node and of each keyed fragment.
+// Say that two inputs, `[user, password]`, become `[fragment([user, hint]), password]`, where the
+// hint is a label. Matching within fragments would give the old user to the only input that's left
+// beside it, which is the password. So this is done first, for the children of each node and of
+// each keyed fragment:
+//
+// 1. A Glance sees that a fragment has come. Most updates stop here.
+// 2. A Survey finds that one list has lost an input and another has gained one.
+// 3. Each side is put in a Layout, straight through its unkeyed fragments. Positions says where
+//    each child or view went.
+// 4. The layouts' alike items are paired in order. A pair's tag is the position of its view.
+//
+//                 before            after
+//      layout     user  password    (user  hint)  password
+//      position   0     1            0     1      2
+//      tag        0     2            0     none   2
+//
+// 5. The Rewrapping holds all that, and says that inputs are loose: they go by their tags. A Guide
+//    is matching's place in it. The old password gets the view with tag 2. No view in the old
+//    user's list has tag 0, so it becomes a spare, which the view in the fragment then adopts.
+//
+// Steps 1 to 3 are in surveying.stet, and step 4 is in layouts.stet.
 part of tree
-
-// The tag of a child or a view, or of each that's inside an unkeyed fragment.
-data Tags { own: Size? = none, inside: List<Tags> = [] }
-
-// What's in a keyed fragment shares its tag.
-fn Tags.at(self, index: Int) -> read Tags { @inside.get(index) else self }
-
-// A tag that has no new number is removed.
-fn Tags.renumber(edit self, numbers: Map<Size, Size>) {
-  claim terminates
-
-  if @own is some(tag) { @own = numbers.get(tag) }
-
-  // allow(deep-input): This goes only as deep as the views that the caller built.
-  for edit inner in @inside { inner.renumber(numbers) }
-}
 
 type Rewrapping<Kind: Owned + Copy + Key> {
   // Children with these identities are paired by their tags, and not by their order in a fragment.
   loose: Set<Identity<Kind>> = Set(),
-  before: Tags = Tags {},
-  after: Tags = Tags {},
+  before: Positions = Positions {},
+  after: Positions = Positions {},
+  tags: Tags = Tags {},
 }
 
-// The part of a Rewrapping that's about one list of children, and its views.
-type Guide<Kind: Owned + Copy + Key> {
-  loose: read Set<Identity<Kind>>,
-  before: read Tags,
-  after: read Tags,
-}
-
-fn Rewrapping.guide(self) -> Guide<Kind> { Guide { loose: @loose, before: @before, after: @after } }
-
-fn Guide.inside(self, child: Int, view: Int) -> Guide<Kind> {
-  Guide { loose: @loose, before: @before.at(child), after: @after.at(view) }
-}
-
+// Returns an empty one if matching within fragments will do.
 fn find_rewrapping<Kind: Owned + Copy + Key, Value: Owned + Copy + Equal>(
   children: [Mounted<Kind, Value>],
   views: [View<Kind, Value>],
@@ -56,23 +47,42 @@ fn find_rewrapping<Kind: Owned + Copy + Key, Value: Owned + Copy + Equal>(
   survey.add(children, views)
   if not survey.lost.has_any(survey.gained) { return Rewrapping {} }
 
-  var before = Layout<Identity<Kind>>.new(), after = Layout<Identity<Kind>>.new()
-  var found = Rewrapping<Kind> {
-    before: survey.lay_out(:before, children, views, edit before),
-    after: survey.lay_out(:after, children, views, edit after),
-  }
-
-  targets = layouts.pair_through(before, after)
-  found.before.renumber(targets)
-  found.after.renumber(Map.of(targets.values(), target => (target, target)))
-  for position, identity in before.items {
-    if targets.has(position) and (survey.lost.has(identity) or survey.gained.has(identity)) {
-      found.loose.add(identity)
-    }
-  }
-
-  found
+  survey.pair_in_order(children, views)
 }
+
+fn Survey.pair_in_order<Kind: Owned + Copy + Key, Value: Owned + Copy + Equal>(
+  self,
+  children: [Mounted<Kind, Value>],
+  views: [View<Kind, Value>],
+) -> Rewrapping<Kind> {
+  var old_layout = Layout<Identity<Kind>>.new(), new_layout = Layout<Identity<Kind>>.new()
+  before = @lay_out(:before, children, views, edit old_layout)
+  after = @lay_out(:after, children, views, edit new_layout)
+  var (loose, tags) = layouts.pair_through(old_layout, new_layout)
+
+  // If every list has as many with some identity as it had, those stay in their lists.
+  loose.retain(identity => @lost.has(identity) or @gained.has(identity))
+  Rewrapping { loose, before, after, tags }
+}
+
+// Points at one child and one view in a Rewrapping. At first those are the two whole lists.
+type Guide<Kind: Owned + Copy + Key> {
+  rewrapping: read Rewrapping<Kind>,
+  child: read Positions,
+  view: read Positions,
+}
+
+fn Rewrapping.guide(self) -> Guide<Kind> {
+  Guide { rewrapping: self, child: @before, view: @after }
+}
+
+fn Guide.at_child(self, index: Int) -> Guide<Kind> { Guide { ..self, child: @child.at(index) } }
+
+fn Guide.at_view(self, index: Int) -> Guide<Kind> { Guide { ..self, view: @view.at(index) } }
+
+fn Guide.child_tag(self) -> Size? { try @rewrapping.tags.before.get(try @child.own) }
+
+fn Guide.view_tag(self) -> Size? { try @rewrapping.tags.after.get(try @view.own) }
 
 // Takes the view that each child faces in its own fragment, and corrects those of the loose
 // children by their tags. One that's left with no view becomes a spare.
@@ -83,13 +93,13 @@ fn Guide.correct<Kind: Owned + Copy + Key, Value: Owned + Copy + Equal>(
   views: [View<Kind, Value>],
   region: ProofOnly<Region<Kind, Value>>,
 ) {
-  proved require region.allows(@loose) and is_matching(targets, children, views)
+  proved require region.allows(@rewrapping.loose) and is_matching(targets, children, views)
   claim is_matching(targets, children, views)
   claim every i, target in old targets {
     if target is some(j) and region.matches(children, i, views, j) { targets[i] == j }
   }
 
-  if @loose.is_empty() { return }
+  if @rewrapping.loose.is_empty() { return }
 
   var is_taken = List.filled(views.size, false)
   for index, child in children {
@@ -98,7 +108,7 @@ fn Guide.correct<Kind: Owned + Copy + Key, Value: Owned + Copy + Equal>(
     }
 
     target = targets[index] else continue
-    if child.is_unchanged(views[target]) or not @loose.has(child.identity) {
+    if child.is_unchanged(views[target]) or not @rewrapping.loose.has(child.identity) {
       is_taken[target] = true
     } else {
       targets[index] = none
@@ -110,7 +120,7 @@ fn Guide.correct<Kind: Owned + Copy + Key, Value: Owned + Copy + Equal>(
   for index in 0..views.size {
     invariant every _, j in by_tag { j < views.size }
 
-    if @after.at(index).own is some(tag) { by_tag[tag] = index }
+    if @at_view(index).view_tag() is some(tag) { by_tag[tag] = index }
   }
 
   for index, child in children {
@@ -120,7 +130,7 @@ fn Guide.correct<Kind: Owned + Copy + Key, Value: Owned + Copy + Equal>(
       }
     }
 
-    tag = @before.at(index).own else continue
+    tag = @at_child(index).child_tag() else continue
     target = by_tag.get(tag) else continue
     if targets[index] is none
         and not is_taken[target]
