@@ -162,7 +162,7 @@ These are proved of `update` and `clear`, after any history of calls.
 - **No node is left behind.** After each call, every live node is somewhere under `root`.
 - **The host ends up like a fresh build,** with just the described nodes, kinds and properties, in order. This point alone needs every update so far to have kept the rule on versions.
 - **A node keeps its handle** while its parent node, kind and key stay the same, along with its fragments' keys if it has no key. If several nodes are alike in all that, none is destroyed while another is created. A handle never passes to a node that differs in any of those.
-- **A view whose version hasn't changed is left as it was,** whatever it holds, as long as it and all the views above it stay in their fragments. Among siblings with one kind and key, the first is matched with the first, and so on. There's one exception, for when an unkeyed fragment comes or goes, and some child goes from one fragment to another beside it. If one of those fragments then has more or fewer children with some kind and key, this isn't proved of such children that aren't skipped, or of what's in them.
+- **A view whose version hasn't changed is left as it was,** whatever it holds, as long as it and all the views above it stay in their fragments. Among siblings with one kind and key, the first is matched with the first, and so on. The one exception is a child that isn't skipped, and that wrapping takes away from that view.
 - **A call ends.** Unless memory runs out, it can only panic on a tree that's too deep for the stack, or by overflowing a count of nodes.
 
 These are only tested:

@@ -108,7 +108,7 @@ pub fn Reconciler.update(edit self, view: View<Kind, Value>) -> List<Command<Kin
 
   // Each view that stays in its fragment keeps its node. If its version is unchanged, all that's in
   // it is left as it was, whatever the view holds. Alike siblings are matched in order within their
-  // fragment, except for those that aren't skipped and that `Region.may_rematch` lets off.
+  // fragment, except for one that wrapping takes away from its view, as `Region.rematches` says.
   claim @tree.carries_over(old @tree, [view])
 
   @show([view])

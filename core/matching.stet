@@ -69,7 +69,7 @@ fn match_children<Kind: Owned + Copy + Key, Value: Owned + Copy + Equal>(
 
   var matcher = Matcher<Kind, Value> {}
   rewrapping = find_rewrapping(children, views)
-  spec region = Region { was: children, views }
+  spec region = Region.of(children, views)
   matcher.line_up(edit children, views, outermost, rewrapping.guide(), proof_only(region))
 
   // Every row takes back its own nodes before any takes another's.
@@ -94,7 +94,7 @@ fn Matcher.line_up(
 
   proved require are_built(children)
     and @scopes.has(scope)
-    and region.allows(guide.rewrapping.loose)
+    and guide.follows(region, children, views)
   claim stand_for(children, was, views, region)
   claim every j, child in children { @has_matched(child, views[j], is_trusted) }
   claim @conserves(children, old self, was, keys) and @has_ranked(old self, handles_of(was))
@@ -121,13 +121,17 @@ fn Matcher.line_up(
     }
 
     invariant every i in 0..index {
-      if targets[i] is some(j) { children[j].stands_for(was[i], views[j], region) }
+      if targets[i] is some(j) { children[j].stands_for(was[i], views[j], region.at(i, j)) }
     }
 
     spec earlier = children
     proof counting_one_more(was, index, keys)
     if targets[index] is some(target) {
       prove not is_matched[target] and children[target].holds_nothing()
+      proof if is_unkeyed_fragment(was[index].identity) and not was[index].skips(views[target]) {
+        guiding_into_a_fragment(guide, region, was, index, views, target)
+      }
+
       is_matched[target] = true
       children[target] = child
       @keep(
@@ -135,7 +139,7 @@ fn Matcher.line_up(
         views[target],
         scope,
         guide.at_child(index).at_view(target),
-        region,
+        proof_only(region.at(index, target)),
       )
       proof replacing_a_child(earlier, children, target, keys)
     } else {
@@ -168,8 +172,14 @@ fn pair_children<Kind: Owned + Copy + Key, Value: Owned + Copy + Equal>(
   guide: Guide<Kind>,
   region: ProofOnly<Region<Kind, Value>>,
 ) -> List<Size?> {
-  proved require region.allows(guide.rewrapping.loose)
+  proved require guide.follows(region, children, views)
   claim is_matching(result, children, views)
+  claim every i, target in result {
+    if target is some(j) and is_unkeyed_fragment(children[i].identity) {
+      faces(children, i, views, j)
+    }
+  }
+
   claim every i, target in result {
     every j in 0..views.size {
       if region.matches(children, i, views, j) { target == j }
@@ -192,7 +202,10 @@ fn Matcher.keep(
   region: ProofOnly<Region<Kind, Value>>,
 ) {
   proved require child.is_built() and child.identity == view.identity and @scopes.has(scope)
-  proved require region.allows(guide.rewrapping.loose)
+  proved require if is_unkeyed_fragment(child.identity) and not child.skips(view) {
+    guide.follows(region, child.children, view.children)
+  }
+
   claim child.stands_for(old child, view, region)
     and @has_matched(child, view, (old child).can_trust(view))
   claim @conserves([child], old self, [old child], (old @scopes).keys_of(scope))
@@ -221,12 +234,16 @@ fn Matcher.keep(
 
 fn Mounted.fill_with_blanks(edit self, view: View<Kind, Value>, guide: Guide<Kind>) {
   proved require @is_empty_for(view)
+  decreases view.size()
+  claim terminates
   claim @is_matched_with(view) and @is_safe_for(view) and @holds_nothing()
 
   @tag = guide.view_tag()
   if not @is_fragment() { return }
   for index, inner in view.children {
     var blank = Mounted<Kind, Value> { identity: inner.identity }
+
+    // allow(deep-input): This goes only as deep as the views that the caller built.
     blank.fill_with_blanks(inner, guide.at_view(index))
     @children.push(blank)
   }

@@ -24,12 +24,20 @@ fn facing_fragments<Kind: Owned + Copy + Key, Value: Owned + Copy + Equal>(
   children: [Mounted<Kind, Value>],
   views: [View<Kind, Value>],
 ) -> List<Facing<Kind, Value>> {
+  claim Lists { was: children, views }.has_fragments(result)
+
   var fragments = List<Facing<Kind, Value>>(), count: Size = 0
-  for child in children {
+  for index, child in children {
+    invariant Lists { was: children[..index], views: [] }.has_fragments(fragments)
+
     if child.identity.is_unkeyed_fragment() { fragments.push(Facing { child, view: none }) }
   }
 
-  for view in views {
+  for index, view in views {
+    spec done = Lists { was: children, views: views[..index] }
+
+    invariant done.has_fragments(fragments) and count == done.new_fragments().size
+
     if not view.identity.is_unkeyed_fragment() { continue }
     if count == fragments.size { fragments.push(Facing { child: none, view: none }) }
     fragments[count].view = view
@@ -55,6 +63,9 @@ fn Glance.add<Kind: Owned + Copy + Key, Value: Owned + Copy + Equal>(
   children: [Mounted<Kind, Value>],
   views: [View<Kind, Value>],
 ) {
+  decreases Lists { was: children, views }.size()
+  claim terminates
+
   same = count_same_at_ends(children, views)
   if same < children.size { @may_lose = true }
   if same < views.size { @may_gain = true }
@@ -62,6 +73,7 @@ fn Glance.add<Kind: Owned + Copy + Key, Value: Owned + Copy + Equal>(
     if fragment.child is none or fragment.view is none {
       @has_other_fragments = true
     } else if not fragment.is_skipped() {
+      // allow(deep-input): This goes only as deep as the views that the caller built.
       @add(fragment.children(), fragment.views())
     }
   }
@@ -98,15 +110,26 @@ fn Survey.add<Kind: Owned + Copy + Key, Value: Owned + Copy + Equal>(
   children: [Mounted<Kind, Value>],
   views: [View<Kind, Value>],
 ) {
+  spec lists = Lists { was: children, views }
+
+  decreases lists.size()
+  claim terminates
+  claim @extends(old self, lists, lists.fragment_count())
+
   for identity, growth in growth_of(children, views) {
     if growth < 0 { @lost.add(identity) }
     if growth > 0 { @gained.add(identity) }
   }
 
-  for fragment in facing_fragments(children, views) {
+  for index, fragment in facing_fragments(children, views) {
+    invariant @extends(old self, lists, index)
+
     if fragment.is_skipped() { continue }
+    prove lists.inner(index).size() < lists.size()
     if fragment.child?.version is some(version) { @old_versions.add(version) }
     if fragment.view?.version is some(version) { @new_versions.add(version) }
+
+    // allow(deep-input): This goes only as deep as the views that the caller built.
     @add(fragment.children(), fragment.views())
   }
 }
@@ -116,12 +139,18 @@ fn growth_of<Kind: Owned + Copy + Key, Value: Owned + Copy + Equal>(
   children: [Mounted<Kind, Value>],
   views: [View<Kind, Value>],
 ) -> Map<Identity<Kind>, Int> {
+  claim Lists { was: children, views }.has_growth(result)
+
   var growth = Map<Identity<Kind>, Int>()
-  for child in children {
+  for index, child in children {
+    invariant Lists { was: children[..index], views: [] }.has_growth(growth)
+
     if not child.identity.is_unkeyed_fragment() { growth.get_or_insert(child.identity, 0) -= 1 }
   }
 
-  for view in views {
+  for index, view in views {
+    invariant Lists { was: children, views: views[..index] }.has_growth(growth)
+
     if not view.identity.is_unkeyed_fragment() { growth.get_or_insert(view.identity, 0) += 1 }
   }
 
@@ -155,7 +184,21 @@ fn Survey.lay_out<Kind: Owned + Copy + Key, Value: Owned + Copy + Equal>(
   children: [Mounted<Kind, Value>],
   views: [View<Kind, Value>],
   edit layout: Layout<Identity<Kind>>,
+  whole: ProofOnly<Lists<Kind, Value>>,
 ) -> Positions {
+  spec cursor = Cursor {
+    whole,
+    lists: Lists { was: children, views },
+    side,
+    earlier: (old layout).model(),
+  }
+
+  proved require @knows_twins(whole)
+  decreases (Lists { was: children, views }.size(), 1)
+  claim terminates
+  claim layout.items.size >= old layout.items.size
+  claim identical(layout.model(), cursor.layout()) and result.own is none and result.follow(cursor)
+
   identities = match side {
     :before => children.map(child => child.identity)
     :after => views.map(view => view.identity)
@@ -163,9 +206,25 @@ fn Survey.lay_out<Kind: Owned + Copy + Key, Value: Owned + Copy + Equal>(
 
   fragments = facing_fragments(children, views)
   var positions = Positions {}, count: Size = 0
-  for identity in take identities {
+  for index, identity in take identities {
+    invariant layout.items.size >= old layout.items.size
+    invariant identical(layout.model(), cursor.layout_of(index))
+    invariant count == cursor.fragments_before(index) and positions.inside.size == index
+    invariant every i, inner in positions.inside { inner.is_at(cursor, i) }
+
     if identity.is_unkeyed_fragment() {
-      positions.inside.push(@lay_out_fragment(side, fragments[count], edit layout))
+      proof counting_fragments(cursor.lists, side, index)
+
+      // allow(deep-input): This goes only as deep as the views that the caller built.
+      positions.inside.push(
+        @lay_out_fragment(
+          side,
+          fragments[count],
+          edit layout,
+          proof_only(cursor),
+          proof_only(index),
+        )
+      )
       count += 1
     } else {
       positions.inside.push(Positions { own: layout.add_item(identity) })
@@ -183,12 +242,26 @@ fn Survey.lay_out_fragment<Kind: Owned + Copy + Key, Value: Owned + Copy + Equal
   side: Side,
   fragment: Facing<Kind, Value>,
   edit layout: Layout<Identity<Kind>>,
+  cursor: ProofOnly<Cursor<Kind, Value>>,
+  index: ProofOnly<Int>,
 ) -> Positions {
+  proved require @knows_twins(cursor.whole) and cursor.side == side
+  proved require cursor.identities().get(index) is some(identity) and is_unkeyed_fragment(identity)
+  proved require fragment.is_in(cursor.lists, cursor.fragments_before(index))
+  proved require identical(layout.model(), cursor.layout_of(index))
+  decreases (cursor.lists.size(), 0)
+  claim terminates
+  claim layout.items.size >= old layout.items.size
+  claim identical(layout.model(), cursor.layout_of(index + 1)) and result.is_at(cursor, index)
+
+  spec inner = cursor.lists.inner(cursor.fragments_before(index))
+  prove inner.size() < cursor.lists.size()
+  prove Lists { ..inner, views: [] }.size() <= inner.size()
   start = layout.items.size
   positions = if not fragment.is_skipped() {
-    @lay_out(side, fragment.children(), fragment.views(), edit layout)
+    @lay_out(side, fragment.children(), fragment.views(), edit layout, proof_only(cursor.whole))
   } else if @has_twin(fragment) {
-    @lay_out(:before, fragment.children(), [], edit layout)
+    @lay_out(:before, fragment.children(), [], edit layout, proof_only(cursor.whole))
   } else {
     return Positions {}
   }

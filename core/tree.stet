@@ -6,6 +6,7 @@ part spares
 part surveying
 part wrapping
 part proofs/content
+part proofs/guiding
 part proofs/handles
 part proofs/identity
 part proofs/ledger
@@ -20,7 +21,7 @@ part proofs/teardown
 part proofs/updating
 
 import ./commands { Command, Handle, LiveNode, Recorder, root }
-import ./layouts { Layout, Tags }
+import ./layouts { Layout, LayoutModel, Tags }
 import ./lists { all_precede, is_distinct, is_subsequence }
 import ./model { Detail, Fact, Host, HostNode }
 import ./ordering { Run }
@@ -129,7 +130,7 @@ pub fn Tree.show(
 pub spec fn Tree.host(self) -> Host<Kind, Value> { @recorder.host }
 
 pub spec fn Tree.carries_over(self, was: Tree<Kind, Value>, views: [View<Kind, Value>]) -> Bool {
-  carry_over(@top, was.top, views, Region { was: was.top, views })
+  carry_over(@top, was.top, views, Region.of(was.top, views))
 }
 
 pub spec fn Tree.keeps_handles(self, was: Tree<Kind, Value>) -> Bool {
@@ -148,7 +149,7 @@ fn update_children<Kind: Owned + Copy + Key, Value: Owned + Copy + Equal>(
   edit seating: Seating<Kind, Value>,
 ) {
   spec start = old recorder.host
-  spec region = Region { was: old children, views }
+  spec region = Region.of(old children, views)
 
   proved require are_built(children) and are_shown(children, recorder.host, parent)
   claim are_built(children) and are_replaced(old children, children, start, recorder.host, parent)

@@ -48,6 +48,13 @@ pub fn describe_global<Kind: Owned + Copy, Value: Owned>(
   seat
 }
 
+// How many views it has, itself included.
+internal spec fn View.size(self) -> Int {
+  claim result >= 1
+
+  1 + @children.sum(child => child.size())
+}
+
 // Whether no view in it has a global key.
 internal spec fn View.is_plain(self) -> Bool {
   @global is none and every child in @children { child.is_plain() }

@@ -36,7 +36,7 @@ fn find_rewrapping<Kind: Owned + Copy + Key, Value: Owned + Copy + Equal>(
   children: [Mounted<Kind, Value>],
   views: [View<Kind, Value>],
 ) -> Rewrapping<Kind> {
-  claim Region { was: children, views }.allows(result.loose)
+  claim result.guide().follows(Region.of(children, views), children, views)
 
   var glance = Glance {}
   glance.add(children, views)
@@ -55,13 +55,39 @@ fn Survey.pair_in_order<Kind: Owned + Copy + Key, Value: Owned + Copy + Equal>(
   children: [Mounted<Kind, Value>],
   views: [View<Kind, Value>],
 ) -> Rewrapping<Kind> {
+  spec whole = Lists { was: children, views }
+
+  proved require @extends(Survey {}, whole, whole.fragment_count()) and @lost.has_any(@gained)
+  claim result.is_right_for(whole)
+  claim result.before.follow(whole.cursor(:before)) and result.after.follow(whole.cursor(:after))
+
   var old_layout = Layout<Identity<Kind>>.new(), new_layout = Layout<Identity<Kind>>.new()
-  before = @lay_out(:before, children, views, edit old_layout)
-  after = @lay_out(:after, children, views, edit new_layout)
+  before = @lay_out(:before, children, views, edit old_layout, proof_only(whole))
+  after = @lay_out(:after, children, views, edit new_layout, proof_only(whole))
   var (loose, tags) = layouts.pair_through(old_layout, new_layout)
 
   // If every list has as many with some identity as it had, those stay in their lists.
   loose.retain(identity => @lost.has(identity) or @gained.has(identity))
+  prove any other: Identity<Kind> {
+    whole.surplus(:before).has(other) and whole.surplus(:after).has(other)
+  }
+
+  prove every identity in loose {
+    whole.surplus(:before).has(identity) or whole.surplus(:after).has(identity)
+  }
+
+  prove identical(old_layout.model(), whole.cursor(:before).layout())
+  prove identical(new_layout.model(), whole.cursor(:after).layout())
+  prove every identity in loose {
+    every from: Int {
+      every to: Int {
+        whole.separates(identity, from, to) or tags.are_shared(from, to)
+      }
+    }
+  } by {
+    unfold whole.separates(identity, from, to)
+  }
+
   Rewrapping { loose, before, after, tags }
 }
 
@@ -84,6 +110,8 @@ fn Guide.child_tag(self) -> Size? { try @rewrapping.tags.before.get(try @child.o
 
 fn Guide.view_tag(self) -> Size? { try @rewrapping.tags.after.get(try @view.own) }
 
+fn Guide.is_at_a_pair(self) -> Bool { @child_tag() is some(tag) and @view_tag() == tag }
+
 // Takes the view that each child faces in its own fragment, and corrects those of the loose
 // children by their tags. One that's left with no view becomes a spare.
 fn Guide.correct<Kind: Owned + Copy + Key, Value: Owned + Copy + Equal>(
@@ -93,10 +121,14 @@ fn Guide.correct<Kind: Owned + Copy + Key, Value: Owned + Copy + Equal>(
   views: [View<Kind, Value>],
   region: ProofOnly<Region<Kind, Value>>,
 ) {
-  proved require region.allows(@rewrapping.loose) and is_matching(targets, children, views)
+  proved require @follows(region, children, views) and is_matching(targets, children, views)
   claim is_matching(targets, children, views)
   claim every i, target in old targets {
     if target is some(j) and region.matches(children, i, views, j) { targets[i] == j }
+  }
+
+  claim every i, target in targets {
+    if is_unkeyed_fragment(children[i].identity) { target is none or target == (old targets)[i] }
   }
 
   if @rewrapping.loose.is_empty() { return }
@@ -108,7 +140,9 @@ fn Guide.correct<Kind: Owned + Copy + Key, Value: Owned + Copy + Equal>(
     }
 
     target = targets[index] else continue
-    if child.is_unchanged(views[target]) or not @rewrapping.loose.has(child.identity) {
+    if child.is_unchanged(views[target])
+        or not @rewrapping.loose.has(child.identity)
+        or @at_child(index).at_view(target).is_at_a_pair() {
       is_taken[target] = true
     } else {
       targets[index] = none
@@ -120,7 +154,7 @@ fn Guide.correct<Kind: Owned + Copy + Key, Value: Owned + Copy + Equal>(
   for index in 0..views.size {
     invariant every _, j in by_tag { j < views.size }
 
-    if @at_view(index).view_tag() is some(tag) { by_tag[tag] = index }
+    if not is_taken[index] and @at_view(index).view_tag() is some(tag) { by_tag[tag] = index }
   }
 
   for index, child in children {
@@ -130,11 +164,10 @@ fn Guide.correct<Kind: Owned + Copy + Key, Value: Owned + Copy + Equal>(
       }
     }
 
+    if targets[index] is not none { continue }
     tag = @at_child(index).child_tag() else continue
     target = by_tag.get(tag) else continue
-    if targets[index] is none
-        and not is_taken[target]
-        and child.identity == views[target].identity {
+    if not is_taken[target] and child.identity == views[target].identity {
       is_taken[target] = true
       targets[index] = target
     }

@@ -34,7 +34,7 @@ spec fn Mounted.carries_over(
       and every j, child in @children {
         every i, earlier in was.children {
           if region.matches(was.children, i, view.children, j) {
-            child.carries_over(earlier, view.children[j], region)
+            child.carries_over(earlier, view.children[j], region.at(i, j))
           }
         }
       }
@@ -49,7 +49,7 @@ spec fn carry_over<Kind: Owned + Copy + Key, Value: Owned + Copy + Equal>(
 ) -> Bool {
   children.size == views.size and every j, child in children {
     every i, earlier in was {
-      if region.matches(was, i, views, j) { child.carries_over(earlier, views[j], region) }
+      if region.matches(was, i, views, j) { child.carries_over(earlier, views[j], region.at(i, j)) }
     }
   }
 }
@@ -69,7 +69,7 @@ spec fn Mounted.stands_for(
       and every j, child in @children {
         every i, earlier in was.children {
           if region.matches(was.children, i, view.children, j) {
-            child.stands_for(earlier, view.children[j], region)
+            child.stands_for(earlier, view.children[j], region.at(i, j))
           }
         }
       }
@@ -86,7 +86,7 @@ spec fn stand_for<Kind: Owned + Copy + Key, Value: Owned + Copy + Equal>(
 ) -> Bool {
   children.size == views.size and every j, child in children {
     every i, earlier in was {
-      if region.matches(was, i, views, j) { child.stands_for(earlier, views[j], region) }
+      if region.matches(was, i, views, j) { child.stands_for(earlier, views[j], region.at(i, j)) }
     }
   }
 }
@@ -107,12 +107,12 @@ proof fn lined_up_children_stand_for_themselves<Kind: Owned + Copy + Key, Value:
   prove identities == views.map(view => view.identity)
   pairing.counts_rise(identities)
 
-  prove every j, child in children { child.stands_for(child, views[j], region) } by {
+  prove every j, child in children { child.stands_for(child, views[j], region.at(j, j)) } by {
     if child.opens(views[j]) {
       lined_up_children_stand_for_themselves(
         child.children,
         views[j].children,
-        region.inside(child, views[j]),
+        region.at(j, j).inside(child, views[j]),
       )
     }
   }
