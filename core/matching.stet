@@ -186,6 +186,9 @@ fn pair_children<Kind: Owned + Copy + Key, Value: Owned + Copy + Equal>(
     }
   }
 
+  // A list that's new, or is being emptied, needs no hashing.
+  if children.is_empty() or views.is_empty() { return List.filled(children.size, none) }
+
   var targets =
     pairing.pair(children.map(child => child.identity), views.map(view => view.identity))
   guide.correct(edit targets, children, views, region)

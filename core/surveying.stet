@@ -1,6 +1,70 @@
 // Looks through the unkeyed fragments of some children and their views, for wrapping.stet.
 part of tree
 
+// What can be seen of a change without hashing or allocating. It spares most updates a survey.
+type Glance {
+  // Whether the unkeyed fragments aren't nested as they were.
+  has_other_fragments: Bool = false,
+  // Whether some list may have lost a child, and whether some list may have gained one.
+  may_lose: Bool = false,
+  may_gain: Bool = false,
+}
+
+fn Glance.may_be_rewrapped(self) -> Bool { @has_other_fragments and @may_lose and @may_gain }
+
+fn Glance.add<Kind: Owned + Copy + Key, Value: Owned + Copy + Equal>(
+  edit self,
+  children: [Mounted<Kind, Value>],
+  views: [View<Kind, Value>],
+) {
+  same = count_same_at_ends(children, views)
+  if same < children.size { @may_lose = true }
+  if same < views.size { @may_gain = true }
+
+  var next: Size = 0
+  for child in children {
+    if not child.identity.is_unkeyed_fragment() { continue }
+    at = next_fragment(views, next)
+    if at == views.size {
+      @has_other_fragments = true
+      return
+    }
+
+    if child.needs_opening(views[at]) { @add(child.children, views[at].children) }
+    next = at + 1
+  }
+
+  if next_fragment(views, next) < views.size { @has_other_fragments = true }
+}
+
+// The index of the first unkeyed fragment from `start` on, or else the number of views.
+fn next_fragment<Kind: Owned + Copy + Key, Value: Owned + Copy + Equal>(
+  views: [View<Kind, Value>],
+  start: Size,
+) -> Size {
+  for at in start..views.size {
+    if views[at].identity.is_unkeyed_fragment() { return at }
+  }
+
+  views.size
+}
+
+// How many children, at the start and at the end, have the identities of the views there.
+fn count_same_at_ends<Kind: Owned + Copy + Key, Value: Owned + Copy + Equal>(
+  children: [Mounted<Kind, Value>],
+  views: [View<Kind, Value>],
+) -> Int {
+  most = min(children.size, views.size)
+  var first = 0, last = 0
+  while first < most and children[first].identity == views[first].identity { first += 1 }
+  while first + last < most
+      and children[children.size - 1 - last].identity == views[views.size - 1 - last].identity {
+    last += 1
+  }
+
+  first + last
+}
+
 // The nth unkeyed fragment among some children, and the nth among their views. Matching pairs
 // those. If the lists have different numbers of them, one is missing.
 type Facing<Kind: Owned + Copy + Key, Value: Owned + Copy + Equal> {
@@ -45,54 +109,6 @@ fn facing_fragments<Kind: Owned + Copy + Key, Value: Owned + Copy + Equal>(
   }
 
   fragments
-}
-
-// What can be seen of a change without hashing anything. It spares most updates a survey.
-type Glance {
-  // Whether the unkeyed fragments aren't nested as they were.
-  has_other_fragments: Bool = false,
-  // Whether some list may have lost a child, and whether some list may have gained one.
-  may_lose: Bool = false,
-  may_gain: Bool = false,
-}
-
-fn Glance.may_be_rewrapped(self) -> Bool { @has_other_fragments and @may_lose and @may_gain }
-
-fn Glance.add<Kind: Owned + Copy + Key, Value: Owned + Copy + Equal>(
-  edit self,
-  children: [Mounted<Kind, Value>],
-  views: [View<Kind, Value>],
-) {
-  decreases Lists { was: children, views }.size()
-  claim terminates
-
-  same = count_same_at_ends(children, views)
-  if same < children.size { @may_lose = true }
-  if same < views.size { @may_gain = true }
-  for fragment in facing_fragments(children, views) {
-    if fragment.child is none or fragment.view is none {
-      @has_other_fragments = true
-    } else if not fragment.is_skipped() {
-      // allow(deep-input): This goes only as deep as the views that the caller built.
-      @add(fragment.children(), fragment.views())
-    }
-  }
-}
-
-// How many children, at the start and at the end, have the identities of the views there.
-fn count_same_at_ends<Kind: Owned + Copy + Key, Value: Owned + Copy + Equal>(
-  children: [Mounted<Kind, Value>],
-  views: [View<Kind, Value>],
-) -> Int {
-  most = min(children.size, views.size)
-  var first = 0, last = 0
-  while first < most and children[first].identity == views[first].identity { first += 1 }
-  while first + last < most
-      and children[children.size - 1 - last].identity == views[views.size - 1 - last].identity {
-    last += 1
-  }
-
-  first + last
 }
 
 // What matching within fragments would make of some children, down through those that are opened.
