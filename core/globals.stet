@@ -2,11 +2,12 @@
 //
 // Each is the top of a Tree of its own, and has a seat in another tree. Every tree numbers its own
 // nodes and seats, so their commands are translated here into one list for the host.
+part losses
 part moving
 
 import sorted { SortedSet }
 import ./commands { Command, Handle, root }
-import ./seating { PropOrder, Seating, Visit }
+import ./seating { Neighbor, PropOrder, Seating, Visit }
 import ./tree { Tree }
 import ./views { GlobalView }
 
@@ -34,9 +35,9 @@ type Seat<Kind: Owned, Value: Owned> {
   view: Frozen<GlobalView<Kind, Value>>,
   // This is only none during an update, before it's filled or once its node has left.
   occupant: TreeId? = none,
-  // The node that its tree has placed it in.
+  // Where a replacement would go: the node that its tree has placed it in, and the sibling after
+  // it. The outermost tree's seats need no replacements, so it doesn't say what comes after them.
   parent: Handle = root,
-  // The sibling after it, unless it's in the outermost tree.
   next: Handle? = none,
   // Whether its tree has destroyed it, in the update that's under way.
   is_gone: Bool = false,

@@ -4,7 +4,7 @@
 // with its key, if that's free to go, or else a new one. A node is free if its seat is gone, or if
 // it's inside a free node. That one can't be waited for, since its new seat may be inside this one.
 // So a seat can lose its node and still turn out to be needed, though only if the key is repeated.
-// It then gets a new node.
+// losses.stet says how it then gets a new one.
 part of globals
 
 // What's only needed until the update ends.
@@ -104,30 +104,7 @@ fn Globals.follow(
   @follow_losses(tree, edit update, edit empty)
 }
 
-// Finds the seats that have lost their nodes in what a tree has skipped, without looking at the
-// rest.
-fn Globals.follow_losses(
-  self,
-  tree: TreeId,
-  edit update: Update<Kind, Value>,
-  edit empty: List<Local>,
-) {
-  losses = update.losses.swap_remove(tree) else return
-  for handle in losses {
-    seat = @seats[Local { tree, handle }]
-    if seat.is_gone { continue }
-    if seat.occupant is some(id) {
-      update.free.swap_remove(id)
-      @place_replacements(id, [], edit update)
-
-      // allow(may-not-terminate): Each call takes a tree out of `losses`.
-      @follow_losses(id, edit update, edit empty)
-    } else {
-      empty.push(Local { tree, handle })
-    }
-  }
-}
-
+// Updates a global node that has its seat, and then those that stay in the seats inside it.
 fn Globals.show(
   edit self,
   id: TreeId,
@@ -136,63 +113,14 @@ fn Globals.show(
   edit empty: List<Local>,
 ) {
   update.free.swap_remove(id)
-  var seating = Seating<Kind, Value> { neighbors: some([]) }
-  if update.losses.get(id) is some(losses) {
-    for handle in losses {
-      seat = @seats[Local { tree: id, handle }]
-      if seat.occupant is none {
-        seating.vacated.get_or_insert(seat.parent, Set()).add(handle)
-      }
-    }
-  }
-
+  var seating = @seating_for(id, update)
   commands = @nodes[id].tree.show(view.top, edit seating)
   @translate_orders(id, edit seating.orders)
   update.orders.append(take seating.orders)
   @add_seats(id, seating.visits)
-  if seating.neighbors is some(neighbors) {
-    for neighbor in neighbors {
-      @seats[Local { tree: id, handle: neighbor.seat }].next = neighbor.next
-    }
-  }
-
+  @note_neighbors(id, seating.neighbors)
   @place_replacements(id, commands, edit update)
   @follow(id, commands, seating.visits, edit update, edit empty)
-}
-
-// Places the new node of each seat that has lost its own, unless the tree's commands place or
-// destroy that seat. Those may put other nodes before it, so it goes first, before the next sibling
-// that's already where it belongs.
-fn Globals.place_replacements(
-  self,
-  tree: TreeId,
-  commands: [Command<Kind, Value>],
-  edit update: Update<Kind, Value>,
-) {
-  losses = update.losses.get(tree) else return
-  var unplaced = Set.of(losses.filter(handle => @seats[Local { tree, handle }].occupant is none))
-
-  // A tree places a node before the next sibling that it leaves alone.
-  var anchors = Map<Handle, Handle?>()
-  for command in commands {
-    if command is :place(handle, _, _) | :destroy(handle) { unplaced.swap_remove(handle) }
-    if command is :place(handle, _, before) { anchors[handle] = before }
-  }
-
-  for first in losses {
-    var run = List<(Handle, Handle)>(), before: Handle? = first
-    while before is some(handle) and unplaced.has(handle) {
-      decreases unplaced.size
-
-      unplaced.swap_remove(handle)
-      seat = @seats[Local { tree, handle }]
-      run.push((handle, seat.parent))
-      before = seat.next
-      if before is some(next) and anchors.get(next) is some(anchor) { before = anchor }
-    }
-
-    for (handle, parent) in run { update.places.push((tree, :place(handle, parent, before))) }
-  }
 }
 
 // Gives a seat a node, and then does so for the empty seats inside that.
@@ -219,28 +147,9 @@ fn Globals.move_oldest(
   edit update: Update<Kind, Value>,
 ) -> TreeId? {
   id = try @oldest(view.key)
-  if @nodes[id].kind != view.kind or not @is_free(id, edit update) { return none }
+  if @nodes[id].kind != view.kind or not @try_to_free(id, edit update) { return none }
 
   left = replace(edit @nodes[id].seat, to)
   @seats[left].occupant = none
   id
-}
-
-// Says whether a node that's wanted elsewhere is free to go. It notes the answer for each node that
-// it passes on the way up, so that none is passed twice, and leaves a way back down to the loss.
-fn Globals.is_free(self, id: TreeId, edit update: Update<Kind, Value>) -> Bool {
-  if update.free.has(id) { return true }
-  if id == outermost or update.settled.has(id) { return false }
-
-  seat = @nodes[id].seat
-
-  // allow(may-not-terminate): A node never takes a seat inside itself, so this gets to the top.
-  if not @is_free(seat.tree, edit update) {
-    update.settled.add(id)
-    return false
-  }
-
-  update.free.add(id)
-  update.losses.get_or_insert(seat.tree, []).push(seat.handle)
-  true
 }

@@ -61,27 +61,6 @@ fn place_children<Kind: Owned + Copy + Key, Value: Owned + Copy + Equal>(
   proof model.all_placed(start, recorder.host, parent, nodes)
 }
 
-// A seat whose node has left gets a new one, which has to be placed even if the seat stays.
-fn Mounted.width_without(self, vacated: Set<Handle>) -> Size {
-  proved require @is_built()
-  claim result <= @width
-
-  if vacated.is_empty() { return @width }
-  if @node is some(node) {
-    return if vacated.has(node.handle) { 0 } else { 1 }
-  }
-
-  proof widths_add_up(@children)
-  var width = 0
-  for index, child in @children {
-    invariant 0 <= width <= @children[..index].sum(earlier => earlier.width)
-
-    width += child.width_without(vacated)
-  }
-
-  width
-}
-
 fn place_pieces<Kind: Owned + Copy + Key, Value: Owned + Copy + Equal>(
   pieces: [read Mounted<Kind, Value>],
   parent: Handle,
@@ -104,22 +83,6 @@ fn place_pieces<Kind: Owned + Copy + Key, Value: Owned + Copy + Equal>(
       before,
     )
     piece.place(parent, before, edit recorder)
-  }
-}
-
-// Notes what follows each seat. In a skipped fragment, that can only have changed for the last.
-fn add_neighbors<Kind: Owned + Copy + Key, Value: Owned + Copy + Equal>(
-  children: [Mounted<Kind, Value>],
-  edit neighbors: List<Neighbor>,
-) {
-  proved require are_built(children)
-
-  var pieces = List<read Mounted<Kind, Value>>()
-  add_pieces(children, edit pieces)
-  proof pieces_have_every_node(children)
-  for index, piece in pieces {
-    seat = piece.last_seat() else continue
-    neighbors.push(Neighbor { seat, next: pieces.get(index + 1).map(next => next.first_handle()) })
   }
 }
 
@@ -168,14 +131,4 @@ fn Mounted.first_handle(self) -> Handle {
   if @node is some(node) { return node.handle }
   first = @children.first_where(child => child.width > 0) else panic("a piece has a node")
   first.first_handle()
-}
-
-// The last of the nodes that it puts in its host parent, if that's a seat.
-fn Mounted.last_seat(self) -> Handle? {
-  if @node is some(node) {
-    return if @identity.is_global { node.handle } else { none }
-  }
-
-  last = try @children.last_where(child => child.width > 0)
-  last.last_seat()
 }

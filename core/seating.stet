@@ -15,13 +15,15 @@ pub data Neighbor { seat: Handle, next: Handle? }
 pub data PropOrder { node: Handle, names: List<Text> }
 
 pub data Seating<Kind: Owned, Value: Owned> {
+  // Whether a repeat of a key can take the node of a seat that's still needed. That's so in a
+  // global node's tree, but never in the outermost one.
+  can_lose_nodes: Bool = false,
   // The seats whose nodes have left since the tree's last update, by their parents.
   vacated: Map<Handle, Set<Handle>> = Map(),
   // The tree adds these, in the order in which they're described.
   visits: List<Visit<Kind, Value>> = [],
   // It adds one for each node whose names have changed, unless some only came or went at the end.
   orders: List<PropOrder> = [],
-  // It adds one for each seat that may have a new neighbor. This is none for the outermost tree,
-  // whose seats never lose their nodes.
-  neighbors: List<Neighbor>? = none,
+  // It adds one for each seat that may have a new neighbor, if its seats can lose their nodes.
+  neighbors: List<Neighbor> = [],
 }

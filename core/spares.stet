@@ -89,12 +89,6 @@ fn Spares.remove(edit self, label: SpareLabel<Kind>) -> Spare<Kind, Value>? {
   none
 }
 
-fn Spares.leave_out_of(self, edit nodes: Set<Handle>) {
-  for slot in @slots {
-    if slot is some(spare) and spare.mounted.node is some(node) { nodes.swap_remove(node.handle) }
-  }
-}
-
 fn Spares.destroy(take self, edit recorder: Recorder<Kind, Value>) {
   spec slots = old @slots
 

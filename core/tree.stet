@@ -4,6 +4,7 @@ part placing
 part scopes
 part spares
 part surveying
+part vacancies
 part wrapping
 part proofs/content
 part proofs/guiding
@@ -181,7 +182,10 @@ fn update_children<Kind: Owned + Copy + Key, Value: Owned + Copy + Equal>(
   proof destroying_the_spares(old children, kept, spares, start, parent)
   proof model.running_in_turn(recorder.flushed, recorder.commands, teardown_of(spares))
 
-  if edit seating.vacated.get(parent) is some(seats) { matcher.spares.leave_out_of(edit seats) }
+  if edit seating.vacated.get(parent) is some(seats) {
+    matcher.spares.drop_from_vacated(edit seats)
+  }
+
   matcher.spares.destroy(edit recorder)
   spec cleared = recorder.host
   update_each(edit children, views, edit recorder, edit seating)
@@ -190,7 +194,7 @@ fn update_children<Kind: Owned + Copy + Key, Value: Owned + Copy + Equal>(
   proof ready_to_place(kept, children, runs, start, cleared, updated, parent)
 
   place_children(children, rank_count, seating.vacated.get(parent), parent, edit recorder)
-  if edit seating.neighbors is some(neighbors) { add_neighbors(children, edit neighbors) }
+  if seating.can_lose_nodes { add_neighbors(children, edit seating.neighbors) }
   proof after_placing(
     old children,
     kept,
