@@ -152,13 +152,8 @@ fn Reconciler.show(edit self, top: [View<Kind, Value>]) -> List<Command<Kind, Va
   var seating = Seating<Kind, Value> {}
   own = @tree.show(top, edit seating)
   if @globals is none and not seating.visits.is_empty() { @globals = Globals.new(created) }
-  joined = if edit @globals is some(table) {
-    table.update(own, seating.visits, edit seating.orders)
-  } else {
-    own
-  }
-
-  if edit @reports is some(reports) { reports.correct(joined, seating.orders) } else { joined }
+  changes = if edit @globals is some(table) { table.update(own, seating.visits) } else { own }
+  if edit @reports is some(reports) { reports.correct(changes) } else { changes.commands }
 }
 
 // Whether no global key has been used so far, and no report made.

@@ -31,6 +31,17 @@ Command<Kind: Owned + Shown, Value: Owned + Shown> is Shown {
   }
 }
 
+// The names of a node's properties, as they're now described.
+pub data PropOrder { node: Handle, names: List<Text> }
+
+// What an update has done. A new order of properties takes no command, but reports.stet has to know
+// of it. So there's one for each node whose names have changed, unless some only came or went at
+// the end.
+pub data Changes<Kind: Owned, Value: Owned> {
+  commands: List<Command<Kind, Value>> = [],
+  orders: List<PropOrder> = [],
+}
+
 // The right to command a host node. It can't be copied, only `create` makes one and `destroy` uses
 // it up, so code that could destroy a node twice, or set or move a destroyed one, doesn't compile.
 pub unique type LiveNode { pub readonly handle: Handle }
@@ -38,6 +49,7 @@ pub unique type LiveNode { pub readonly handle: Handle }
 
 pub type Recorder<Kind: Owned + Equal, Value: Owned + Equal> {
   pub readonly commands: List<Command<Kind, Value>>,
+  orders: List<PropOrder> = [],
   pub readonly created: Size,
   // The host once it has run the commands that were handed over, and once it has run these too.
   pub readonly flushed: ProofOnly<Host<Kind, Value>>,
@@ -66,6 +78,10 @@ pub fn Recorder.set(edit self, node: LiveNode, take name: Text, take value: Valu
   @record(:set(node.handle, name, value))
 }
 
+pub fn Recorder.reorder(edit self, node: LiveNode, take names: List<Text>) {
+  @orders.push(PropOrder { node: node.handle, names })
+}
+
 pub fn Recorder.place(edit self, node: LiveNode, parent: Handle, before: Handle?) {
   @record(:place(node.handle, parent, before))
 }
@@ -80,8 +96,8 @@ inline fn Recorder.record(edit self, take command: Command<Kind, Value>) {
   @commands.push(command)
 }
 
-// Hands over the commands that were recorded since the last call.
-pub fn Recorder.flush(edit self) -> List<Command<Kind, Value>> {
+// Hands over what was recorded since the last call.
+pub fn Recorder.flush(edit self) -> Changes<Kind, Value> {
   @flushed = proof_only(@host)
-  replace(edit @commands, [])
+  Changes { commands: replace(edit @commands, []), orders: replace(edit @orders, []) }
 }

@@ -4,13 +4,13 @@ test "commands come out once and in order, and a destroyed node's handle isn't u
   recorder.set(label, "width", 3)
   recorder.place(label, root, none)
   recorder.destroy(take label)
-  expect recorder.flush() == [
+  expect recorder.flush().commands == [
     :create(Handle(1), "label"),
     :set(Handle(1), "width", 3),
     :place(Handle(1), root, none),
     :destroy(Handle(1)),
   ]
-  expect recorder.flush().is_empty()
+  expect recorder.flush().commands.is_empty()
   expect recorder.create("label").handle == Handle(2)
 }
 

@@ -6,8 +6,8 @@ part losses
 part moving
 
 import sorted { SortedSet }
-import ./commands { Command, Handle, root }
-import ./seating { Neighbor, PropOrder, Seating, Visit }
+import ./commands { Changes, Command, Handle, PropOrder, root }
+import ./seating { Neighbor, Seating, Visit }
 import ./tree { Tree }
 import ./views { GlobalView }
 
@@ -145,8 +145,19 @@ fn Globals.translate(
   }
 }
 
-fn Globals.translate_orders(self, tree: TreeId, edit orders: [PropOrder]) {
-  for edit order in orders { order.node = @on_host(Local { tree, handle: order.node }) }
+// Adds a tree's new orders of properties, by the host's handles.
+fn Globals.translate_orders(
+  self,
+  tree: TreeId,
+  take orders: List<PropOrder>,
+  edit output: List<PropOrder>,
+) {
+  for order in take orders {
+    output.push(PropOrder {
+      node: @on_host(Local { tree, handle: order.node }),
+      names: take order.names,
+    })
+  }
 }
 
 // Destroys a global node, with all that's still in it.
@@ -154,5 +165,6 @@ fn Globals.destroy(edit self, id: TreeId, edit output: List<Command<Kind, Value>
   var node = @nodes.swap_remove(id) else panic("a seat holds a live node")
   _ = @by_key.remove((node.key, Int(id)))
   var seating = Seating<Kind, Value> {}
-  for command in take node.tree.show([], edit seating) { @translate(id, command, edit output) }
+  changes = node.tree.show([], edit seating)
+  for command in take changes.commands { @translate(id, command, edit output) }
 }

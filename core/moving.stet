@@ -9,12 +9,11 @@ part of globals
 
 // What's only needed until the update ends.
 type Update<Kind: Owned, Value: Owned> {
-  // Nodes are created and set at once. These wait until every seat is filled.
-  output: List<Command<Kind, Value>> = [],
+  // What the host is to be given, by its own handles. Nodes are created and set at once.
+  output: Changes<Kind, Value> = Changes {},
+  // These wait until every seat is filled.
   places: List<(TreeId, Command<Kind, Value>)> = [],
   destroys: List<Local> = [],
-  // The global nodes' trees give these, and they're kept by the host's handles.
-  orders: List<PropOrder> = [],
   // The nodes that are known to be free to go, and some that are known not to be.
   free: Set<TreeId> = Set(),
   settled: Set<TreeId> = Set(),
@@ -22,20 +21,20 @@ type Update<Kind: Owned, Value: Owned> {
   losses: Map<TreeId, List<Handle>> = Map(),
 }
 
-// Takes what the outermost tree did in an update, and returns the commands for the host. Its
-// `orders` become those of every tree, by the host's handles.
+// Takes what the outermost tree did in an update, and returns what every tree did, by the host's
+// handles.
 pub fn Globals.update(
   edit self,
-  take commands: List<Command<Kind, Value>>,
+  take own: Changes<Kind, Value>,
   visits: [Visit<Kind, Value>],
-  edit orders: List<PropOrder>,
-) -> List<Command<Kind, Value>> {
+) -> Changes<Kind, Value> {
+  Changes { commands, orders } = take own
   var update = Update<Kind, Value> {}
-  @translate_orders(outermost, edit orders)
+  @translate_orders(outermost, orders, edit update.output.orders)
 
   // With no global keys before or after, the commands keep their order.
   if @nodes.is_empty() and visits.is_empty() {
-    for command in take commands { @translate(outermost, command, edit update.output) }
+    for command in take commands { @translate(outermost, command, edit update.output.commands) }
     return update.output
   }
 
@@ -46,12 +45,11 @@ pub fn Globals.update(
 
   // A tree's commands come before those of the trees that it seats. So a parent has only its final
   // ancestors by the time that it's given a child, and that child isn't one of them.
-  for (tree, place) in take update.places { @translate(tree, place, edit update.output) }
+  for (tree, place) in take update.places { @translate(tree, place, edit update.output.commands) }
   for local in update.destroys {
-    @translate(local.tree, :destroy(local.handle), edit update.output)
+    @translate(local.tree, :destroy(local.handle), edit update.output.commands)
   }
 
-  orders.append(take update.orders)
   update.output
 }
 
@@ -75,7 +73,7 @@ fn Globals.follow(
 ) {
   for command in take commands {
     match command {
-      :create(_, _) | :set(_, _, _) => @translate(tree, command, edit update.output)
+      :create(_, _) | :set(_, _, _) => @translate(tree, command, edit update.output.commands)
       :place(handle, parent, _) => {
         local = Local { tree, handle }
         update.places.push((tree, command))
@@ -114,9 +112,8 @@ fn Globals.show(
 ) {
   update.free.swap_remove(id)
   var seating = @seating_for(id, update)
-  commands = @nodes[id].tree.show(view.top, edit seating)
-  @translate_orders(id, edit seating.orders)
-  update.orders.append(take seating.orders)
+  Changes { commands, orders } = @nodes[id].tree.show(view.top, edit seating)
+  @translate_orders(id, orders, edit update.output.orders)
   @add_seats(id, seating.visits)
   @note_neighbors(id, seating.neighbors)
   @place_replacements(id, commands, edit update)

@@ -2,8 +2,7 @@
 //
 // The trees never hear of a report. They go on comparing one description with the next, so a report
 // can't change what's matched or skipped, and it works alike with and without global keys.
-import ./commands { Command, Handle }
-import ./seating { PropOrder }
+import ./commands { Changes, Command, Handle }
 
 data Property { node: Handle, name: Text }
 
@@ -29,13 +28,13 @@ pub fn Reports.add(edit self, node: Handle, name: Str, take value: Value?) {
 // one. That uses up the reports.
 pub fn Reports.correct(
   edit self,
-  take commands: List<Command<Kind, Value>>,
-  orders: [PropOrder],
+  take changes: Changes<Kind, Value>,
 ) -> List<Command<Kind, Value>> {
-  claim identical(without_sets(result), without_sets(old commands))
-  claim if (old self).are_used() { identical(result, old commands) }
+  claim identical(without_sets(result), without_sets(old changes.commands))
+  claim if (old self).are_used() { identical(result, old changes.commands) }
   claim @are_used()
 
+  Changes { commands, orders } = take changes
   for command in commands { @follow(command) }
   for order in orders {
     edit props = @described[order.node]
@@ -47,7 +46,7 @@ pub fn Reports.correct(
   // Where the description has changed too, its `set` stands unless the host has that value already.
   var pending = replace(edit @pending, Map()), kept = List<Command<Kind, Value>>()
   for index, command in take commands {
-    invariant identical(without_sets(kept), without_sets((old commands)[..index]))
+    invariant identical(without_sets(kept), without_sets((old changes.commands)[..index]))
 
     if command is :set(node, name, value)
         and pending.swap_remove(Property { node, name }) is some(actual)

@@ -1,4 +1,4 @@
-// What passes between a tree and the code that fills its seats, or corrects its commands.
+// What passes between a tree and the code that fills its seats.
 //
 // A seat stands in for a node with a global key. The tree creates, places and destroys it like any
 // other node, and never sees what's inside.
@@ -11,9 +11,6 @@ pub data Visit<Kind: Owned, Value: Owned> { seat: Handle, view: Frozen<GlobalVie
 // A seat, and the sibling that comes after it.
 pub data Neighbor { seat: Handle, next: Handle? }
 
-// The names of a node's properties, as they're now described.
-pub data PropOrder { node: Handle, names: List<Text> }
-
 pub data Seating<Kind: Owned, Value: Owned> {
   // Whether a repeat of a key can take the node of a seat that's still needed. That's so in a
   // global node's tree, but never in the outermost one.
@@ -22,8 +19,6 @@ pub data Seating<Kind: Owned, Value: Owned> {
   vacated: Map<Handle, Set<Handle>> = Map(),
   // The tree adds these, in the order in which they're described.
   visits: List<Visit<Kind, Value>> = [],
-  // It adds one for each node whose names have changed, unless some only came or went at the end.
-  orders: List<PropOrder> = [],
   // It adds one for each seat that may have a new neighbor, if its seats can lose their nodes.
   neighbors: List<Neighbor> = [],
 }

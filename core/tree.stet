@@ -21,14 +21,14 @@ part proofs/skipping
 part proofs/teardown
 part proofs/updating
 
-import ./commands { Command, Handle, LiveNode, Recorder, root }
+import ./commands { Changes, Command, Handle, LiveNode, Recorder, root }
 import ./layouts { Layout, LayoutModel, Tags }
 import ./lists { all_precede, is_distinct, is_subsequence }
 import ./model { Detail, Fact, Host, HostNode }
 import ./ordering { Run }
 import ./pairing
 import ./props
-import ./seating { Neighbor, PropOrder, Seating, Visit }
+import ./seating { Neighbor, Seating, Visit }
 import ./views { Identity, Picture, View, are_plain, keeps_promises, pictures_of }
 
 // A node or a fragment, as the host has it.
@@ -83,13 +83,13 @@ fn Mounted.add_nodes(self, edit nodes: List<(Handle, Map<Text, Value>)>) {
   for child in @children { child.add_nodes(edit nodes) }
 }
 
-// Returns the commands that make the host show `views` under `root`. Of a node with a global key
+// Returns the changes that make the host show `views` under `root`. Of a node with a global key
 // that's only the seat, and the rest is left to the caller, in `seating`.
 pub fn Tree.show(
   edit self,
   views: [View<Kind, Value>],
   edit seating: Seating<Kind, Value>,
-) -> List<Command<Kind, Value>> {
+) -> Changes<Kind, Value> {
   claim terminates
 
   // It can only run out of stack, or overflow a count of nodes.
@@ -101,7 +101,7 @@ pub fn Tree.show(
     ordering.Chain.extended,
     prelude.Slice.sum,
   ]
-  claim identical(@host(), (old self).host().run_all(result))
+  claim identical(@host(), (old self).host().run_all(result.commands))
   claim not @host().is_broken and @host().has_no_strays()
   claim @carries_over(old self, views) and @keeps_handles(old self)
   claim if are_plain(views) { seating.visits.size == old seating.visits.size }
@@ -309,7 +309,7 @@ fn Mounted.update(
       seating.visits.push(Visit { seat: node.handle, view: global })
     }
 
-    update_props(edit @props, view.props, node, edit recorder, edit seating.orders)
+    update_props(edit @props, view.props, node, edit recorder)
     spec prepared = recorder.host
     proof entering_a_node(old self, node.handle, start, prepared)
     update_children(edit @children, view.children, node.handle, edit recorder, edit seating)
@@ -339,7 +339,6 @@ fn update_props<Kind: Owned + Copy + Key, Value: Owned + Copy + Equal>(
   wanted: Map<Text, Value>,
   node: LiveNode,
   edit recorder: Recorder<Kind, Value>,
-  edit orders: List<PropOrder>,
 ) {
   spec start = old recorder.host
 
@@ -356,10 +355,7 @@ fn update_props<Kind: Owned + Copy + Key, Value: Owned + Copy + Equal>(
 
   changes = props.diff(current, wanted)
   is_reordered = not props.start_alike(current, wanted)
-  if is_reordered {
-    orders.push(PropOrder { node: node.handle, names: wanted.keys() })
-  }
-
+  if is_reordered { recorder.reorder(node, wanted.keys()) }
   if is_reordered or not changes.is_empty() { current = wanted }
   spec all = changes
   for index, change in take changes {
