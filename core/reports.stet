@@ -2,7 +2,7 @@
 //
 // The trees never hear of a report. They go on comparing one description with the next, so a report
 // can't change what's matched or skipped, and it works alike with and without global keys.
-import ./commands { Changes, Command, Handle }
+import ./commands { Changes, Command, Handle, PropOrder }
 
 data Property { node: Handle, name: Text }
 
@@ -34,22 +34,29 @@ pub fn Reports.correct(
   claim if (old self).are_used() { identical(result, old changes.commands) }
   claim @are_used()
 
-  Changes { commands, orders } = take changes
-  for command in commands { @follow(command) }
-  for order in orders {
-    edit props = @described[order.node]
-    props = Map.of(order.names, name => (name, props[name]))
-  }
+  for command in changes.commands { @follow(command) }
+  for order in changes.orders { @reorder(order) }
+  if @pending.is_empty() { return changes.commands }
 
-  if @pending.is_empty() { return commands }
+  var reported = replace(edit @pending, Map())
+  needed = without_needless_sets(take changes.commands, edit reported)
+  @with_changes_undone(needed, reported)
+}
 
-  // Where the description has changed too, its `set` stands unless the host has that value already.
-  var pending = replace(edit @pending, Map()), kept = List<Command<Kind, Value>>()
+// Where the description has changed too, its `set` stands unless the host has that value already.
+// Either way that settles the report, which is taken out of `reported`.
+fn without_needless_sets<Kind: Owned + Copy, Value: Owned + Copy + Equal>(
+  take commands: List<Command<Kind, Value>>,
+  edit reported: Map<Property, Value?>,
+) -> List<Command<Kind, Value>> {
+  claim identical(without_sets(result), without_sets(old commands))
+
+  var kept = List<Command<Kind, Value>>()
   for index, command in take commands {
-    invariant identical(without_sets(kept), without_sets((old changes.commands)[..index]))
+    invariant identical(without_sets(kept), without_sets((old commands)[..index]))
 
     if command is :set(node, name, value)
-        and pending.swap_remove(Property { node, name }) is some(actual)
+        and reported.swap_remove(Property { node, name }) is some(actual)
         and actual == value {
       continue
     }
@@ -57,9 +64,21 @@ pub fn Reports.correct(
     kept.push(command)
   }
 
-  // Where it hasn't, the host's change is undone.
+  kept
+}
+
+// Where the description hasn't changed, a `set` undoes what the host did.
+fn Reports.with_changes_undone(
+  self,
+  take commands: List<Command<Kind, Value>>,
+  reported: Map<Property, Value?>,
+) -> List<Command<Kind, Value>> {
+  claim identical(without_sets(result), without_sets(old commands))
+
   var removals = List<Command<Kind, Value>>(), refused = Map<Handle, List<Int>>()
-  for property, actual in pending {
+  for property, actual in reported {
+    invariant without_sets(removals).is_empty()
+
     props = @described.get(property.node) else continue
     if props.get(property.name) == actual { continue }
     if props.position(property.name) is some(position) {
@@ -70,7 +89,7 @@ pub fn Reports.correct(
   }
 
   // A node's removals have to come before its other changes.
-  removals + @with_restored(kept, refused)
+  removals + @with_restored(commands, refused)
 }
 
 // Adds a `set` for each refused change, so that a node's sets are in the order of its description.
@@ -82,6 +101,7 @@ fn Reports.with_restored(
 ) -> List<Command<Kind, Value>> {
   claim identical(without_sets(result), without_sets(old commands))
 
+  // The earliest is put last, so that each can be popped when its turn comes.
   for _, edit positions in refused { positions.sort_by(position => -position) }
   var merged = List<Command<Kind, Value>>()
   for index, command in take commands {
@@ -101,6 +121,7 @@ fn Reports.with_restored(
     merged.push(command)
   }
 
+  // Those that are left come after all of their nodes' other sets.
   var sets = List<Command<Kind, Value>>()
   for node, positions in refused {
     invariant without_sets(sets).is_empty()
@@ -123,6 +144,7 @@ fn Reports.restoring(self, node: Handle, position: Int) -> Command<Kind, Value> 
   :set(node, props.key_at(position), some(props.value_at(position)))
 }
 
+// Keeps `described` in step. A removal may jumble a node's names, which `reorder` then puts right.
 fn Reports.follow(edit self, command: Command<Kind, Value>) {
   match command {
     :create(node, _) => @described[node] = Map()
@@ -131,6 +153,11 @@ fn Reports.follow(edit self, command: Command<Kind, Value>) {
     :place(_, _, _) => {}
     :destroy(node) => _ = @described.swap_remove(node)
   }
+}
+
+fn Reports.reorder(edit self, order: PropOrder) {
+  edit props = @described[order.node]
+  props = Map.of(order.names, name => (name, props[name]))
 }
 
 // Whether no report is waiting for an update.
