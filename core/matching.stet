@@ -11,13 +11,13 @@ type Matcher<Kind: Owned + Copy + Key, Value: Owned + Copy + Equal> {
   scopes: Scopes = Scopes {},
   rank_count: Size = 0,
   // The nodes of the piece that has each rank.
-  runs: ProofOnly<List<List<Handle>>> = proof_only([]),
+  by_rank: ProofOnly<List<List<Handle>>> = proof_only([]),
 }
-  claim @runs.size == @rank_count
+  claim @by_rank.size == @rank_count
   claim every slot in @spares.slots {
     if slot is some(spare) {
       spare.mounted.is_spare()
-        and are_recorded(spare.mounted.ranked(), @runs)
+        and are_recorded(spare.mounted.ranked(), @by_rank)
         and @scopes.has(spare.scope)
         and @scopes.keys_of(spare.scope) == spare.keys
     }
@@ -70,12 +70,12 @@ fn match_children<Kind: Owned + Copy + Key, Value: Owned + Copy + Equal>(
   var matcher = Matcher<Kind, Value> {}
   rewrapping = find_rewrapping(children, views)
   spec region = Region.of(children, views)
-  matcher.line_up(edit children, views, outermost, rewrapping.guide(), proof_only(region))
+  matcher.line_up(edit children, views, top_scope, rewrapping.guide(), proof_only(region))
 
   // Every row takes back its own nodes before any takes another's.
-  matcher.adopt_spares(edit children, proof_only(views), outermost, :same_tag)
-  matcher.adopt_spares(edit children, proof_only(views), outermost, :same_scope)
-  matcher.adopt_spares(edit children, proof_only(views), outermost, :any_scope)
+  matcher.adopt_spares(edit children, proof_only(views), top_scope, :same_tag)
+  matcher.adopt_spares(edit children, proof_only(views), top_scope, :same_scope)
+  matcher.adopt_spares(edit children, proof_only(views), top_scope, :any_scope)
   matcher
 }
 
@@ -261,7 +261,7 @@ fn Matcher.add_spares(
   spec keys = (old @scopes).keys_of(scope)
 
   proved require child.is_built() and @scopes.has(scope)
-  decreases child.weight()
+  decreases child.size()
   claim terminates
   claim @conserves([], old self, [child], keys) and @has_ranked(old self, child.handles())
 
@@ -301,7 +301,7 @@ fn Matcher.adopt_spares(
   claim terminates
   claim every j, child in children { @has_filled(child, was[j], views[j], keys, reach) }
   claim @conserves(children, old self, was, keys) and @has_no_new_spares(old self)
-  claim @runs == old @runs
+  claim @by_rank == old @by_rank
 
   if @spares.slots.is_empty() or (reach == :same_tag and not @spares.has_tags) { return }
   for index, edit child in children {
@@ -328,7 +328,7 @@ fn Matcher.adopt_spares_in(
   claim terminates
   claim @has_filled(child, old child, view, keys, reach)
   claim @conserves([child], old self, [old child], keys) and @has_no_new_spares(old self)
-  claim @runs == old @runs
+  claim @by_rank == old @by_rank
 
   if child.rank is not none {
     proof built_has_no_blanks(child, keys)
@@ -366,7 +366,7 @@ fn Mounted.forget_versions(edit self) {
 }
 
 fn Matcher.next_rank(edit self, nodes: ProofOnly<List<Handle>>) -> Size {
-  @runs = proof_only(@runs + [nodes])
+  @by_rank = proof_only(@by_rank + [nodes])
   @rank_count += 1
   @rank_count - 1
 }

@@ -1,56 +1,56 @@
 // Chooses which of a parent's children can stay where they are, so that the fewest have to move.
 
-// Some neighboring nodes that stay or move together. `rank` orders the runs as the host has them
-// now, and is none for a run that isn't there yet.
-pub data Run { rank: Size?, nodes: Size }
+// Some neighboring nodes that stay or move together. `rank` orders the pieces as the host has them
+// now, and is none for a piece that isn't there yet.
+pub data Piece { rank: Size?, nodes: Size }
 
-// Some runs whose ranks rise: the index of the last, and how many nodes they have in all.
+// Some pieces whose ranks rise: the index of the last, and how many nodes they have in all.
 data Chain { last: Size? = none, nodes: Size = 0 }
 
-fn Chain.extended(self, index: Size, run: Run) -> Chain {
-  Chain { last: index, nodes: @nodes + run.nodes }
+fn Chain.extended(self, index: Size, piece: Piece) -> Chain {
+  Chain { last: index, nodes: @nodes + piece.nodes }
 }
 
-// Takes the runs in their new order, and says which stay: those of the chain with the most nodes.
-pub fn choose_staying(runs: [Run], rank_count: Size) -> List<Bool> {
-  require runs.all(run => if run.rank is some(rank) { rank < rank_count } else { true })
+// Takes the pieces in their new order, and says which stay: those of the chain with the most nodes.
+pub fn choose_staying(pieces: [Piece], rank_count: Size) -> List<Bool> {
+  require pieces.all(piece => if piece.rank is some(rank) { rank < rank_count } else { true })
 
-  // Runs that stay are already on the host, in the right order.
-  claim result.size == runs.size
-  claim every j in 0..runs.size {
-    if result[j] { runs[j].rank is not none }
+  // Pieces that stay are already on the host, in the right order.
+  claim result.size == pieces.size
+  claim every j in 0..pieces.size {
+    if result[j] { pieces[j].rank is not none }
   }
 
-  claim every j in 0..runs.size {
+  claim every j in 0..pieces.size {
     every i in 0..j {
-      if result[i] and result[j] { rank_at(runs, i) < rank_at(runs, j) }
+      if result[i] and result[j] { rank_at(pieces, i) < rank_at(pieces, j) }
     }
   }
 
   var chains = List.filled(rank_count, Chain {})
-  var previous = List<Size?>.filled(runs.size, none)
-  for index, run in runs {
+  var previous = List<Size?>.filled(pieces.size, none)
+  for index, piece in pieces {
     invariant every cell, kept in chains {
-      if kept.last is some(i) { i < index and 0 <= rank_at(runs, i) <= cell }
+      if kept.last is some(i) { i < index and 0 <= rank_at(pieces, i) <= cell }
     }
 
     invariant every j, link in previous {
-      if link is some(i) { i < j and 0 <= rank_at(runs, i) < rank_at(runs, j) }
+      if link is some(i) { i < j and 0 <= rank_at(pieces, i) < rank_at(pieces, j) }
     }
 
-    rank = run.rank else continue
+    rank = piece.rank else continue
     chain = best_below(chains, rank)
     previous[index] = chain.last
-    record(edit chains, rank, chain.extended(index, run))
+    record(edit chains, rank, chain.extended(index, piece))
   }
 
-  var stays = List.filled(runs.size, false), next = best_below(chains, rank_count).last
+  var stays = List.filled(pieces.size, false), next = best_below(chains, rank_count).last
   while next is some(index) {
     decreases if next is some(i) { i + 1 } else { 0 }
-    invariant if next is some(i) { rank_at(runs, i) >= 0 }
+    invariant if next is some(i) { rank_at(pieces, i) >= 0 }
 
-    invariant every j in 0..runs.size {
-      if stays[j] and next is some(i) { i < j and rank_at(runs, i) < rank_at(runs, j) }
+    invariant every j in 0..pieces.size {
+      if stays[j] and next is some(i) { i < j and rank_at(pieces, i) < rank_at(pieces, j) }
     }
 
     stays[index] = true
@@ -87,7 +87,7 @@ fn record(edit chains: [Chain], rank: Size, chain: Chain) {
   }
 }
 
-// This is -1 if there's no such run, or it has no rank.
-spec fn rank_at(runs: [Run], index: Int) -> Int {
-  if runs.get(index)?.rank is some(rank) { rank } else { -1 }
+// This is -1 if there's no such piece, or it has no rank.
+spec fn rank_at(pieces: [Piece], index: Int) -> Int {
+  if pieces.get(index)?.rank is some(rank) { rank } else { -1 }
 }

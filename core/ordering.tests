@@ -1,23 +1,23 @@
-fn singles(ranks: [Size?]) -> List<Run> { ranks.map(rank => Run { rank, nodes: 1 }) }
+fn singles(ranks: [Size?]) -> List<Piece> { ranks.map(rank => Piece { rank, nodes: 1 }) }
 
 expect choose_staying([], 0).is_empty()
 expect choose_staying(singles([3, 0, none, 1, 2]), 4) == [false, true, false, true, true]
 expect choose_staying(singles([1, 2, 3, 0]), 4) == [true, true, true, false]
 
-test "one long run outweighs two short ones" {
-  runs = singles([1, 2]) + [Run { rank: 0, nodes: 3 }]
-  expect choose_staying(runs, 3) == [false, false, true]
+test "one long piece outweighs two short ones" {
+  pieces = singles([1, 2]) + [Piece { rank: 0, nodes: 3 }]
+  expect choose_staying(pieces, 3) == [false, false, true]
 }
 
-// The nodes in the chosen runs, or none if those runs can't all stay.
-fn nodes_staying(runs: [Run], stays: [Bool]) -> Int? {
+// The nodes in the chosen pieces, or none if those pieces can't all stay.
+fn nodes_staying(pieces: [Piece], stays: [Bool]) -> Int? {
   var nodes = 0, last_rank = -1
-  for index, run in runs {
+  for index, piece in pieces {
     if not stays[index] { continue }
-    rank = try run.rank
+    rank = try piece.rank
     if rank <= last_rank { return none }
     last_rank = rank
-    nodes += run.nodes
+    nodes += piece.nodes
   }
 
   nodes
@@ -26,9 +26,9 @@ fn nodes_staying(runs: [Run], stays: [Bool]) -> Int? {
 type Digit = Int where 0 <= it <= 9
 
 test "no other choice leaves more nodes in place" (drawn: [(Digit?, Digit); 9]) {
-  runs = drawn.map(((rank, nodes)) => Run { rank, nodes })
-  most = all_choices(runs.size).filter_map(stays => nodes_staying(runs, stays)).max()
-  expect nodes_staying(runs, choose_staying(runs, 10)) == most
+  pieces = drawn.map(((rank, nodes)) => Piece { rank, nodes })
+  most = all_choices(pieces.size).filter_map(stays => nodes_staying(pieces, stays)).max()
+  expect nodes_staying(pieces, choose_staying(pieces, 10)) == most
 }
 
 fn all_choices(size: Size) -> List<List<Bool>> {

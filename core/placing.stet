@@ -27,7 +27,7 @@ fn place_children<Kind: Owned + Copy + Key, Value: Owned + Copy + Equal>(
   spec all = pieces_of(children)
   proof pieces_have_every_node(children)
   stays = ordering.choose_staying(
-    pieces.map(piece => Run {
+    pieces.map(piece => Piece {
       rank: piece.rank,
       nodes: if vacated is some(seats) { piece.width_without(seats) } else { piece.width },
     }),

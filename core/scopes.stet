@@ -4,7 +4,8 @@ part of tree
 // Stands for the keys of the fragments around a node, up to its host parent.
 type Scope = distinct Int
 
-const outermost = Scope(0)
+// The scope of a node that's in no keyed fragment.
+const top_scope = Scope(0)
 
 // The list of keys that a Scope stands for.
 spec type FragmentKeys = no_keys | inside(FragmentKeys, Text)

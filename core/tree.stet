@@ -25,7 +25,7 @@ import ./commands { Changes, Command, Handle, LiveNode, Recorder, root }
 import ./layouts { Layout, LayoutModel, Tags }
 import ./lists { all_precede, is_distinct, is_subsequence }
 import ./model { Detail, Fact, Host, HostNode }
-import ./ordering { Run }
+import ./ordering { Piece }
 import ./pairing
 import ./props
 import ./seating { Neighbor, Seating, Visit }
@@ -175,8 +175,8 @@ fn update_children<Kind: Owned + Copy + Key, Value: Owned + Copy + Equal>(
   rank_count = matcher.rank_count
   spec kept = children
   spec spares = nodes_in(matcher.spares.slots)
-  spec runs = matcher.runs
-  prove start.node(parent).children == joined(runs)
+  spec by_rank = matcher.by_rank
+  prove start.node(parent).children == joined(by_rank)
   proof matching_is_fair(old children, kept, matcher)
   proof spares_add_up(matcher)
   proof destroying_the_spares(old children, kept, spares, start, parent)
@@ -190,8 +190,8 @@ fn update_children<Kind: Owned + Copy + Key, Value: Owned + Copy + Equal>(
   spec cleared = recorder.host
   update_each(edit children, views, edit recorder, edit seating)
   spec updated = recorder.host
-  proof pieces_are_ranked(children, runs)
-  proof ready_to_place(kept, children, runs, start, cleared, updated, parent)
+  proof pieces_are_ranked(children, by_rank)
+  proof ready_to_place(kept, children, by_rank, start, cleared, updated, parent)
 
   place_children(children, rank_count, seating.vacated.get(parent), parent, edit recorder)
   if seating.can_lose_nodes { add_neighbors(children, edit seating.neighbors) }

@@ -46,7 +46,7 @@ spec fn Matcher.has_matched(
   is_trusted: Bool,
 ) -> Bool {
   child.is_matched_with(view)
-    and are_recorded(child.ranked(), @runs)
+    and are_recorded(child.ranked(), @by_rank)
     and (not is_trusted or child.is_safe_for(view))
 }
 

@@ -20,44 +20,46 @@ spec fn ranked_of<Kind: Owned + Copy + Key, Value: Owned + Copy + Equal>(
   children.flat_map(child => child.ranked())
 }
 
-// `runs` has the nodes of each piece that has been given a rank, by that rank.
-spec fn are_recorded(pieces: [Ranked], runs: [List<Handle>]) -> Bool {
+// `by_rank` has the nodes of each piece that has been given a rank, by that rank.
+spec fn are_recorded(pieces: [Ranked], by_rank: [List<Handle>]) -> Bool {
   every piece in pieces {
-    0 <= piece.rank < runs.size and runs[piece.rank] == piece.nodes
+    0 <= piece.rank < by_rank.size and by_rank[piece.rank] == piece.nodes
   }
 }
 
-spec fn joined(runs: [List<Handle>]) -> [Handle] { runs.flat_map(run => run) }
+spec fn joined(by_rank: [List<Handle>]) -> [Handle] { by_rank.flat_map(nodes => nodes) }
 
 // Since it was `before`, it has given ranks to `nodes`, in order.
 spec fn Matcher.has_ranked(self, before: Matcher<Kind, Value>, nodes: [Handle]) -> Bool {
-  before.runs.is_prefix_of(@runs) and joined(@runs) == joined(before.runs) + nodes
+  before.by_rank.is_prefix_of(@by_rank) and joined(@by_rank) == joined(before.by_rank) + nodes
 }
 
-proof fn runs_are_in_order(runs: [List<Handle>], first: Int, second: Int) {
-  require is_distinct(joined(runs)) and 0 <= first < runs.size and 0 <= second < runs.size
-  claim is_subsequence(runs[first], joined(runs))
-  claim if first < second { all_precede(runs[first], runs[second], joined(runs)) }
+proof fn ranks_are_in_order(by_rank: [List<Handle>], first: Int, second: Int) {
+  require is_distinct(joined(by_rank)) and 0 <= first < by_rank.size and 0 <= second < by_rank.size
+  claim is_subsequence(by_rank[first], joined(by_rank))
+  claim if first < second {
+    all_precede(by_rank[first], by_rank[second], joined(by_rank))
+  }
 
-  prove joined(runs) == joined(runs[..first]) + runs[first] + joined(runs[first + 1..])
+  prove joined(by_rank) == joined(by_rank[..first]) + by_rank[first] + joined(by_rank[first + 1..])
 }
 
 proof fn pieces_are_ranked<Kind: Owned + Copy + Key, Value: Owned + Copy + Equal>(
   children: [Mounted<Kind, Value>],
-  runs: [List<Handle>],
+  by_rank: [List<Handle>],
 ) {
-  require are_recorded(ranked_of(children), runs)
+  require are_recorded(ranked_of(children), by_rank)
   claim every piece in pieces_of(children) {
-    if piece.rank is some(rank) { rank < runs.size and runs[rank] == piece.handles() }
+    if piece.rank is some(rank) { rank < by_rank.size and by_rank[rank] == piece.handles() }
   }
 
   prove every child in children {
     every piece in child.pieces() {
-      if piece.rank is some(rank) { rank < runs.size and runs[rank] == piece.handles() }
+      if piece.rank is some(rank) { rank < by_rank.size and by_rank[rank] == piece.handles() }
     }
   } by {
     if child.identity.kind is none and child.rank is none {
-      pieces_are_ranked(child.children, runs)
+      pieces_are_ranked(child.children, by_rank)
     }
   }
 }
@@ -65,19 +67,19 @@ proof fn pieces_are_ranked<Kind: Owned + Copy + Key, Value: Owned + Copy + Equal
 // The ranks still follow the host once the spares are gone, and only `shown` is left.
 proof fn ranks_follow_the_host<Kind: Owned + Copy + Key, Value: Owned + Copy + Equal>(
   children: [Mounted<Kind, Value>],
-  runs: [List<Handle>],
+  by_rank: [List<Handle>],
   shown: [Handle],
 ) {
-  require are_built(children) and are_recorded(ranked_of(children), runs)
-  require is_distinct(joined(runs)) and is_subsequence(shown, joined(runs))
-  require every node in handles_of(children) { shown.has(node) or not joined(runs).has(node) }
+  require are_built(children) and are_recorded(ranked_of(children), by_rank)
+  require is_distinct(joined(by_rank)) and is_subsequence(shown, joined(by_rank))
+  require every node in handles_of(children) { shown.has(node) or not joined(by_rank).has(node) }
   claim ranks_follow(pieces_of(children), shown)
 
   pieces = pieces_of(children)
-  pieces_are_ranked(children, runs)
+  pieces_are_ranked(children, by_rank)
   pieces_have_every_node(children)
   prove every piece in pieces { piece.rank is none or is_subsequence(piece.handles(), shown) } by {
-    if piece.rank is some(rank) { runs_are_in_order(runs, rank, rank) }
+    if piece.rank is some(rank) { ranks_are_in_order(by_rank, rank, rank) }
   }
 
   prove every first in pieces {
@@ -87,6 +89,6 @@ proof fn ranks_follow_the_host<Kind: Owned + Copy + Key, Value: Owned + Copy + E
       }
     }
   } by {
-    if first.rank is some(i) and second.rank is some(j) { runs_are_in_order(runs, i, j) }
+    if first.rank is some(i) and second.rank is some(j) { ranks_are_in_order(by_rank, i, j) }
   }
 }

@@ -8,10 +8,10 @@ spec fn Mounted.handles(self) -> [Handle] {
 }
 
 // How many nodes and fragments it has, itself included.
-spec fn Mounted.weight(self) -> Int {
+spec fn Mounted.size(self) -> Int {
   claim result >= 1
 
-  1 + @children.sum(child => child.weight())
+  1 + @children.sum(child => child.size())
 }
 
 // Every node in it has been created, and what it remembers about its children is true.

@@ -61,12 +61,6 @@ proof fn child_is_backed<Kind: Owned + Copy + Key, Value: Owned + Copy + Equal>(
   if child.node is some(node) { node_is_backed(child, host, node.handle) }
 }
 
-spec fn Mounted.size(self) -> Int {
-  claim result >= 1
-
-  1 + @children.sum(child => child.size())
-}
-
 proof fn held_nodes_are_reached<Kind: Owned + Copy + Key, Value: Owned + Copy + Equal>(
   children: [Mounted<Kind, Value>],
   host: Host<Kind, Value>,

@@ -187,7 +187,7 @@ proof fn destroying_the_spares<Kind: Owned + Copy + Key, Value: Owned + Copy + E
 proof fn ready_to_place<Kind: Owned + Copy + Key, Value: Owned + Copy + Equal>(
   kept: [Mounted<Kind, Value>],
   now: [Mounted<Kind, Value>],
-  runs: [List<Handle>],
+  by_rank: [List<Handle>],
   before: Host<Kind, Value>,
   cleared: Host<Kind, Value>,
   updated: Host<Kind, Value>,
@@ -195,7 +195,7 @@ proof fn ready_to_place<Kind: Owned + Copy + Key, Value: Owned + Copy + Equal>(
 ) {
   spec shown = cleared.node(parent).children
 
-  require before.is_sound() and before.node(parent).children == joined(runs)
+  require before.is_sound() and before.node(parent).children == joined(by_rank)
   require cleared.follows(before)
     and cleared.node(parent).is_live
     and are_backed(kept, cleared, parent)
@@ -203,14 +203,14 @@ proof fn ready_to_place<Kind: Owned + Copy + Key, Value: Owned + Copy + Equal>(
   require every node: Handle { shown.has(node) == handles_of(kept).has(node) }
   require are_updated(kept, now, cleared, updated)
     and are_built(now)
-    and are_recorded(ranked_of(now), runs)
+    and are_recorded(ranked_of(now), by_rank)
 
   claim updated.can_arrange(parent, handles_of(now))
   claim ranks_follow(pieces_of(now), updated.node(parent).children)
 
   parent_is_untouched(kept, now, cleared, updated, parent)
   backed_nodes_are_live(now, updated, parent)
-  ranks_follow_the_host(now, runs, shown)
+  ranks_follow_the_host(now, by_rank, shown)
 }
 
 proof fn after_placing<Kind: Owned + Copy + Key, Value: Owned + Copy + Equal>(
