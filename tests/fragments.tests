@@ -1,5 +1,6 @@
 import reconciler { View, fragment }
-import ./host { Kind, Screen, box, text }
+import ./host { Kind, Screen }
+import ./widgets { box, text }
 
 test "fragments create no nodes, even at the top" {
   var screen = Screen.new()
@@ -46,7 +47,7 @@ test "a keyed fragment takes its unkeyed nodes through fragments that have no ke
 }
 
 // Each row gives its editor the same key.
-fn rows(names: [Str]) -> View<Kind, Int> {
+fn rows(names: [Str]) -> View<Kind, Text> {
   fragment(names.map(name => fragment([text("editor")], name)))
 }
 

@@ -1,16 +1,6 @@
-import reconciler { Handle, View, fragment, global_node, node, root }
-import ./host { Kind, Screen, box, text }
-
-type Views = List<View<Kind, Int>>
-
-fn card(key: Text, children: Views = [], version: Int? = none) -> View<Kind, Int> {
-  global_node(:box, key, children: children, version: version)
-}
-
-// Two columns, side by side.
-fn board(todo: Views, done: Views) -> View<Kind, Int> {
-  fragment([box(todo, "todo"), box(done, "done")])
-}
+import reconciler { Handle, fragment, global_node, node, root }
+import ./host { Screen }
+import ./widgets { board, box, card, label, text }
 
 test "a global key never matches an ordinary key" {
   var screen = Screen.new()
@@ -54,9 +44,9 @@ test "asking finds a node in a skipped subtree" {
 
 test "a global node's properties and children are compared as usual" {
   var screen = Screen.new()
-  screen.show(global_node(:box, "c1", [("size", 1)], [text("a"), text("b")]))
-  expect screen.show(global_node(:box, "c1", [("size", 2)], [text("b"), card("c2")])) == [
-    :set(Handle(1), "size", 2),
+  screen.show(global_node(:box, "c1", [("size", "1")], [text("a"), text("b")]))
+  expect screen.show(global_node(:box, "c1", [("size", "2")], [text("b"), card("c2")])) == [
+    :set(Handle(1), "size", "2"),
     :create(Handle(4), :box),
     :place(Handle(4), Handle(1), none),
     :destroy(Handle(2)),
@@ -108,34 +98,33 @@ test "a node can move into a new parent, and out again" {
   expect screen.show(card("v")) == [:place(Handle(1), root, none), :destroy(Handle(2))]
 }
 
-fn label(content: Int) -> View<Kind, Int> { node(:text, [("text", content)]) }
-
 test "a card that moves is compared if its version has changed" {
   var screen = Screen.new()
-  screen.show(board([card("c1", [label(1)], 7)], []))
-  expect screen.show(board([], [card("c1", [label(2)], 8)]))
-    == [:set(Handle(4), "text", 2), :place(Handle(3), Handle(2), none)]
+  screen.show(board([card("c1", [label("1")], 7)], []))
+  expect screen.show(board([], [card("c1", [label("2")], 8)]))
+    == [:set(Handle(4), "text", "2"), :place(Handle(3), Handle(2), none)]
 }
 
 test "a card that moves is skipped if its version hasn't changed" {
   var screen = Screen.new()
-  screen.show(board([card("c1", [label(1)], 7)], []))
-  expect screen.show(board([], [card("c1", [label(2)], 7)])) == [:place(Handle(3), Handle(2), none)]
-  expect screen.host.nodes[Handle(4)].props["text"] == 1
+  screen.show(board([card("c1", [label("1")], 7)], []))
+  expect screen.show(board([], [card("c1", [label("2")], 7)]))
+    == [:place(Handle(3), Handle(2), none)]
+  expect screen.host.nodes[Handle(4)].props["text"] == "1"
 }
 
 test "a card is skipped even if a node above it moves to another fragment" {
   var screen = Screen.new()
-  screen.show(fragment([box([label(1), card("c1", [label(1)], 7)], "list")], "open"))
-  expect screen.show(fragment([box([label(2), card("c1", [label(2)], 7)], "list")], "done"))
-    == [:set(Handle(2), "text", 2)]
+  screen.show(fragment([box([label("1"), card("c1", [label("1")], 7)], "list")], "open"))
+  expect screen.show(fragment([box([label("2"), card("c1", [label("2")], 7)], "list")], "done"))
+    == [:set(Handle(2), "text", "2")]
 }
 
 test "what's inside a card that moves is skipped by its own version" {
   var screen = Screen.new()
-  screen.show(board([card("c1", [label(1), fragment([label(1)], version: 7)])], []))
-  expect screen.show(board([], [card("c1", [label(2), fragment([label(2)], version: 7)])]))
-    == [:set(Handle(4), "text", 2), :place(Handle(3), Handle(2), none)]
+  screen.show(board([card("c1", [label("1"), fragment([label("1")], version: 7)])], []))
+  expect screen.show(board([], [card("c1", [label("2"), fragment([label("2")], version: 7)])]))
+    == [:set(Handle(4), "text", "2"), :place(Handle(3), Handle(2), none)]
 }
 
 test "a repeat doesn't take a node from a skipped subtree" {
@@ -198,14 +187,14 @@ test "a node leaves before the global nodes around it are destroyed" {
 
 test "a node leaves its parent even if that's skipped, and is replaced there" {
   var screen = Screen.new()
-  b = card("b", [label(1)])
-  screen.show(board([], [card("a", [card("inner", [text(), b, label(2)], 1)], 1)]))
-  expect screen.host.outline() == "box1 box2(box3(box4(text5 box7(text8) text6)))"
+  b = card("b", [label("1")])
+  screen.show(board([], [card("a", [card("inner", [text(), b, label("2")], 1)], 1)]))
+  expect screen.host.outline() == "box1 box2(box3(box4(text5 box7(label8) label6)))"
 
   // The skipped card is given with nothing in it, to show that it isn't looked into.
   screen.show(board([card("b"), card("a", [], 1)], []))
-  expect screen.host.outline() == "box1(box7 box3(box4(text5 box9(text10) text6))) box2"
-  expect screen.host.nodes[Handle(10)].props["text"] == 1
+  expect screen.host.outline() == "box1(box7 box3(box4(text5 box9(label10) label6))) box2"
+  expect screen.host.nodes[Handle(10)].props["text"] == "1"
   expect screen.handle_of("b") == Handle(7)
 }
 

@@ -1,32 +1,42 @@
 // A host that fails the test at any command that a real one couldn't run, or that changes nothing.
 import reconciler { Command, Handle, Reconciler, View, root }
 
-pub type Kind = box | text
-pub type Commands = List<Command<Kind, Int>>
+pub type Kind = box | text | label | input | checkbox
 
-pub data HostNode {
+// Nearly every test has text for values.
+pub type Host = HostOf<Text>
+pub type Screen = ScreenOf<Text>
+pub type Commands = List<Command<Kind, Text>>
+
+pub data HostNode<Value: Owned + Copy + Equal> {
   kind: Kind,
-  props: Map<Text, Int> = Map(),
+  props: Map<Text, Value> = Map(),
   parent: Handle? = none,
   children: List<Handle> = [],
 }
 
-fn HostNode.put(edit self, name: Str, value: Int?) {
+fn HostNode.put(edit self, name: Str, value: Value?) {
   if value is some(given) { @props[name] = given } else { _ = @props.swap_remove(name) }
 }
 
-pub data Host { nodes: Map<Handle, HostNode>, ever_used: Set<Handle> }
-
-pub fn Host.new() -> Host {
-  Host { nodes: Map.of_pairs([(root, HostNode { kind: :box })]), ever_used: Set.of([root]) }
+pub data HostOf<Value: Owned + Copy + Equal> {
+  nodes: Map<Handle, HostNode<Value>>,
+  ever_used: Set<Handle>,
 }
 
-pub fn Host.run(edit self, commands: Commands) {
+pub fn HostOf.new() -> HostOf<Value> {
+  HostOf {
+    nodes: Map.of_pairs([(root, HostNode<Value> { kind: :box })]),
+    ever_used: Set.of([root]),
+  }
+}
+
+pub fn HostOf.run(edit self, commands: [Command<Kind, Value>]) {
   for command in commands { @run_one(command) }
   expect @nodes.all((handle, node) => (handle == root) == (node.parent is none))
 }
 
-fn Host.run_one(edit self, command: Command<Kind, Int>) {
+fn HostOf.run_one(edit self, command: Command<Kind, Value>) {
   match command {
     :create(node, kind) => {
       expect not @ever_used.has(node) and Int(node) == @ever_used.size
@@ -54,17 +64,17 @@ fn Host.run_one(edit self, command: Command<Kind, Int>) {
   }
 }
 
-fn Host.detach(edit self, node: Handle) {
+fn HostOf.detach(edit self, node: Handle) {
   parent = @nodes[node].parent else return
   @nodes[parent].children.retain(sibling => sibling != node)
 }
 
-fn Host.is_within(self, node: Handle, outer: Handle) -> Bool {
+fn HostOf.is_within(self, node: Handle, outer: Handle) -> Bool {
   node == outer or (@nodes[node].parent is some(parent) and @is_within(parent, outer))
 }
 
 // Writes out what's under `parent`, with each node's handle, as in "box1(text2 text3)".
-pub fn Host.outline(self, parent: Handle = root) -> Text {
+pub fn HostOf.outline(self, parent: Handle = root) -> Text {
   parts = @nodes[parent].children.map(child => {
     inside = if @nodes[child].children.is_empty() { "" } else { "({@outline(child)})" }
     "{@nodes[child].kind.name}{child}{inside}"
@@ -74,32 +84,37 @@ pub fn Host.outline(self, parent: Handle = root) -> Text {
 }
 
 // A reconciler, and the host that it commands.
-pub type Screen { reconciler: Reconciler<Kind, Int>, pub readonly host: Host }
+pub type ScreenOf<Value: Owned + Copy + Equal> {
+  reconciler: Reconciler<Kind, Value>,
+  pub readonly host: HostOf<Value>,
+}
 
-pub fn Screen.new() -> Screen { Screen { reconciler: Reconciler.new(), host: Host.new() } }
+pub fn ScreenOf.new() -> ScreenOf<Value> {
+  ScreenOf { reconciler: Reconciler.new(), host: HostOf.new() }
+}
 
-pub fn Screen.show(edit self, view: View<Kind, Int>) -> ignorable Commands {
+pub fn ScreenOf.showing(view: View<Kind, Value>) -> ScreenOf<Value> {
+  var screen = ScreenOf<Value>.new()
+  screen.show(view)
+  screen
+}
+
+pub fn ScreenOf.show(edit self, view: View<Kind, Value>) -> ignorable List<Command<Kind, Value>> {
   commands = @reconciler.update(view)
   @host.run(commands)
   commands
 }
 
-pub fn Screen.clear(edit self) -> ignorable Commands {
+pub fn ScreenOf.clear(edit self) -> ignorable List<Command<Kind, Value>> {
   commands = @reconciler.clear()
   @host.run(commands)
   commands
 }
 
 // Has the host change a property by itself, if it has that node, and reports it either way.
-pub fn Screen.report(edit self, node: Handle, name: Str, value: Int?) {
+pub fn ScreenOf.report(edit self, node: Handle, name: Str, value: Value?) {
   if node != root and edit @host.nodes.get(node) is some(shown) { shown.put(name, value) }
   @reconciler.report(node, name, value)
 }
 
-pub fn Screen.handle_of(self, key: Str) -> Handle? { @reconciler.handle_of(key) }
-
-pub fn text(key: Text? = none) -> View<Kind, Int> { reconciler.node(:text, key: key) }
-
-pub fn box(children: List<View<Kind, Int>>, key: Text? = none) -> View<Kind, Int> {
-  reconciler.node(:box, children: children, key: key)
-}
+pub fn ScreenOf.handle_of(self, key: Str) -> Handle? { @reconciler.handle_of(key) }

@@ -1,12 +1,13 @@
-import reconciler { Handle, Reconciler, node, root }
-import ./host { Kind, Screen, box, text }
+import reconciler { Handle, node, root }
+import ./host { Screen, ScreenOf }
+import ./widgets { box, text }
 
 test "a new subtree is finished before it's placed" {
   var screen = Screen.new()
-  expect screen.show(box([node(:text, [("size", 12)])])) == [
+  expect screen.show(box([node(:text, [("size", "12")])])) == [
     :create(Handle(1), :box),
     :create(Handle(2), :text),
-    :set(Handle(2), "size", 12),
+    :set(Handle(2), "size", "12"),
     :place(Handle(2), Handle(1), none),
     :place(Handle(1), root, none),
   ]
@@ -14,16 +15,16 @@ test "a new subtree is finished before it's placed" {
 
 test "only the properties that differ are set, and a repeated name has its last value" {
   var screen = Screen.new()
-  screen.show(node(:text, [("x", 1), ("y", 2), ("z", 3)]))
-  expect screen.show(node(:text, [("y", 9), ("x", 1), ("y", 4)]))
-    == [:set(Handle(1), "z", none), :set(Handle(1), "y", 4)]
+  screen.show(node(:text, [("x", "1"), ("y", "2"), ("z", "3")]))
+  expect screen.show(node(:text, [("y", "9"), ("x", "1"), ("y", "4")]))
+    == [:set(Handle(1), "z", none), :set(Handle(1), "y", "4")]
 }
 
 test "a NaN is set each time, and a change from 0.0 to -0.0 isn't sent" {
-  var screen = Reconciler<Kind, F64>.new()
+  var screen = ScreenOf<F64>.new()
   nan = 0.0 / 0.0
-  _ = screen.update(node(:text, [("x", nan), ("y", 0.0)]))
-  expect screen.update(node(:text, [("x", nan), ("y", -0.0)])) is [:set(_, "x", some(_))]
+  screen.show(node(:text, [("x", nan), ("y", 0.0)]))
+  expect screen.show(node(:text, [("x", nan), ("y", -0.0)])) is [:set(_, "x", some(_))]
 }
 
 test "the children that are gone are destroyed before any is created" {

@@ -49,7 +49,7 @@ data Frame {
   host: Host,
   names: Map<Handle, Name> = Map(),
   // Each node's properties, in the order that they're described.
-  props: Map<Handle, Map<Text, Int>> = Map(),
+  props: Map<Handle, Map<Text, Text>> = Map(),
   // Where the unkeyed fragments are among each node's children.
   wrappers: Map<Handle, Set<Text>> = Map(),
   // The nodes that have each global key.
@@ -211,7 +211,7 @@ fn Watched.new() -> Watched {
   Watched { screen: Screen.new(), unskipped: Screen.new(), last: Frame { host: Host.new() } }
 }
 
-fn Watched.show(edit self, sketch: Sketch, view: View<Kind, Int>) -> ignorable Commands {
+fn Watched.show(edit self, sketch: Sketch, view: View<Kind, Text>) -> ignorable Commands {
   commands = @screen.show(view)
   var frame = Frame { host: @screen.host }
   frame.expect_shown(root, [sketch])
@@ -388,7 +388,7 @@ fn meddle(edit screen: Screen, edit rng: Rng) -> Set<(Handle, Text)> {
     any_handle = Handle(rng.below(screen.host.ever_used.size + 5))
     node = if rng.chance(0.8) { live[rng.below(live.size)] } else { any_handle }
     name = "p{rng.below(4)}"
-    screen.report(node, name, if rng.chance(0.3) { none } else { rng.below(3) })
+    screen.report(node, name, if rng.chance(0.3) { none } else { "{rng.below(3)}" })
     reported.add((node, name))
   }
 
@@ -409,7 +409,7 @@ fn expect_only_reported_differ(
   }
 }
 
-fn sets_any(command: Command<Kind, Int>, properties: Set<(Handle, Text)>) -> Bool {
+fn sets_any(command: Command<Kind, Text>, properties: Set<(Handle, Text)>) -> Bool {
   command is :set(node, name, _) and properties.has((node, name))
 }
 

@@ -12,14 +12,17 @@ pub data Sketch {
   is_versioned: Bool,
   // The item's own count of its changes. It's none until `count_revisions` starts it.
   revision: Int? = none,
-  props: Map<Text, Int>,
+  props: Map<Text, Text>,
   children: List<Sketch>,
 }
+
+// There are only two, so that many siblings are alike.
+pub const drawn_kinds: List<Kind> = [:box, :text]
 
 pub fn Sketch.draw(edit rng: Rng, depth: Int) -> Sketch {
   count = if depth == 0 { 0 } else { rng.below(6) }
   Sketch {
-    kind: Kind.all.get(rng.below(4)),
+    kind: drawn_kinds.get(rng.below(4)),
     key: draw_key(edit rng),
     is_versioned: rng.chance(0.4),
     props: draw_props(edit rng),
@@ -32,9 +35,9 @@ fn draw_key(edit rng: Rng) -> Text? {
   if rng.chance(0.6) { "{rng.below(5)}" } else { none }
 }
 
-fn draw_props(edit rng: Rng) -> Map<Text, Int> {
-  var props = Map<Text, Int>()
-  for _ in 0..rng.below(4) { props["p{rng.below(3)}"] = rng.below(2) }
+fn draw_props(edit rng: Rng) -> Map<Text, Text> {
+  var props = Map<Text, Text>()
+  for _ in 0..rng.below(4) { props["p{rng.below(3)}"] = "{rng.below(2)}" }
   props
 }
 
@@ -47,7 +50,7 @@ pub fn Sketch.change(edit self, edit rng: Rng, edit clipboard: List<Sketch>) {
   }
 
   match rng.below(10) {
-    0 => @kind = Kind.all.get(rng.below(4))
+    0 => @kind = drawn_kinds.get(rng.below(4))
     1 => @key = draw_key(edit rng)
     2 => @is_versioned = not @is_versioned
     3 => @props = draw_props(edit rng)
@@ -101,7 +104,7 @@ fn Sketch.paste(edit self, take part: Sketch, edit rng: Rng) {
 }
 
 // Each different content gets its own number from `versions`, so every version is honest.
-pub fn Sketch.view(self, edit versions: Map<Text, Int>) -> View<Kind, Int> {
+pub fn Sketch.view(self, edit versions: Map<Text, Int>) -> View<Kind, Text> {
   version: Int? = if @is_versioned { versions.get_or_insert("{self}", versions.size) } else { none }
   @view_with(@children.map(child => child.view(edit versions)), version)
 }
@@ -126,22 +129,26 @@ pub fn Sketch.count_revisions(edit self, earlier: [Sketch], globals: [Sketch]) {
   }
 }
 
-pub fn Sketch.counted_view(self) -> View<Kind, Int> {
+pub fn Sketch.counted_view(self) -> View<Kind, Text> {
   version: Int? = if @is_versioned { @revision } else { none }
   @view_with(@children.map(child => child.counted_view()), version)
 }
 
-pub fn Sketch.unversioned_view(self) -> View<Kind, Int> {
+pub fn Sketch.unversioned_view(self) -> View<Kind, Text> {
   @view_with(@children.map(child => child.unversioned_view()), none)
 }
 
 // Breaks the rule on versions at every turn.
-pub fn Sketch.careless_view(self, edit rng: Rng) -> View<Kind, Int> {
+pub fn Sketch.careless_view(self, edit rng: Rng) -> View<Kind, Text> {
   version: Int? = if @is_versioned { rng.below(2) } else { none }
   @view_with(@children.map(child => child.careless_view(edit rng)), version)
 }
 
-fn Sketch.view_with(self, take children: List<View<Kind, Int>>, version: Int?) -> View<Kind, Int> {
+fn Sketch.view_with(
+  self,
+  take children: List<View<Kind, Text>>,
+  version: Int?,
+) -> View<Kind, Text> {
   kind = @kind else return fragment(children, @key, version)
   if @global_key is some(key) {
     return global_node(kind, key, @props.into_list(), children, version)

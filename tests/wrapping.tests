@@ -1,24 +1,13 @@
 import random { Rng }
-import reconciler { Command, Handle, Reconciler, View, fragment, global_node, node, root }
-import ./host { Kind, Screen }
-import ./sketch { Sketch }
+import reconciler { Handle, fragment, node, root }
+import ./host { Commands, Kind, Screen }
+import ./sketch { Sketch, drawn_kinds }
+import ./widgets { Views, board, box, card, input, label }
 
-type Field = box | column | card | input | label
-type Views = List<View<Field, Text>>
-
-fn input(name: Text) -> View<Field, Text> { node(:input, [("name", name)]) }
-
-fn label(text: Text) -> View<Field, Text> { node(:label, [("text", text)]) }
-
-// The commands that take a new reconciler from `start` to `next`, and those that take it back.
-fn there_and_back(
-  start: Views,
-  next: Views,
-  key: Text? = none,
-) -> List<List<Command<Field, Text>>> {
-  var form = Reconciler<Field, Text>.new()
-  _ = form.update(fragment(start, key))
-  [form.update(fragment(next, key)), form.update(fragment(start, key))]
+// The commands that take a new screen from `start` to `next`, and those that take it back.
+fn there_and_back(start: Views, next: Views, key: Text? = none) -> List<Commands> {
+  var form = Screen.showing(fragment(start, key))
+  [form.show(fragment(next, key)), form.show(fragment(start, key))]
 }
 
 test "wrapping the first of two inputs, or unwrapping it, takes no command" {
@@ -72,8 +61,7 @@ test "a fragment that goes along with its input leaves the next input alone" {
 }
 
 test "a neighbor that stays in its fragment is still skipped, and a wrapped view is compared" {
-  user: View<Field, Text> = node(:input, [("name", "user")], version: 1)
-  password: View<Field, Text> = node(:input, [("name", "password")], version: 2)
+  (user, password) = (input("user", 1), input("password", 2))
   next: Views = [fragment([node(:input, version: 1)]), node(:input, version: 2)]
   expect there_and_back([user, password], next)[0] == [:set(Handle(1), "name", none)]
 }
@@ -105,29 +93,22 @@ test "a fragment can come and go with a label, before two inputs that are each i
 }
 
 test "what's in a box is still skipped when the next box is wrapped" {
-  stale: View<Field, Text> = node(:box, children: [node(:label, [("text", "old")], version: 1)])
-  fresh: View<Field, Text> = node(:box, children: [node(:label, [("text", "new")], version: 1)])
-  expect there_and_back([stale, node(:box)], [fresh, fragment([node(:box)])])[0].is_empty()
+  start: Views = [box([label("old", 1)]), box([])]
+  expect there_and_back(start, [box([label("new", 1)]), fragment([box([])])])[0].is_empty()
 }
 
 test "a report follows an input that's wrapped" {
   (user, password) = (input("user"), input("password"))
-  var form = Reconciler<Field, Text>.new()
-  _ = form.update(fragment([user, password]))
+  var form = Screen.showing(fragment([user, password]))
   form.report(Handle(1), "name", "x")
-  expect form.update(fragment([fragment([user]), password])) == [:set(Handle(1), "name", "user")]
-}
-
-fn board(todo: Views, done: Views) -> View<Field, Text> {
-  fragment([node(:column, children: todo, key: "todo"), node(:column, children: done, key: "done")])
+  expect form.show(fragment([fragment([user]), password])) == [:set(Handle(1), "name", "user")]
 }
 
 test "an input can be wrapped in a card that moves" {
   (user, password) = (input("user"), input("password"))
-  var form = Reconciler<Field, Text>.new()
-  _ = form.update(board([], []))
-  _ = form.update(board([global_node(:card, "c1", children: [user, password])], []))
-  expect form.update(board([], [global_node(:card, "c1", children: [fragment([user]), password])]))
+  var form = Screen.showing(board([], []))
+  form.show(board([card("c1", [user, password])], []))
+  expect form.show(board([], [card("c1", [fragment([user]), password])]))
     == [:place(Handle(3), Handle(2), none)]
 }
 
@@ -151,8 +132,8 @@ fn bare(kind: Kind?, take children: List<Sketch> = []) -> Sketch {
 
 // Draws a tree that's dense in unkeyed fragments and in nodes that are alike. Each view has an id.
 fn draw_form(edit rng: Rng, depth: Int) -> Sketch {
-  var sketch = bare(Kind.all.get(rng.below(if depth == 0 { 3 } else { 5 })))
-  sketch.props["id"] = rng.below(1 << 60)
+  var sketch = bare(drawn_kinds.get(rng.below(if depth == 0 { 3 } else { 5 })))
+  sketch.props["id"] = "{rng.below(1 << 60)}"
   sketch.is_versioned = rng.chance(0.3)
   if rng.chance(0.15) { sketch.key = "same" }
   if rng.chance(0.1) { sketch.global_key = "same" }
@@ -183,7 +164,7 @@ fn wrap_some(edit siblings: List<Sketch>, edit rng: Rng) -> ignorable Int {
   start
 }
 
-fn handles_by_id(screen: Screen) -> Map<Int, Handle> {
+fn handles_by_id(screen: Screen) -> Map<Text, Handle> {
   Map.of_pairs(screen.host.nodes.filter_map((handle, shown) => (try shown.props.get("id"), handle)))
 }
 
@@ -234,7 +215,7 @@ test "no node is traded if nodes of other kinds come and go with the wrapper" (s
 
       // Either they're like nodes outside the wrapper, or they're like none and go anywhere.
       if not wrapped.is_empty()
-          and Kind.all.first_where(kind => not wrapped.has(kind)) is some(other) {
+          and drawn_kinds.first_where(kind => not wrapped.has(kind)) is some(other) {
         edit inside = siblings[at].children
         for _ in 0..=dice.below(2) { inside.insert(dice.below(inside.size + 1), bare(other)) }
       } else {
