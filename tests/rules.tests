@@ -2,7 +2,7 @@
 import random { Rng }
 import reconciler { Command, Handle, View, root }
 import ./host { Commands, Host, Kind, Screen }
-import ./sketch { Sketch }
+import ./sketch { Sketch, any_mix, draw_card, move_among_repeats }
 
 // A node's kind and key, and the keys of the fragments around it, up to its parent.
 data Name { kind: Kind, key: Text?, is_global: Bool, fragment_keys: List<Text> }
@@ -279,28 +279,6 @@ test "the rules hold if each item counts its own versions" (seed: u64) {
   watched.clear()
 }
 
-// With few global keys they're always repeated, and with many they hardly ever are, unless a part
-// of the tree is copied.
-data Mix { key_count: Int, can_copy: Bool }
-
-fn any_mix() -> Mix {
-  each(
-    Mix { key_count: 4, can_copy: true },
-    Mix { key_count: 1_000_000, can_copy: true },
-    Mix { key_count: 1_000_000, can_copy: false },
-  )
-}
-
-fn Mix.stir(self, edit sketch: Sketch, edit rng: Rng, edit clipboard: List<Sketch>) {
-  if rng.chance(0.25) { sketch.add_global_keys(edit rng, @key_count) }
-  for _ in 0..rng.below(3) { sketch.change(edit rng, edit clipboard) }
-
-  // Each copy could nearly double the tree.
-  for _ in 0..rng.below(5) {
-    sketch.move_a_part(edit rng, @can_copy and sketch.size() < 120)
-  }
-}
-
 test "the rules hold with global keys" (seed: u64) {
   set_time_limit(120s)
   mix = any_mix()
@@ -334,25 +312,10 @@ test "the rules hold if a moving card loses many of its nodes to repeats" (seed:
   set_time_limit(120s)
   var rng = random.new(seed), clipboard = List<Sketch>(), versions = Map<Text, Int>()
   for _ in 0..10 {
-    var card = Sketch { ..Sketch.draw(edit rng, 2), kind: :box, global_key: "card" }
-    card.add_global_keys(edit rng, 1_000_000)
+    card = draw_card(edit rng)
     var watched = Watched.new()
     watched.show(card, card.view(edit versions))
-
-    var column = Sketch { ..Sketch.draw(edit rng, 0), kind: :box }
-    for inner in card.globals()[1..] {
-      if rng.chance(0.7) { column.children.push(Sketch { ..inner, children: [] }) }
-    }
-
-    rng.shuffle(edit column.children)
-    for _ in 0..rng.below(4) { card.change(edit rng, edit clipboard) }
-    if rng.chance(0.3) { rng.shuffle(edit card.children) }
-    if not column.children.is_empty() and rng.chance(0.3) {
-      column.children[rng.below(column.children.size)].children.push(card)
-    } else {
-      column.children.push(card)
-    }
-
+    column = move_among_repeats(card, edit rng, edit clipboard)
     watched.show(column, column.view(edit versions))
     watched.clear()
   }

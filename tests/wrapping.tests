@@ -1,7 +1,7 @@
-import random { Rng }
+import random
 import reconciler { Handle, fragment, node, root }
-import ./host { Commands, Kind, Screen }
-import ./sketch { Sketch, drawn_kinds }
+import ./host { Commands, Screen }
+import ./sketch { Sketch, bare, draw_screen, wrap_some, wrap_with_others }
 import ./widgets { Views, board, box, card, input, label }
 
 // The commands that take a new screen from `start` to `next`, and those that take it back.
@@ -126,44 +126,6 @@ test "if another input comes with the wrapper, the inputs are matched within the
   expect commands.has(:set(Handle(1), "name", "password"))
 }
 
-fn bare(kind: Kind?, take children: List<Sketch> = []) -> Sketch {
-  Sketch { kind, key: none, is_versioned: false, props: Map(), children }
-}
-
-// Draws a tree that's dense in unkeyed fragments and in nodes that are alike. Each view has an id.
-fn draw_form(edit rng: Rng, depth: Int) -> Sketch {
-  var sketch = bare(drawn_kinds.get(rng.below(if depth == 0 { 3 } else { 5 })))
-  sketch.props["id"] = "{rng.below(1 << 60)}"
-  sketch.is_versioned = rng.chance(0.3)
-  if rng.chance(0.15) { sketch.key = "same" }
-  if rng.chance(0.1) { sketch.global_key = "same" }
-  if depth > 0 {
-    sketch.children = List.filled_by(rng.below(6), _ => draw_form(edit rng, rng.below(depth)))
-  }
-
-  sketch
-}
-
-fn draw_screen(edit rng: Rng) -> Sketch {
-  bare(none, List.filled_by(5, _ => draw_form(edit rng, rng.below(4))))
-}
-
-// Changes the children of some view in it.
-fn Sketch.change_a_list(edit self, edit rng: Rng, change: fn(edit List<Sketch>, edit Rng)) {
-  if @children.is_empty() or rng.chance(0.6) { return change(edit @children, edit rng) }
-  @children[rng.below(@children.size)].change_a_list(edit rng, change)
-}
-
-// Wraps any number of neighbors, even none, and returns where the wrapper is.
-fn wrap_some(edit siblings: List<Sketch>, edit rng: Rng) -> ignorable Int {
-  start = rng.below(siblings.size + 1)
-  end = start + rng.below(siblings.size - start + 1)
-  wrapper = bare(none, copy siblings[start..end])
-  siblings.remove_range(start, end)
-  siblings.insert(start, wrapper)
-  start
-}
-
 fn handles_by_id(screen: Screen) -> Map<Text, Handle> {
   Map.of_pairs(screen.host.nodes.filter_map((handle, shown) => (try shown.props.get("id"), handle)))
 }
@@ -197,33 +159,13 @@ test "wrapping any siblings, or unwrapping them, takes no command" (seed: u64) {
   }
 }
 
-// The kinds of the unkeyed nodes that it holds, through unkeyed fragments.
-fn Sketch.bare_kinds(self) -> List<Kind> {
-  if @key is not none or @global() is not none { return [] }
-  if @kind is some(kind) { [kind] } else { @children.flat_map(child => child.bare_kinds()) }
-}
-
 test "no node is traded if nodes of other kinds come and go with the wrapper" (seed: u64) {
   set_time_limit(120s)
   var rng = random.new(seed)
   for _ in 0..20 {
     start = draw_screen(edit rng)
     var next = copy start
-    next.change_a_list(edit rng, (siblings, dice) => {
-      at = wrap_some(edit siblings, edit dice)
-      wrapped = siblings[at].bare_kinds()
-
-      // Either they're like nodes outside the wrapper, or they're like none and go anywhere.
-      if not wrapped.is_empty()
-          and drawn_kinds.first_where(kind => not wrapped.has(kind)) is some(other) {
-        edit inside = siblings[at].children
-        for _ in 0..=dice.below(2) { inside.insert(dice.below(inside.size + 1), bare(other)) }
-      } else {
-        edit list = if dice.chance(0.5) { siblings[at].children } else { siblings }
-        list.insert(dice.below(list.size + 1), Sketch { ..bare(:text), key: "new" })
-      }
-    })
-
+    next.change_a_list(edit rng, (siblings, dice) => wrap_with_others(edit siblings, edit dice))
     expect_no_trades(start, next)
   }
 }
