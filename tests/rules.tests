@@ -1,60 +1,78 @@
 // Puts random histories through the checks in watched.tests.
 import random { Rng }
-import reconciler { Command, Handle, root }
+import reconciler { Command, Handle, View, root }
 import ./host { Commands, Kind, Screen }
-import ./sketch { Sketch, any_mix, draw_card, move_among_repeats }
+import ./sketch { Mix, Sketch, any_mix, draw_card, move_among_repeats }
 import ./watched { Watched, expect_fewest_placed }
 
-test "the rules hold through a random history" (seed: u64) {
-  var rng = random.new(seed), clipboard = List<Sketch>(), versions = Map<Text, Int>()
-  var sketch = Sketch.draw(edit rng, 3), watched = Watched.new()
+// Where a history's versions come from: one counter, each item's own count, or chance.
+type Versioning = shared_counter | own_counts | careless
+
+// A random tree that changes from one update to the next.
+type History {
+  versioning: Versioning,
+  rng: Rng,
+  sketch: Sketch,
+  clipboard: List<Sketch> = [],
+  // The number that the shared counter gave each content, and the tree that was last described.
+  numbers: Map<Text, Int> = Map(),
+  earlier: List<Sketch> = [],
+}
+
+fn History.new(seed: u64, versioning: Versioning) -> History {
+  var rng = random.new(seed)
+  sketch = Sketch.draw(edit rng, 3)
+  History { versioning, rng, sketch }
+}
+
+// Makes fewer than `limit` changes, none of which adds a global key.
+fn History.change(edit self, limit: Int) {
+  for _ in 0..@rng.below(limit) { @sketch.change(edit @rng, edit @clipboard) }
+}
+
+fn History.stir(edit self, mix: Mix) { mix.stir(edit @sketch, edit @rng, edit @clipboard) }
+
+fn History.describe(edit self) -> View<Kind, Text> {
+  match @versioning {
+    :shared_counter => @sketch.view(edit @numbers)
+    :careless => @sketch.careless_view(edit @rng)
+    :own_counts => {
+      @sketch.count_revisions(@earlier, @earlier.flat_map(top => top.globals()))
+      @earlier = [@sketch]
+      @sketch.counted_view()
+    }
+  }
+}
+
+// With no mix, there are no global keys.
+fn expect_rules_hold(seed: u64, versioning: Versioning, mix: Mix? = none) {
+  var history = History.new(seed, versioning), watched = Watched.new()
   for _ in 0..12 {
-    watched.show(sketch, sketch.view(edit versions))
-    for _ in 0..rng.below(6) { sketch.change(edit rng, edit clipboard) }
+    if mix is some(given) { history.stir(given) }
+    view = history.describe()
+    watched.show(history.sketch, view)
+    if mix is none { history.change(6) }
   }
 
   watched.clear()
 }
 
-test "the rules hold if each item counts its own versions" (seed: u64) {
-  var rng = random.new(seed), clipboard = List<Sketch>(), earlier = List<Sketch>()
-  var sketch = Sketch.draw(edit rng, 3), watched = Watched.new()
-  for _ in 0..12 {
-    sketch.count_revisions(earlier, [])
-    watched.show(sketch, sketch.counted_view())
-    earlier = [sketch]
-    for _ in 0..rng.below(6) { sketch.change(edit rng, edit clipboard) }
-  }
+test "the rules hold through a random history" (seed: u64) {
+  expect_rules_hold(seed, :shared_counter)
+}
 
-  watched.clear()
+test "the rules hold if each item counts its own versions" (seed: u64) {
+  expect_rules_hold(seed, :own_counts)
 }
 
 test "the rules hold with global keys" (seed: u64) {
   set_time_limit(120s)
-  mix = any_mix()
-  var rng = random.new(seed), clipboard = List<Sketch>(), versions = Map<Text, Int>()
-  var sketch = Sketch.draw(edit rng, 3), watched = Watched.new()
-  for _ in 0..12 {
-    mix.stir(edit sketch, edit rng, edit clipboard)
-    watched.show(sketch, sketch.view(edit versions))
-  }
-
-  watched.clear()
+  expect_rules_hold(seed, :shared_counter, any_mix())
 }
 
 test "the rules hold with global keys if each item counts its own versions" (seed: u64) {
   set_time_limit(120s)
-  mix = any_mix()
-  var rng = random.new(seed), clipboard = List<Sketch>(), earlier = List<Sketch>()
-  var sketch = Sketch.draw(edit rng, 3), watched = Watched.new()
-  for _ in 0..12 {
-    mix.stir(edit sketch, edit rng, edit clipboard)
-    sketch.count_revisions(earlier, earlier.flat_map(top => top.globals()))
-    watched.show(sketch, sketch.counted_view())
-    earlier = [sketch]
-  }
-
-  watched.clear()
+  expect_rules_hold(seed, :own_counts, any_mix())
 }
 
 // In the histories above, it's rare for a moving node to lose several neighbors at once.
@@ -76,14 +94,13 @@ test "whatever the versions are, the host can run every command, and asking give
 ) {
   set_time_limit(120s)
   mix = any_mix()
-  var rng = random.new(seed), clipboard = List<Sketch>(), keys = Set<Text>()
-  var sketch = Sketch.draw(edit rng, 3), screen = Screen.new()
+  var history = History.new(seed, :careless), screen = Screen.new(), keys = Set<Text>()
   for _ in 0..12 {
-    mix.stir(edit sketch, edit rng, edit clipboard)
+    history.stir(mix)
     before = copy screen.host
-    commands = screen.show(sketch.careless_view(edit rng))
+    commands = screen.show(history.describe())
     expect_fewest_placed(before, screen.host, commands)
-    keys.extend(sketch.globals().filter_map(node => node.global()))
+    keys.extend(history.sketch.globals().filter_map(node => node.global()))
     expect keys.filter_map(key => screen.handle_of(key)).all(node => screen.host.nodes.has(node))
   }
 
@@ -129,33 +146,33 @@ fn sets_any(command: Command<Kind, Text>, properties: Set<(Handle, Text)>) -> Bo
 test "the rules hold if the host changes properties by itself" (seed: u64) {
   set_time_limit(120s)
   mix = any_mix()
-  var rng = random.new(seed), clipboard = List<Sketch>(), versions = Map<Text, Int>()
-  var sketch = Sketch.draw(edit rng, 3), watched = Watched.new(), unreported = Screen.new()
+  var history = History.new(seed, :shared_counter)
+  var watched = Watched.new()
+  var unreported = Screen.new()
 
   // The first global key may come before the first report, after it, or never.
-  plain_count = rng.below(12)
+  plain_count = history.rng.below(12)
   for index in 0..10 {
-    if index >= plain_count { mix.stir(edit sketch, edit rng, edit clipboard) }
-    for _ in 0..rng.below(4) { sketch.change(edit rng, edit clipboard) }
-    reported = meddle(edit watched.screen, edit rng)
-    view = sketch.view(edit versions)
-    commands = watched.show(sketch, view)
+    if index >= plain_count { history.stir(mix) }
+    history.change(4)
+    reported = meddle(edit watched.screen, edit history.rng)
+    view = history.describe()
+    commands = watched.show(history.sketch, view)
     expect_only_reported_differ(commands, unreported.show(view), reported)
   }
 
-  _ = meddle(edit watched.screen, edit rng)
+  _ = meddle(edit watched.screen, edit history.rng)
   expect watched.screen.clear() == unreported.clear()
 }
 
 test "whatever the versions are, the host ends up as it would have with no reports" (seed: u64) {
   set_time_limit(120s)
   mix = any_mix()
-  var rng = random.new(seed), clipboard = List<Sketch>()
-  var sketch = Sketch.draw(edit rng, 3), screen = Screen.new(), unreported = Screen.new()
+  var history = History.new(seed, :careless), screen = Screen.new(), unreported = Screen.new()
   for _ in 0..12 {
-    mix.stir(edit sketch, edit rng, edit clipboard)
-    reported = meddle(edit screen, edit rng)
-    view = sketch.careless_view(edit rng)
+    history.stir(mix)
+    reported = meddle(edit screen, edit history.rng)
+    view = history.describe()
     expect_only_reported_differ(screen.show(view), unreported.show(view), reported)
     expect screen.host == unreported.host
   }
