@@ -3,6 +3,7 @@ import reconciler { Handle, Reconciler, View, fragment, global_node, node }
 
 type Kind = list | row
 type Screen = Reconciler<Kind, Int>
+type Views = List<View<Kind, Int>>
 
 fn row(id: Int) -> View<Kind, Int> { node(:row, [("id", id)], key: "{id}") }
 
@@ -10,13 +11,23 @@ fn row(id: Int) -> View<Kind, Int> { node(:row, [("id", id)], key: "{id}") }
 // would need several seconds.
 const time_limit = 2s
 
-fn measure(edit screen: Screen, name: Str, view: View<Kind, Int>, expected: Int) {
+// Times some rounds of work, which count from 0. It stops as soon as they've taken too long.
+fn time_rounds(name: Str, rounds: Size, work: fn(Int), limit: Duration = time_limit) {
   start = Clock.monotonic()
-  count = screen.update(view).size
-  elapsed = Clock.monotonic() - start
-  Console.print("{name.pad_end(24)} {count} commands in {elapsed}")
-  if count != expected { panic("an update took the wrong number of commands") }
-  if elapsed > time_limit { panic("an update took too long") }
+  for round in 0..rounds {
+    work(round)
+    if Clock.monotonic() - start > limit { panic("this took too long: {name}") }
+  }
+
+  Console.print("{name} in {Clock.monotonic() - start}")
+}
+
+fn show(edit screen: Screen, view: View<Kind, Int>, expected: Int) {
+  if screen.update(view).size != expected { panic("an update took the wrong number of commands") }
+}
+
+fn measure(edit screen: Screen, name: Str, view: View<Kind, Int>, expected: Int) {
+  time_rounds("{name.pad_end(24)} {expected} commands", 1, _ => show(edit screen, view, expected))
 }
 
 fn measure_wide(size: Size) {
@@ -100,25 +111,21 @@ fn measure_wrapping(size: Size, depth: Size) {
   measure(edit screen, "wrap each", fragment(rows.map(view => fragment([view]))), 0)
   measure(edit screen, "unwrap them all", fragment(rows), 0)
 
-  var deep = fragment<Kind, Int>([])
-  for view in rows[..depth] { deep = fragment([view, deep]) }
+  var tower = fragment<Kind, Int>([])
+  for view in rows[..depth] { tower = fragment([view, tower]) }
   _ = screen.clear()
-  measure(edit screen, "build deep unkeyed", deep, 3 * depth)
-  measure(edit screen, "wrap every level", fragment([deep]), 0)
-  measure(edit screen, "unwrap every level", deep, 0)
+  measure(edit screen, "build deep unkeyed", tower, 3 * depth)
+  measure(edit screen, "wrap every level", fragment([tower]), 0)
+  measure(edit screen, "unwrap every level", tower, 0)
 
   skipped = fragment(rows, version: 1)
   bare = fragment([skipped, rows[0], rows[1]])
   wrapped = fragment([skipped, fragment([rows[0]]), rows[1]])
   _ = screen.update(bare)
-  start = Clock.monotonic()
-  for _ in 1..=5_000 {
-    count = screen.update(wrapped).size + screen.update(bare).size
-    if count != 0 { panic("an update took the wrong number of commands") }
-    if Clock.monotonic() - start > time_limit { panic("skipping took too long") }
-  }
-
-  Console.print("10,000 updates that wrap beside what's skipped in {Clock.monotonic() - start}")
+  time_rounds("10,000 updates that wrap beside what's skipped", 5_000, _ => {
+    show(edit screen, wrapped, 0)
+    show(edit screen, bare, 0)
+  })
 }
 
 // If matching or placing looked inside what's skipped, these would take as long as many builds.
@@ -127,18 +134,13 @@ fn measure_skipping(size: Size) {
   skipped = fragment([fragment(rows, version: 1), node(:list, children: rows, version: 1)])
   var screen = Screen.new()
   measure(edit screen, "build what's skipped", fragment([skipped]), 6 * size + 2)
-  start = Clock.monotonic()
-  for id in 1..=5_000 {
-    view = fragment([row(-id), copy skipped])
-    _ = screen.update(view)
-    if not screen.update(view).is_empty() { panic("an update took the wrong number of commands") }
-    if Clock.monotonic() - start > time_limit { panic("skipping took too long") }
-  }
-
-  Console.print("10,000 updates that skip in {Clock.monotonic() - start}")
+  time_rounds("10,000 updates that skip", 5_000, round => {
+    // Each new row replaces the last.
+    view = fragment([row(-1 - round), copy skipped])
+    show(edit screen, view, if round == 0 { 3 } else { 4 })
+    show(edit screen, view, 0)
+  })
 }
-
-type Views = List<View<Kind, Int>>
 
 fn card(key: Text, children: Views = [], version: Int? = none) -> View<Kind, Int> {
   global_node(:row, key, children: children, version: version)
@@ -155,13 +157,10 @@ fn measure_moving(size: Size) {
   measure(edit screen, "change nothing", board(cards, []), 0)
   measure(edit screen, "move every card", board([], cards), size)
   measure(edit screen, "move them back reversed", board(cards.reversed(), []), size)
-  start = Clock.monotonic()
-  for id in 0..size {
+  time_rounds("{size.with_commas()} handles asked for", size, id => {
     if screen.handle_of("card {id}") is none { panic("a card has no handle") }
-  }
+  })
 
-  Console.print("{size.with_commas()} handles asked for in {Clock.monotonic() - start}")
-  if Clock.monotonic() - start > time_limit { panic("asking took too long") }
   measure(edit screen, "remove all", fragment([]), 2 * size + 2)
 }
 
@@ -204,15 +203,10 @@ fn measure_skipping_cards(size: Size) {
   deck = card("deck", [cards, card("joker")], 1)
   var screen = Screen.new()
   measure(edit screen, "build a deck", board([deck], []), 2 * size + 8)
-  start = Clock.monotonic()
-  for _ in 1..=5_000 {
-    moved = screen.update(board([], [card("joker"), copy deck])).size
-    moved_back = screen.update(board([copy deck], [])).size
-    if (moved, moved_back) != (4, 2) { panic("an update took the wrong number of commands") }
-    if Clock.monotonic() - start > time_limit { panic("skipping took too long") }
-  }
-
-  Console.print("10,000 updates that move it in {Clock.monotonic() - start}")
+  time_rounds("10,000 updates that move it", 5_000, _ => {
+    show(edit screen, board([], [card("joker"), copy deck]), 4)
+    show(edit screen, board([copy deck], []), 2)
+  })
 }
 
 // Each keystroke is a report, and then an update that skips the whole screen and undoes it. The
@@ -224,24 +218,19 @@ fn measure_typing(name: Str, content: View<Kind, Int>) {
     if command is :set(handle, _, _) { handle } else { none }
   })
 
-  start = Clock.monotonic()
-  for stroke in 0..1_000 {
+  time_rounds("1,000 keystrokes in {name}", 1_000, stroke => {
     screen.report(rows[stroke * rows.size / 1_000], "id", -1)
-    if screen.update(view).size != 1 { panic("an update took the wrong number of commands") }
-  }
-
-  elapsed = Clock.monotonic() - start
-  Console.print("1,000 keystrokes in {name} in {elapsed}")
-  if elapsed > 1s { panic("typing took too long") }
+    show(edit screen, view, 1)
+  }, limit: 1s)
 }
 
 fn measure_reports(size: Size, depth: Size) {
   rows = fragment(List.filled_by(size, row))
   measure_typing("rows", rows)
   measure_typing("cards", fragment(List.filled_by(size, id => card("{id}", [row(id)]))))
-  var deep = row(0)
-  for _ in 0..depth { deep = node(:list, children: [deep]) }
-  measure_typing("a deep tree", deep)
+  var tower = row(0)
+  for _ in 0..depth { tower = node(:list, children: [tower]) }
+  measure_typing("a deep tree", tower)
 
   var screen = Screen.new()
   screen.report(Handle(1), "id", 0)
@@ -251,9 +240,14 @@ fn measure_reports(size: Size, depth: Size) {
   measure(edit screen, "remove all", fragment([]), size)
 }
 
+// This is deeper than the 30,000 levels that README.md promises, which test/depth.sh checks. It's
+// for timing: work that grew with the square of the depth takes nearly three times as long here, so
+// it's likelier to go over the limit. It only fits on the stack with types as small as these.
+const deep = 50_000
+
 fn main() {
   measure_wide(100_000)
-  measure_deep(50_000)
+  measure_deep(deep)
   measure_alternating(20_000)
   measure_wide_in_deep(200_000, 30_000)
   measure_alike(100_000)
@@ -263,7 +257,7 @@ fn main() {
   measure_repeats(100_000)
   measure_losses(100_000, none)
   measure_losses(100_000, 1)
-  measure_deep_cards(50_000)
+  measure_deep_cards(deep)
   measure_skipping_cards(100_000)
-  measure_reports(100_000, 50_000)
+  measure_reports(100_000, deep)
 }
