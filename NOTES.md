@@ -14,8 +14,7 @@
 8. A node with a global key is placed before anything is placed inside it, even if keys repeat.
 
 ## Other rules
-- An unkeyed fragment that comes or goes along with nodes of other kinds leaves its neighbors their nodes. If it brings one of their kind, they're matched within their fragments.
-- If one keyed fragment replaces another, and both hold a node of the same kind and key, the new fragment inherits that node. If there are several to inherit, they're handed out in order.
+- If a new keyed fragment could inherit several nodes with one kind and key, they're handed out in order.
 - A new node with no global key gets its properties and children before it's placed.
 - In an update with no global keys before or after it, a parent's children that are gone are destroyed before any of its children is created.
 - A node that the next update destroys gets no `set` for its reports.
