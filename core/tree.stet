@@ -311,6 +311,9 @@ fn Mounted.update(
 
     update_props(edit @props, view.props, node, edit recorder)
     spec prepared = recorder.host
+
+    // A node that was already there takes no handle. The proof is slow without this.
+    prove (old @node) is none or recorder.created == old recorder.created
     proof entering_a_node(old self, node.handle, start, prepared)
     update_children(edit @children, view.children, node.handle, edit recorder, edit seating)
     @width = 1
@@ -349,6 +352,7 @@ fn update_props<Kind: Owned + Copy + Key, Value: Owned + Copy + Equal>(
 
   claim current == wanted and recorder.host.only_prepares(start, node.handle)
   claim recorder.host.node(node.handle).kind == start.node(node.handle).kind
+  claim recorder.created == old recorder.created
   claim every name: Text {
     recorder.host.node(node.handle).props.get(name) == current.get(name)
   }
