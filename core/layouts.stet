@@ -182,7 +182,6 @@ fn Layout.steady_spans(self, steady: Set<Item>, other: ProofOnly<Layout<Item>>) 
 
   var positions: List<Size> = [0]
   for index, item in @items {
-    invariant positions.size == index + 1
     invariant every at, count in positions { count == @model().steady_before(other.model(), at) }
 
     positions.push(positions[index] + if steady.has(item) { 1 } else { 0 })

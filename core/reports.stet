@@ -52,9 +52,7 @@ fn without_needless_sets<Kind: Owned + Copy, Value: Owned + Copy + Equal>(
   claim identical(without_sets(result), without_sets(old commands))
 
   var kept = List<Command<Kind, Value>>()
-  for index, command in take commands {
-    invariant identical(without_sets(kept), without_sets((old commands)[..index]))
-
+  for command in take commands {
     if command is :set(node, name, value)
         and reported.swap_remove(Property { node, name }) is some(actual)
         and actual == value {

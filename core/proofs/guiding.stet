@@ -130,13 +130,9 @@ proof fn guiding_into_a_fragment<Kind: Owned + Copy + Key, Value: Owned + Copy +
   counting_fragments(lists, :after, j)
   n = region.before.fragments_before(i)
   prove n == region.after.fragments_before(j) and not lists.skips(n)
-  prove identical(region.at(i, j).before, region.before.inside(i))
-  prove identical(region.at(i, j).after, region.after.inside(j))
   if not guide.rewrapping.loose.is_empty() {
     prove guide.child.inside[i].is_at(region.before, i)
       and guide.view.inside[j].is_at(region.after, j)
-    prove guide.at_child(i).at_view(j).child.follow(region.before.inside(i))
-    prove guide.at_child(i).at_view(j).view.follow(region.after.inside(j))
   }
 }
 

@@ -140,8 +140,4 @@ pub spec fn Tags.are_shared(self, from: Int, to: Int) -> Bool {
 
 proof fn counting_extents(spans: [Span], span: Span) {
   claim extents_of(spans).count_of(span.extent()) == spans.count_of(span)
-
-  prove every n in 0..=spans.size {
-    extents_of(spans[..n]).count_of(span.extent()) == spans[..n].count_of(span)
-  }
 }
