@@ -5,7 +5,7 @@
 // beside it, which is the password. So this is done first, for the children of each node and of
 // each keyed fragment:
 //
-// 1. A Glance sees that a fragment has come. Most updates stop here.
+// 1. A Glance sees that a fragment has come. In most updates none has, and that's the end of it.
 // 2. A Survey finds that one list has lost an input and another has gained one.
 // 3. Each side is put in a Layout, straight through its unkeyed fragments. Positions says where
 //    each child or view went.
@@ -68,26 +68,7 @@ fn Survey.pair_in_order<Kind: Owned + Copy + Key, Value: Owned + Copy + Equal>(
 
   // If every list has as many with some identity as it had, those stay in their lists.
   loose.retain(identity => @lost.has(identity) or @gained.has(identity))
-  prove any other: Identity<Kind> {
-    whole.surplus(:before).has(other) and whole.surplus(:after).has(other)
-  }
-
-  prove every identity in loose {
-    whole.surplus(:before).has(identity) or whole.surplus(:after).has(identity)
-  }
-
-  prove identical(old_layout.model(), whole.cursor(:before).layout())
-  prove identical(new_layout.model(), whole.cursor(:after).layout())
-  prove every identity in loose {
-    every from: Int {
-      every to: Int {
-        whole.separates(identity, from, to) or tags.are_shared(from, to)
-      }
-    }
-  } by {
-    unfold whole.separates(identity, from, to)
-  }
-
+  proof separating(self, whole, old_layout.model(), new_layout.model())
   Rewrapping { loose, before, after, tags }
 }
 
@@ -133,6 +114,7 @@ fn Guide.correct<Kind: Owned + Copy + Key, Value: Owned + Copy + Equal>(
 
   if @rewrapping.loose.is_empty() { return }
 
+  // A loose child only keeps the view that it faces if it's skipped, or they have the same tag.
   var is_taken = List.filled(views.size, false)
   for index, child in children {
     invariant every i in 0..index {
@@ -149,7 +131,8 @@ fn Guide.correct<Kind: Owned + Copy + Key, Value: Owned + Copy + Equal>(
     }
   }
 
-  // A child that stays in this fragment isn't made a spare, since it would lose its versions.
+  // The others take the view with their tag, if it's in this list. As spares they'd get the same
+  // one, but would lose their versions.
   var by_tag = Map<Size, Size>()
   for index in 0..views.size {
     invariant every _, j in by_tag { j < views.size }

@@ -113,6 +113,30 @@ spec fn Region.is_at(self, was: [Mounted<Kind, Value>], views: [View<Kind, Value
     and identical(@after.lists, Lists { was, views })
 }
 
+// Once a survey has seen something change lists, the layouts alone decide what's separated.
+proof fn separating<Kind: Owned + Copy + Key, Value: Owned + Copy + Equal>(
+  survey: Survey<Kind>,
+  whole: Lists<Kind, Value>,
+  before: LayoutModel<Identity<Kind>>,
+  after: LayoutModel<Identity<Kind>>,
+) {
+  require survey.extends(Survey {}, whole, whole.fragment_count())
+  require any identity in survey.lost { survey.gained.has(identity) }
+  require identical(before, whole.cursor(:before).layout())
+  require identical(after, whole.cursor(:after).layout())
+  claim every identity: Identity<Kind> {
+    every from: Int {
+      every to: Int {
+        if survey.lost.has(identity) or survey.gained.has(identity) {
+          whole.separates(identity, from, to) == before.separates(after, identity, from, to)
+        }
+      }
+    }
+  } by {
+    unfold whole.separates(identity, from, to)
+  }
+}
+
 proof fn guiding_into_a_fragment<Kind: Owned + Copy + Key, Value: Owned + Copy + Equal>(
   guide: Guide<Kind>,
   region: Region<Kind, Value>,
