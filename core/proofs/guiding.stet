@@ -132,8 +132,6 @@ proof fn separating<Kind: Owned + Copy + Key, Value: Owned + Copy + Equal>(
         }
       }
     }
-  } by {
-    unfold whole.separates(identity, from, to)
   }
 }
 
